@@ -1,0 +1,131 @@
+// The calls that were heard at one stop, and which bird made each of them.
+import json { Json }
+import ./periods { Second, period_count, period_of }
+import ./spot { Spot }
+
+// A bird is known by the id of its first call, so `bird` is a call's own id when it's the first.
+// `is_confirmed` says that the surveyor has been asked, and says that this call is a new bird.
+pub data Call {
+  id: Int,
+  bird: Int,
+  species: Text,
+  second: Second,
+  spot: Spot,
+  is_confirmed: Bool = false,
+}
+
+pub fn Call.is_first(self) -> Bool { @bird == @id }
+
+// Two birds that sang at once. It names a call of each, since a call keeps its id through merges.
+pub data Overlap { one: Int, other: Int }
+
+pub type Count {
+  pub readonly calls: Map<Int, Call> = Map(),
+  pub readonly overlaps: List<Overlap> = [],
+  next_id: Int = 0,
+}
+  claim every id, call in @calls { call.id == id and id < @next_id }
+  // Every call belongs to one bird of its own species, whose first call is no later than it.
+  claim every _, call in @calls {
+    @calls.get(call.bird) is some(first)
+      and first.is_first()
+      and first.species == call.species
+      and first.second <= call.second
+  }
+  // Two birds that were heard at the same moment are never one bird.
+  claim every overlap in @overlaps {
+    @calls.get(overlap.one) is some(one)
+      and @calls.get(overlap.other) is some(other)
+      and one.bird != other.bird
+  }
+
+pub Count is Json
+
+pub fn Count.new() -> Count { Count {} }
+
+pub fn Count.bird_of(self, call: Int) -> Int? { @calls.get(call)?.bird }
+
+pub fn Count.has_bird(self, bird: Int) -> Bool { @bird_of(bird) == bird }
+
+pub fn Count.sang_at_once(self, a: Int, b: Int) -> Bool {
+  @overlaps.any(overlap => {
+    (one, other) = (@bird_of(overlap.one), @bird_of(overlap.other))
+    (one == a and other == b) or (one == b and other == a)
+  })
+}
+
+// Records a call as a new bird, and returns its id. A repeat is then merged into its bird.
+pub fn Count.hear(edit self, species: Str, second: Second, spot: Spot) -> ignorable Int {
+  claim not (old @calls).has(result)
+  claim @calls.get(result) == Call { id: result, bird: result, species, second, spot }
+  claim every id, call in old @calls { @calls.get(id) == call }
+  claim @calls.size == old @calls.size + 1 and @overlaps == old @overlaps
+
+  id = @next_id
+  @next_id += 1
+  @calls[id] = Call { id, bird: id, species, second, spot }
+  id
+}
+
+pub fn Count.mark_at_once(edit self, a: Int, b: Int) {
+  claim if a != b and @has_bird(a) and @has_bird(b) { @sang_at_once(a, b) }
+  claim every overlap in old @overlaps { @overlaps.has(overlap) }
+  claim identical(@calls, old @calls)
+
+  if a == b or not @has_bird(a) or not @has_bird(b) or @sang_at_once(a, b) { return }
+  @overlaps.push(Overlap { one: a, other: b })
+}
+
+pub fn Count.can_merge(self, a: Int, b: Int) -> Bool {
+  a != b
+    and @has_bird(a)
+    and @has_bird(b)
+    and @calls[a].species == @calls[b].species
+    and not @sang_at_once(a, b)
+}
+
+// Makes two birds one, which dates from the earlier of them. Returns false if they can't be one.
+pub fn Count.merge(edit self, a: Int, b: Int) -> ignorable Bool {
+  claim result == old @can_merge(a, b)
+  claim if result { @bird_of(a) == @bird_of(b) } else { identical(self, old self) }
+  claim @overlaps == old @overlaps and @calls.size == old @calls.size
+
+  // No call is lost or altered, and the other birds keep theirs.
+  claim if result {
+    every id, call in old @calls {
+      bird = if call.bird == a or call.bird == b { @calls[a].bird } else { call.bird }
+      @calls.get(id) == Call { ..call, bird }
+    }
+  }
+
+  if not @can_merge(a, b) { return false }
+  (earlier, later) = if (@calls[a].second, a) < (@calls[b].second, b) { (a, b) } else { (b, a) }
+  for _, edit call in @calls {
+    if call.bird == later { call.bird = earlier }
+  }
+
+  true
+}
+
+// The first call of each bird.
+pub fn Count.first_calls(self) -> List<Call> {
+  claim every _, call in @calls { result.count(first => first.id == call.bird) == 1 }
+  claim every first in result { first.is_first() and @calls.get(first.id) == first }
+
+  @calls.values().filter(call => call.is_first())
+}
+
+// How many birds were first heard in each period.
+pub fn Count.new_by_period(self) -> List<Size> {
+  claim result.size == period_count
+  claim every period in 0..period_count {
+    result[period] == @first_calls().count(call => period_of(call.second) == period)
+  }
+
+  // No bird is counted twice, and none is left out.
+  claim result.sum() == @first_calls().size
+
+  var totals: List<Size> = List.filled(period_count, 0)
+  for call in @first_calls() { totals[period_of(call.second)] += 1 }
+  totals
+}
