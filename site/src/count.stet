@@ -107,6 +107,63 @@ pub fn Count.merge(edit self, a: Int, b: Int) -> ignorable Bool {
   true
 }
 
+// Notes that the surveyor takes this bird to be a new one.
+pub fn Count.confirm(edit self, bird: Int) {
+  if edit @calls.get(bird) is some(call) { call.is_confirmed = true }
+}
+
+// A first call stays with its bird, and so does one that shows that it sang over another.
+pub fn Count.can_detach(self, id: Int) -> Bool {
+  @calls.has(id)
+    and not @has_bird(id)
+    and @overlaps.all(overlap => overlap.one != id and overlap.other != id)
+}
+
+// Makes a repeat call into a bird of its own.
+pub fn Count.split(edit self, id: Int) {
+  claim if old @can_detach(id) { @has_bird(id) } else { identical(self, old self) }
+  claim every other, call in old @calls { other == id or @calls.get(other) == call }
+  claim @overlaps == old @overlaps
+
+  if @can_detach(id) {
+    @calls[id] = Call { ..@calls[id], bird: id, is_confirmed: true }
+  }
+}
+
+pub fn Count.remove_call(edit self, id: Int) {
+  claim every other, call in old @calls { other == id or @calls.get(other) == call }
+  claim @overlaps == old @overlaps
+
+  if @can_detach(id) { @calls.retain((other, _) => other != id) }
+}
+
+pub fn Count.remove_bird(edit self, bird: Int) {
+  claim every id, call in old @calls {
+    if call.bird == bird { not @calls.has(id) } else { @calls.get(id) == call }
+  }
+
+  // The marks between other birds stay.
+  claim every overlap in old @overlaps {
+    if @calls.has(overlap.one) and @calls.has(overlap.other) { @overlaps.has(overlap) }
+  }
+
+  kept = @overlaps.filter(it => @bird_of(it.one) != bird and @bird_of(it.other) != bird)
+  @overlaps = kept
+  @calls.retain((_, call) => call.bird != bird)
+}
+
+pub fn Count.identify(edit self, bird: Int, species: Str) {
+  claim every id, call in old @calls {
+    @calls.get(id) == if call.bird == bird { Call { ..call, species } } else { call }
+  }
+
+  claim @overlaps == old @overlaps
+
+  for _, edit call in @calls {
+    if call.bird == bird { call.species = species }
+  }
+}
+
 // The first call of each bird.
 pub fn Count.first_calls(self) -> List<Call> {
   claim every _, call in @calls { result.count(first => first.id == call.bird) == 1 }

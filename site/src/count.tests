@@ -54,3 +54,64 @@ test "a saved count that merges an overlapping pair isn't read" {
   expect json.try_decode<Count>(saved) == count
   expect json.try_decode<Count>(saved.replace(`"bird":1`, `"bird":0`)) is none
 }
+
+test "a call that's split off counts as a new bird in its own period" {
+  var count = wrens([10, 400])
+  count.merge(0, 1)
+  count.split(1)
+  expect count.new_by_period() == [1, 0, 0, 1, 0]
+}
+
+test "the call that overlapped with another bird can't be split off or removed" {
+  var count = wrens([10, 200, 201])
+  count.mark_at_once(1, 2)
+  count.merge(0, 1)
+  before = copy count
+  count.split(1)
+  count.remove_call(1)
+  expect count == before
+}
+
+test "removing a bird takes its calls and its marks, and no others" {
+  var count = wrens([10, 20, 30, 40])
+  count.mark_at_once(0, 1)
+  count.mark_at_once(1, 2)
+  count.merge(0, 3)
+  count.remove_bird(0)
+  expect count.calls.keys() == [1, 2] and count.overlaps == [Overlap { one: 1, other: 2 }]
+}
+
+type Pick = Int where 0 <= it < 6
+type Step = merge(Pick, Pick) | mark(Pick, Pick)
+
+// The model gives each call the number of a group, and looks for each group's earliest call.
+test "merges and marks agree with a plain model" (seconds: [Second; 6], steps: List<Step>) {
+  var count = wrens(seconds)
+  var groups: List<Int> = [0, 1, 2, 3, 4, 5]
+  var marks = List<(Pick, Pick)>()
+  for step in steps {
+    match step {
+      :mark(a, b) => {
+        count.mark_at_once(count.calls[a].bird, count.calls[b].bird)
+        if groups[a] != groups[b] { marks.push((a, b)) }
+      }
+      :merge(a, b) => {
+        count.merge(count.calls[a].bird, count.calls[b].bird)
+        joined = groups.map(group => if group == groups[b] { groups[a] } else { group })
+        if marks.all(((one, other)) => joined[one] != joined[other]) { groups = joined }
+      }
+    }
+  }
+
+  var expected: List<Size> = [0, 0, 0, 0, 0]
+  for group in Set.of(groups) {
+    var earliest = 599
+    for call, second in seconds {
+      if groups[call] == group { earliest = min(earliest, second) }
+    }
+
+    expected[earliest / 120] += 1
+  }
+
+  expect count.new_by_period() == expected
+}
