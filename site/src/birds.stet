@@ -1,0 +1,62 @@
+// A count as people read it: a list of birds, and the questions that are still open about them.
+import ./count { Call, Count }
+import ./periods { Period, period_of }
+
+// `number` is the bird's place in the order of first detection, from 1. `calls` has them all, in
+// order, and `sang_with` has the numbers of the birds that it was heard at once with.
+pub data Bird { key id: Int, number: Int, first: Call, calls: List<Call>, sang_with: List<Int> }
+
+pub fn Bird.period(self) -> Period { period_of(@first.second) }
+
+// The shortest distance between a call of each.
+pub fn Bird.meters_to(self, other: Bird) -> Int {
+  gaps = @calls.flat_map(ours => other.calls.map(theirs => ours.spot.meters_to(theirs.spot)))
+  gaps.min() else panic("a bird has at least one call")
+}
+
+fn Bird.is_near(self, other: Bird) -> Bool {
+  @calls.any(ours => other.calls.any(theirs => ours.spot.is_near(theirs.spot)))
+}
+
+pub fn birds_in(count: Count) -> List<Bird> {
+  firsts = count.first_calls().sorted_by(call => (call.second, call.id))
+  calls = count.calls.values().sorted_by(call => (call.second, call.id))
+  var birds = List<Bird>()
+  for index, first in firsts {
+    birds.push(Bird {
+      id: first.id,
+      number: index + 1,
+      first,
+      calls: calls.filter(call => call.bird == first.id),
+      sang_with: numbers_heard_with(count, first, firsts),
+    })
+  }
+
+  birds
+}
+
+fn numbers_heard_with(count: Count, bird: Call, firsts: [Call]) -> List<Int> {
+  var numbers = List<Int>()
+  for index, other in firsts {
+    if count.sang_at_once(bird.id, other.id) { numbers.push(index + 1) }
+  }
+
+  numbers
+}
+
+// Is `bird` really one of the `candidates`? They're in order of nearness.
+pub data Question { bird: Bird, candidates: List<Bird> }
+
+// The newest comes first, since that call is the freshest in the surveyor's mind.
+pub fn open_questions(count: Count) -> List<Question> {
+  birds = birds_in(count)
+  var questions = List<Question>()
+  for index, bird in reverse birds {
+    if bird.first.is_confirmed { continue }
+    nearby = birds[..index].filter(it => count.can_merge(bird.id, it.id) and bird.is_near(it))
+    if nearby.is_empty() { continue }
+    questions.push(Question { bird, candidates: nearby.sorted_by(it => bird.meters_to(it)) })
+  }
+
+  questions
+}
