@@ -1,0 +1,60 @@
+// The ten-minute timer. It goes by the time of day and not by ticks, so that it stays right through
+// a reload or a locked screen.
+import json { Json }
+import ./periods { Second, count_seconds }
+
+// A hidden tab's timers may run only once a minute. If the page notices the end any later than
+// this, it was closed or asleep, and can't tell whether anyone was still listening.
+const grace = 90s
+const count_length = 1s * count_seconds
+
+pub type Elapsed = Int where 0 <= it <= count_seconds
+
+// `zero` is when the count would have begun if it had never been paused.
+pub type Timer = ready | running(zero: Moment) | paused(Second) | ended(Elapsed)
+pub Timer is Json
+
+// A count has `lapsed` if its time ran out while the page was away.
+pub type Phase = ready | listening | paused | lapsed | ended
+
+pub fn Timer.elapsed(self, now: Moment) -> Elapsed {
+  match self {
+    :ready => 0
+    :running(zero) => ((now - zero).ms() / 1000).clamp(0, count_seconds)
+    :paused(second) => second
+    :ended(seconds) => seconds
+  }
+}
+
+pub fn Timer.phase(self, now: Moment) -> Phase {
+  match self {
+    :ready => :ready
+    :running(_) => if @elapsed(now) < count_seconds { :listening } else { :lapsed }
+    :paused(_) => :paused
+    :ended(_) => :ended
+  }
+}
+
+// The time to give a call that's heard now, or none if calls aren't being counted.
+pub fn Timer.second(self, now: Moment) -> Second? {
+  claim (result is not none) == (@phase(now) == :listening)
+
+  if self is :running(_) { Second.of(@elapsed(now)) } else { none }
+}
+
+pub fn Timer.is_complete(self) -> Bool { self == :ended(count_seconds) }
+
+pub fn Timer.has_just_run_out(self, now: Moment) -> Bool {
+  self is :running(zero) and count_length <= now - zero <= count_length + grace
+}
+
+// Starts the count, or resumes it.
+pub fn Timer.run(edit self, now: Moment) {
+  if self is :ready | :paused(_) { self = :running(now - 1s * @elapsed(now)) }
+}
+
+pub fn Timer.pause(edit self, now: Moment) {
+  if @second(now) is some(second) { self = :paused(second) }
+}
+
+pub fn Timer.end(edit self, now: Moment) { self = :ended(@elapsed(now)) }

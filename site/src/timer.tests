@@ -1,0 +1,40 @@
+test "time spent paused isn't counted" {
+  dawn = Clock.now()
+  var timer = Timer.ready
+  expect timer.second(dawn) is none
+
+  timer.run(dawn)
+  timer.pause(dawn + 70s)
+  expect timer.second(dawn + 80s) is none and timer.elapsed(dawn + 1h) == 70
+
+  timer.run(dawn + 1h)
+  timer.run(dawn + 1h + 2s)
+  expect timer.second(dawn + 1h + 5s) == 75
+}
+
+test "the last call is at 9:59" {
+  dawn = Clock.now()
+  timer = Timer.running(dawn)
+  expect timer.second(dawn + 599_999ms) == 599 and not timer.has_just_run_out(dawn + 599_999ms)
+  expect timer.second(dawn + 10m) is none and timer.has_just_run_out(dawn + 10m)
+}
+
+test "a count that ran out long ago isn't taken to be complete" {
+  dawn = Clock.now()
+  timer = Timer.running(dawn)
+  expect timer.phase(dawn + 12m) == :lapsed
+  expect not timer.has_just_run_out(dawn + 12m) and not timer.is_complete()
+}
+
+test "a count that ends early is incomplete, and can't be run again" {
+  dawn = Clock.now()
+  var timer = Timer.running(dawn)
+  timer.end(dawn + 599s)
+  timer.run(dawn + 1h)
+  expect timer == :ended(599) and not timer.is_complete()
+}
+
+test "a clock that's set back gives no negative time" {
+  dawn = Clock.now()
+  expect Timer.running(dawn).second(dawn - 1h) == 0
+}
