@@ -1,0 +1,66 @@
+// One stop of a survey: ten minutes at one point.
+import json { Json }
+import ./count { Count }
+import ./periods { Second }
+import ./removal { Verdict }
+import ./species
+import ./spot { Bearing }
+import ./timer { Timer }
+
+// Migrating raptors cross Costa Rica by the hundred thousand, and no flock is larger.
+pub type FlockSize = Int where 1 <= it <= 1_000_000, "A flock has from 1 to 1,000,000 birds."
+
+// Birds that passed overhead, toward `heading`, without using the forest round the point.
+pub data Flyover { species: Text, second: Second, heading: Bearing, size: FlockSize = 1 }
+
+// All that was noticed at a stop. Flyovers are kept out of the count, so they can't reach its
+// totals.
+pub data Sightings { count: Count = Count(), flyovers: List<Flyover> = [] }
+
+pub fn Sightings.birds_overhead(self) -> Int { @flyovers.sum(flyover => flyover.size) }
+
+pub fn Sightings.has_species(self, name: Str) -> Bool {
+  @count.calls.any((_, call) => call.species == name) or @flyovers.any(it => it.species == name)
+}
+
+// `species` are those that the surveyor has at hand to pick from. `began` is when the count began,
+// or until then when the stop was made.
+pub data Stop {
+  name: Text,
+  began: Moment,
+  species: List<Text>,
+  timer: Timer = :ready,
+  sightings: Sightings = Sightings {},
+  notes: Text = "",
+}
+
+pub Stop is Json
+
+pub fn Stop.verdict(self) -> Verdict {
+  spec new = @sightings.count.new_by_period()
+  claim if result is :estimated(_) { @timer == :ended(600) and new[4] < new[0] }
+
+  removal.judge(@sightings.count.new_by_period(), @timer.is_complete())
+}
+
+pub fn Stop.keep_at_hand(edit self, name: Str) {
+  if not @species.has(name) { @species.push(name) }
+}
+
+// The stop that follows `earlier`, which are oldest first.
+pub fn next_stop(earlier: [Stop], now: Moment) -> Stop {
+  var number = earlier.size + 1
+  while earlier.any(stop => stop.name == "Stop {number}") { number += 1 }
+  Stop { name: "Stop {number}", began: now, species: species_after(earlier) }
+}
+
+// The birds of the last stop are likely at the next, and common ones fill any room that's left.
+fn species_after(earlier: [Stop]) -> List<Text> {
+  last = earlier.last() else return species.common
+  var names = last.species.filter(name => last.sightings.has_species(name))
+  for name in last.species + species.common {
+    if names.size < species.common.size and not names.has(name) { names.push(name) }
+  }
+
+  names
+}

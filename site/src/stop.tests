@@ -1,0 +1,27 @@
+import ./example { example_stop }
+import ./spot { Spot }
+
+test "the example's flyovers are left out of its count and its estimate" {
+  var stop = example_stop()
+  expect stop.sightings.count.new_by_period() == [8, 4, 2, 1, 1]
+  expect stop.sightings.birds_overhead() == 8
+
+  verdict = stop.verdict()
+  stop.sightings.flyovers.push(Flyover { species: "Swift", second: 590, heading: 0, size: 50 })
+  expect verdict is :estimated(_) and stop.verdict() == verdict
+}
+
+test "a new stop's name is one that isn't in use" {
+  first = next_stop([], Clock.now())
+  second = next_stop([first], Clock.now())
+  expect first.name == "Stop 1" and second.name == "Stop 2"
+  expect next_stop([second], Clock.now()).name == "Stop 3"
+}
+
+test "a new stop begins with the species that were heard at the last" {
+  var first = next_stop([], Clock.now())
+  first.keep_at_hand("Snowcap")
+  first.keep_at_hand("Bay Wren")
+  first.sightings.count.hear("Bay Wren", 5, Spot { bearing: 0, meters: 10 })
+  expect next_stop([first], Clock.now()).species == ["Bay Wren"] + species.common[..6]
+}
