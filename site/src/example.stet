@@ -51,7 +51,7 @@ fn example_count() -> Count {
   add(edit count, trogon, [(109, 98, 44), (290, 108, 34)])
   add(edit count, trogon, [(548, 288, 82)])
   add(edit count, manakin, [(171, 325, 10), (230, 338, 18)])
-  add(edit count, manakin, [(331, 200, 9)])
+  add(edit count, manakin, [(331, 245, 7)])
   count
 }
 

@@ -47,6 +47,11 @@ pub fn Stop.keep_at_hand(edit self, name: Str) {
   if not @species.has(name) { @species.push(name) }
 }
 
+// A species' color at this stop. Steps of the golden angle keep those in use far apart.
+pub fn Stop.hue_of(self, name: Str) -> Int {
+  (85 + 137 * (@species.find_where(it => it == name) else 0)) % 360
+}
+
 // The stop that follows `earlier`, which are oldest first.
 pub fn next_stop(earlier: [Stop], now: Moment) -> Stop {
   var number = earlier.size + 1

@@ -1,0 +1,110 @@
+// The round map of a stop, which is both the pad that's tapped and the diagram in its results.
+import ./birds { Bird, birds_in }
+import ./plot { Point, half_width, point_of, radius_of, toward }
+import ./species
+import ./spot { Spot, compass_point, rim_meters }
+import ./stop { Flyover, Stop }
+
+pub view Diagram(stop: Stop, ...svg) {
+  live shown = birds_in(stop.sightings.count)
+  live labels = plot.place_labels(@shown.map(bird => point_of(bird.first.spot)))
+
+  <svg
+    class="diagram"
+    viewBox="{-half_width} {-half_width} {2.0 * half_width} {2.0 * half_width}"
+    ...
+  >
+    <Rings/>
+    <Compass/>
+    for i, flyover in stop.sightings.flyovers key i {
+      <FlyoverArrow flyover={flyover} hue={stop.hue_of(flyover.species)}/>
+    }
+    for bird in @shown {
+      <Repeats bird={bird} hue={stop.hue_of(bird.first.species)}/>
+    }
+    for bird in @shown {
+      for other in @shown if other.number > bird.number and bird.sang_with.has(other.number) {
+        <Line class="at-once" from={bird.first.spot} to={other.first.spot}/>
+      }
+    }
+    for i, bird in @shown {
+      <Marker bird={bird} label={@labels[i]} style.--hue={stop.hue_of(bird.first.species)}/>
+    }
+  </svg>
+}
+
+view Rings() {
+  <circle class="ground" r={radius_of(rim_meters)}/>
+  for meters in [100, 50, 25, 10] {
+    <circle class="ring" r={radius_of(meters)}/>
+    <text class="ring-label" y={radius_of(meters) - 8.0}>"{meters} m"</text>
+  }
+  <path class="surveyor" d="M0 -7 L5 6 L0 3 L-5 6 Z"/>
+}
+
+view Compass() {
+  rim = radius_of(rim_meters)
+
+  for bearing in 0..360 by 5 {
+    is_named = bearing % 45 == 0
+    inner = toward(bearing, if is_named { 14.0 } else { rim - 4.0 })
+    outer = toward(bearing, rim)
+    <line class="tick" class.spoke={is_named} x1={inner.x} y1={inner.y} x2={outer.x} y2={outer.y}/>
+    if is_named {
+      at = toward(bearing, rim + 13.0)
+      <text class="compass" class.cardinal={bearing % 90 == 0} x={at.x} y={at.y}>
+        {compass_point(bearing)}
+      </text>
+    }
+  }
+}
+
+view Marker(bird: Bird, label: Point?, ...g) {
+  at = point_of(bird.first.spot)
+  <g class="marker tinted" ...>
+    <circle class="body" cx={at.x} cy={at.y} r="10.5"/>
+    <text class="bird-number" x={at.x} y={at.y}>"{bird.number}"</text>
+    if label is some(place) {
+      <text class="code" x={place.x} y={place.y}>{species.code(bird.first.species)}</text>
+    }
+  </g>
+}
+
+view Repeats(bird: Bird, hue: Int) {
+  <g class="tinted" style.--hue={hue}>
+    for i in 1..bird.calls.size {
+      at = point_of(bird.calls[i].spot)
+      <Line class="trail" from={bird.calls[i - 1].spot} to={bird.calls[i].spot}/>
+      <circle class="repeat" cx={at.x} cy={at.y} r="3.2"/>
+    }
+  </g>
+}
+
+view Line(from: Spot, to: Spot, ...line) {
+  (start, end) = (point_of(from), point_of(to))
+  <line x1={start.x} y1={start.y} x2={end.x} y2={end.y} .../>
+}
+
+view FlyoverArrow(flyover: Flyover, hue: Int) {
+  <path
+    class="flyover tinted"
+    style.--hue={hue}
+    transform="rotate({flyover.heading})"
+    d="M-8 -186 L0 -194 L8 -186 M-8 -179 L0 -187 L8 -179"
+  />
+}
+
+pub view Legend() {
+  <ul class="legend" aria-label="Key to the diagram">
+    <Key label="First heard"><circle class="body" r="6"/></Key>
+    <Key label="Called again">
+      <path class="trail" d="M-11 0 H5"/><circle class="repeat" cx="7" r="3.2"/>
+    </Key>
+    <Key label="Sang at once"><path class="at-once" d="M-11 0 H12"/></Key>
+    <Key label="Flew over"><path class="flyover" d="M-6 -5 L-1 0 L-6 5 M0 -5 L5 0 L0 5"/></Key>
+  </ul>
+}
+
+view Key(label: Str, children: view()) {
+  <li><svg class="tinted" viewBox="-12 -8 24 16" aria-hidden="true">children()</svg>{label}</li>
+}
