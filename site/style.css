@@ -35,6 +35,10 @@ h2 { font-size: 1.35rem }
     linear-gradient(#0c1730, #1a2946 55%, #34344f);
 }
 
+button.sun { border-color: transparent; background: var(--sun); color: #2b1d02; font-weight: 600 }
+button.sun svg { color: inherit }
+button.sun:hover { filter: brightness(1.07) }
+
 @media print {
   .sky { background: none }
 }

@@ -1,11 +1,16 @@
-import ./diagram { Diagram, Legend }
-import ./example { example_stop }
+import widgets/dialog
+import ./home { Home }
+import ./stop_screen { StopScreen }
+import ./survey
+
+// A morning's fieldwork can't be done again, so no stop is deleted without asking.
+claim before survey.remove_stop(_) { dialog.confirm returned true }
 
 view Page() {
-  <main class="flow narrow">
-    <figure class="sky dark">
-      <Diagram stop={example_stop()} role="img" aria-label="An example stop"/>
-      <Legend/>
-    </figure>
-  </main>
+  if survey.open is some(stop) {
+    <StopScreen key={survey.open_id} stop={stop}/>
+  } else if not survey.is_loading {
+    <Home/>
+  }
+  <dialog.ConfirmDialog/>
 }

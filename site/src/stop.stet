@@ -19,6 +19,11 @@ pub data Sightings { count: Count = Count(), flyovers: List<Flyover> = [] }
 
 pub fn Sightings.birds_overhead(self) -> Int { @flyovers.sum(flyover => flyover.size) }
 
+pub fn Sightings.last_second(self) -> Second {
+  seconds = @count.calls.map((_, call) => call.second) + @flyovers.map(flyover => flyover.second)
+  seconds.max() else 0
+}
+
 pub fn Sightings.has_species(self, name: Str) -> Bool {
   @count.calls.any((_, call) => call.species == name) or @flyovers.any(it => it.species == name)
 }

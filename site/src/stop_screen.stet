@@ -1,0 +1,43 @@
+// The screen of one stop.
+import icons { Icon }
+import ./stop { Stop }
+import ./survey
+import ./timer_bar { StartPrompt, TimerBar }
+import ./diagram { Diagram }
+
+pub view StopScreen(stop: Stop) {
+  <title>"{stop.name} · Dawn Bird Point Count"</title>
+  <main class="stop-screen">
+    <header>
+      <a class="button ghost icon" href="?" aria-label="All stops">
+        <Icon name={icons.arrow_left}/>
+      </a>
+      <h1>{stop.name}</h1>
+      if stop.timer is :ended(_) {
+        <button class="primary" on.click={survey.add_stop()}>"New stop"</button>
+      } else {
+        <TimerBar timer={stop.timer}/>
+      }
+    </header>
+    match stop.timer.phase(survey.now) {
+      :lapsed => <Lapsed/>
+      else => <figure class="sky dark">
+        <Diagram stop={stop} role="img" aria-label="Diagram"/>
+        if stop.timer is :ready | :paused(_) { <StartPrompt timer={stop.timer}/> }
+      </figure>
+    }
+  </main>
+}
+
+view Lapsed() {
+  <section class="card stack lapsed">
+    <h2>"Did you listen for all ten minutes?"</h2>
+    <p>
+      "The time ran out while this page was closed or asleep. Minutes that nobody listened to would look quiet, and make the estimate of missed birds too low."
+    </p>
+    <div class="row">
+      <button on.click={survey.settle_lapse(true)}>"Yes, to the end"</button>
+      <button on.click={survey.settle_lapse(false)}>"No, I stopped early"</button>
+    </div>
+  </section>
+}

@@ -1,0 +1,83 @@
+// The survey's stops, which are saved in the browser, and the one that's open.
+import page
+import router
+import storage
+import ./example { example_stop }
+import ./periods { count_seconds }
+import ./stop { Stop, next_stop }
+
+pub const example_id = "example"
+
+live saved = storage.records<Stop>("stops")
+
+// The example can be changed like any stop, but it's never saved.
+var sample = example_stop()
+
+pub var now = Clock.now()
+
+pub data Entry { key id: Text, stop: Stop }
+
+// Oldest first.
+pub live entries = @saved.all.map((id, stop) => Entry { id, stop }).sorted_by(it => it.stop.began)
+pub live stops = @entries.map(entry => entry.stop)
+pub live is_loading = @saved.is_loading
+pub live unreadable_count = @saved.unreadable.size
+
+pub live open_id = router.query("stop")
+
+pub live open: Stop? = match @open_id {
+  some(id) => if id == example_id { @sample } else { @saved.all.get(id) }
+  none => none
+}
+
+task keep_time {
+  run while @saved.all.any((_, stop) => stop.timer is :running(_))
+
+  loop {
+    @now = Clock.now()
+    for entry in @entries.filter(it => it.stop.timer.has_just_run_out(@now)) {
+      @saved.change(entry.id, stop => stop.timer.end(Clock.now()))
+    }
+
+    await sleep(250ms)
+  }
+}
+
+pub fn change(make_change: fn(edit Stop)) {
+  id = @open_id else return
+  if id == example_id { make_change(edit @sample) } else { @saved.change(id, make_change) }
+}
+
+pub fn add_stop() {
+  id = page.uuid()
+  @saved.set(id, next_stop(@stops, Clock.now()))
+  router.push("?stop={id}")
+}
+
+pub fn remove_stop(id: Str) { @saved.remove(id) }
+
+// Starts or resumes the open stop. Nobody can listen at two points at once, so any other is paused.
+pub fn run() {
+  moment = Clock.now()
+  @now = moment
+  for entry in @entries.filter(it => it.id != @open_id and it.stop.timer is :running(_)) {
+    @saved.change(entry.id, stop => stop.timer.pause(moment))
+  }
+
+  change(stop => {
+    if stop.timer == :ready { stop.began = moment }
+    stop.timer.run(moment)
+  })
+}
+
+pub fn pause() { change(stop => stop.timer.pause(Clock.now())) }
+
+pub fn end_early() { change(stop => stop.timer.end(Clock.now())) }
+
+// Ends a count that has lapsed. If the surveyor gave up on it, it ends at her last record.
+pub fn settle_lapse(did_listen_to_end: Bool) {
+  change(stop => {
+    stop.timer =
+      :ended(if did_listen_to_end { count_seconds } else { stop.sightings.last_second() })
+  })
+}

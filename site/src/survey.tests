@@ -1,0 +1,76 @@
+import json
+import test_tabs { css, open_tab, role, wait }
+import ./helpers { start_count, time_shown }
+
+with test_tabs
+
+test "the timer waits through a pause, runs through a reload, and ends after ten minutes" {
+  tab = start_count()
+  wait(65.5s)
+  expect time_shown(tab) == "1:05 of 10:00"
+  tab.click("Pause")
+  wait(20m)
+  tab.click("Resume")
+  tab.reload()
+  wait(534.5s)
+  expect time_shown(tab) == "9:59 of 10:00"
+  wait(1s)
+  expect time_shown(tab) == "" and tab.is_visible("New stop")
+}
+
+test "ending early asks first" {
+  tab = start_count()
+  tab.click("End")
+  tab.click("Keep counting")
+  wait(5.5s)
+  tab.click("End")
+  tab.click("End early")
+  tab.click("All stops")
+  expect tab.texts(css(".stop .badge")) == ["Ended at 0:05"]
+}
+
+test "starting a second stop pauses the first" {
+  tab = start_count()
+  wait(3.5s)
+  tab.click("All stops")
+  tab.click("New stop")
+  tab.click("Start the count")
+  wait(9.5s)
+  tab.click("All stops")
+  expect tab.texts(css(".stop a")) == ["Stop 2", "Stop 1"]
+  expect tab.texts(css(".stop .badge")) == ["Counting, 0:09", "Paused at 0:03"]
+}
+
+test "a count that ran out while the page was closed asks whether it was finished" {
+  (answer, badges) = each(("Yes, to the end", 0), ("No, I stopped early", 1))
+  first = start_count()
+  address = first.address()
+  wait(1s)
+  first.close()
+  wait(1h)
+  tab = open_tab(address)
+  tab.click(answer)
+  tab.click("All stops")
+  expect tab.count(css(".stop .badge", text: "Ended at 0:00")) == badges
+}
+
+test "a stop is deleted only after a yes, and its link then says so" {
+  tab = start_count()
+  address = tab.address()
+  tab.click("All stops")
+  tab.click("Delete Stop 1")
+  tab.click("Cancel")
+  expect tab.count(css(".stop")) == 1
+  tab.click("Delete Stop 1")
+  tab.click(role(:button, "Delete"))
+  tab.visit(address)
+  expect tab.count(css(".stop")) == 0 and tab.is_visible("That stop isn't saved in this browser.")
+}
+
+test "a damaged stop is reported, and the others still open" {
+  tab = open_tab("/")
+  tab.store_file("stops/bad", "nonsense".bytes)
+  tab.store_file("stops/good", json.encode(example_stop()).bytes)
+  tab.reload()
+  expect tab.is_visible("1 saved stop couldn't be read.") and tab.is_visible("16 birds")
+}
