@@ -20,6 +20,24 @@ h2 { font-size: 1.35rem }
   --on-tint: #10201b;
 }
 
+/* A bird's number, as its marker has it. */
+.dot {
+  display: inline-grid;
+  flex: none;
+  place-items: center;
+  width: var(--dot-size, 1.7rem);
+  height: var(--dot-size, 1.7rem);
+  min-height: 0;
+  padding: 0;
+  border: 0;
+  border-radius: 50%;
+  background: var(--tint);
+  color: var(--on-tint);
+  font-size: 0.85rem;
+  font-weight: 700;
+  print-color-adjust: exact;
+}
+
 /* The diagram always sits on a sky at first light, which spares eyes that are used to the dark. */
 .sky {
   --ground: light-dark(#fff, #081c19);

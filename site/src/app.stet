@@ -1,4 +1,5 @@
 import widgets/dialog
+import widgets/toasts
 import ./home { Home }
 import ./stop_screen { StopScreen }
 import ./survey
@@ -13,4 +14,5 @@ view Page() {
     <Home/>
   }
   <dialog.ConfirmDialog/>
+  <toasts.ToastList/>
 }

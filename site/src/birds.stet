@@ -8,6 +8,8 @@ pub data Bird { key id: Int, number: Int, first: Call, calls: List<Call>, sang_w
 
 pub fn Bird.period(self) -> Period { period_of(@first.second) }
 
+pub fn Bird.last_call(self) -> Call { @calls[@calls.size - 1] }
+
 // The shortest distance between a call of each.
 pub fn Bird.meters_to(self, other: Bird) -> Int {
   gaps = @calls.flat_map(ours => other.calls.map(theirs => ours.spot.meters_to(theirs.spot)))

@@ -26,6 +26,16 @@ text { text-anchor: middle; dominant-baseline: central }
 .at-once { stroke: var(--foreground); stroke-width: 2; stroke-dasharray: 0.1 4.5; stroke-linecap: round }
 .flyover { fill: none; stroke: var(--tint-line); stroke-width: 2.4; stroke-linecap: round; stroke-linejoin: round }
 
+.ripple { fill: var(--tint); opacity: 0; transform-box: fill-box; transform-origin: center }
+
+@media (prefers-reduced-motion: no-preference) {
+  .ripple { animation: ripple 1.1s ease-out }
+}
+
+@keyframes ripple {
+  from { opacity: 0.8; transform: scale(0.15) }
+}
+
 .legend {
   display: flex;
   flex-wrap: wrap;

@@ -1,11 +1,13 @@
 // The round map of a stop, which is both the pad that's tapped and the diagram in its results.
 import ./birds { Bird, birds_in }
+import ./count { Call }
 import ./plot { Point, half_width, point_of, radius_of, toward }
 import ./species
 import ./spot { Spot, compass_point, rim_meters }
 import ./stop { Flyover, Stop }
 
-pub view Diagram(stop: Stop, ...svg) {
+// The calls in `sounding` send out ripples, and `children` are drawn under the birds.
+pub view Diagram(stop: Stop, sounding: [Call] = [], children: view(), ...svg) {
   live shown = birds_in(stop.sightings.count)
   live labels = plot.place_labels(@shown.map(bird => point_of(bird.first.spot)))
 
@@ -16,6 +18,17 @@ pub view Diagram(stop: Stop, ...svg) {
   >
     <Rings/>
     <Compass/>
+    children()
+    for call in sounding key call.id {
+      at = point_of(call.spot)
+      <circle
+        class="ripple tinted"
+        style.--hue={stop.hue_of(call.species)}
+        cx={at.x}
+        cy={at.y}
+        r="36"
+      />
+    }
     for i, flyover in stop.sightings.flyovers key i {
       <FlyoverArrow flyover={flyover} hue={stop.hue_of(flyover.species)}/>
     }

@@ -1,4 +1,7 @@
-import test_tabs { BrowserTab, open_tab, role }
+import test_tabs { BrowserTab, css, open_tab, role }
+
+pub const wren = "White-breasted Wood-Wren"
+pub const toucan = "Keel-billed Toucan"
 
 // Opens the page, makes a stop and starts its count.
 pub fn start_count() -> BrowserTab {
@@ -9,3 +12,20 @@ pub fn start_count() -> BrowserTab {
 }
 
 pub fn time_shown(tab: BrowserTab) -> Text { tab.texts(role(:timer)).join("") }
+
+// Taps a point of the pad, where x runs east and y runs south. The rings for 25 m and 100 m are 90
+// and 180 from the center.
+pub fn tap_pad(tab: BrowserTab, x: F64, y: F64) {
+  tab.point_at("Tap pad", x, y)
+  tab.pointer_down()
+  tab.pointer_up()
+}
+
+pub fn hear(tab: BrowserTab, species: Str, x: F64, y: F64) {
+  tab.click(role(:button, species))
+  tap_pad(tab, x, y)
+}
+
+pub fn latest(tab: BrowserTab) -> Text { tab.texts(css(".latest")).join("") }
+
+pub fn birds_drawn(tab: BrowserTab) -> Int { tab.count(css(".diagram .marker")) }

@@ -1,9 +1,9 @@
 // The screen of one stop.
 import icons { Icon }
+import ./counting { Counting }
 import ./stop { Stop }
 import ./survey
-import ./timer_bar { StartPrompt, TimerBar }
-import ./diagram { Diagram }
+import ./timer_bar { TimerBar }
 
 pub view StopScreen(stop: Stop) {
   <title>"{stop.name} · Dawn Bird Point Count"</title>
@@ -21,10 +21,7 @@ pub view StopScreen(stop: Stop) {
     </header>
     match stop.timer.phase(survey.now) {
       :lapsed => <Lapsed/>
-      else => <figure class="sky dark">
-        <Diagram stop={stop} role="img" aria-label="Diagram"/>
-        if stop.timer is :ready | :paused(_) { <StartPrompt timer={stop.timer}/> }
-      </figure>
+      else => <Counting stop={stop}/>
     }
   </main>
 }

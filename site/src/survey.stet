@@ -2,16 +2,22 @@
 import page
 import router
 import storage
+import extra/undo
 import ./example { example_stop }
 import ./periods { count_seconds }
-import ./stop { Stop, next_stop }
+import ./stop { Sightings, Stop, next_stop }
 
 pub const example_id = "example"
 
-live saved = storage.records<Stop>("stops")
+live saved = storage.records<Stop>("stops", on.outside_change: @history.clear())
 
 // The example can be changed like any stop, but it's never saved.
 var sample = example_stop()
+
+// Undo is for this tab's changes to the open stop.
+var history = undo.History<Sightings>.new()
+pub live can_undo = @history.can_undo()
+pub live can_redo = @history.can_redo()
 
 pub var now = Clock.now()
 
@@ -30,6 +36,12 @@ pub live open: Stop? = match @open_id {
   none => none
 }
 
+task forget_history {
+  restart on @open_id
+
+  @history.clear()
+}
+
 task keep_time {
   run while @saved.all.any((_, stop) => stop.timer is :running(_))
 
@@ -46,6 +58,23 @@ task keep_time {
 pub fn change(make_change: fn(edit Stop)) {
   id = @open_id else return
   if id == example_id { make_change(edit @sample) } else { @saved.change(id, make_change) }
+}
+
+// Changes what's been noticed at the open stop, as one step that can be undone.
+pub fn revise(make_change: fn(edit Sightings)) {
+  var sightings = copy (@open else return).sightings
+  @history.change(edit sightings, make_change)
+  change(stop => stop.sightings = copy sightings)
+}
+
+pub fn step_back() {
+  var sightings = copy (@open else return).sightings
+  if @history.undo(edit sightings) { change(stop => stop.sightings = copy sightings) }
+}
+
+pub fn step_forward() {
+  var sightings = copy (@open else return).sightings
+  if @history.redo(edit sightings) { change(stop => stop.sightings = copy sightings) }
 }
 
 pub fn add_stop() {

@@ -1,0 +1,21 @@
+.picker { display: grid; grid-template-columns: repeat(4, minmax(0, 1fr)); gap: 0.35rem }
+
+.species {
+  display: grid;
+  grid-template-columns: minmax(0, 1fr);
+  align-content: start;
+  gap: 0.1rem;
+  padding: 0.45em 0.5em;
+  border: 1px solid color-mix(in oklab, var(--tint) 45%, transparent);
+  border-radius: 10px;
+  background: color-mix(in oklab, var(--tint) 14%, var(--card));
+  font-size: clamp(0.64rem, 1vw, 0.78rem);
+  line-height: 1.15;
+  text-align: start;
+  touch-action: manipulation;
+}
+.species strong { color: var(--tint-line); font-size: 1.3em; letter-spacing: 0.03em }
+.species span { height: 2.3em; overflow: hidden }
+
+.species[aria-pressed="true"] { background: var(--tint); color: var(--on-tint); box-shadow: 0 0 0 2px var(--foreground) }
+.species[aria-pressed="true"] strong { color: inherit }
