@@ -62,3 +62,10 @@ pub fn open_questions(count: Count) -> List<Question> {
 
   questions
 }
+
+// The ids of the birds that the first open question is about.
+pub fn in_question(count: Count) -> List<Int> {
+  questions = open_questions(count)
+  question = questions.first() else return []
+  [question.bird.id] + question.candidates.map(bird => bird.id)
+}

@@ -3,6 +3,7 @@ import widgets/toasts
 import ./birds { Bird, birds_in }
 import ./pad { Pad }
 import ./periods { clock_text }
+import ./question_card { QuestionCard }
 import ./species_picker { SpeciesPicker }
 import ./spot { Spot }
 import ./stop { Stop }
@@ -28,6 +29,7 @@ pub view Counting(stop: Stop) {
       <UndoButtons class="corner left"/>
     </div>
     <div class="stack">
+      <QuestionCard stop={stop}/>
       <p class="latest" role="status">{describe_latest(@heard)}</p>
       <Tally stop={stop} heard={@heard}/>
     </div>

@@ -11,6 +11,7 @@ text { text-anchor: middle; dominant-baseline: central }
 .cardinal { font-size: 14px; font-weight: 700; opacity: 1 }
 
 .body { fill: var(--tint); stroke: var(--ground); stroke-width: 1.5 }
+.halo { fill: none; stroke: var(--foreground); stroke-width: 2 }
 .bird-number { fill: var(--on-tint); font-size: 11.5px; font-weight: 700 }
 .code {
   fill: var(--tint-line);

@@ -6,8 +6,9 @@ import ./species
 import ./spot { Spot, compass_point, rim_meters }
 import ./stop { Flyover, Stop }
 
-// The calls in `sounding` send out ripples, and `children` are drawn under the birds.
-pub view Diagram(stop: Stop, sounding: [Call] = [], children: view(), ...svg) {
+// The calls in `sounding` send out ripples, and the birds whose ids are in `circled` stand out.
+// `children` are drawn under the birds.
+pub view Diagram(stop: Stop, sounding: [Call] = [], circled: [Int] = [], children: view(), ...svg) {
   live shown = birds_in(stop.sightings.count)
   live labels = plot.place_labels(@shown.map(bird => point_of(bird.first.spot)))
 
@@ -41,7 +42,12 @@ pub view Diagram(stop: Stop, sounding: [Call] = [], children: view(), ...svg) {
       }
     }
     for i, bird in @shown {
-      <Marker bird={bird} label={@labels[i]} style.--hue={stop.hue_of(bird.first.species)}/>
+      <Marker
+        bird={bird}
+        label={@labels[i]}
+        is_circled={circled.has(bird.id)}
+        style.--hue={stop.hue_of(bird.first.species)}
+      />
     }
   </svg>
 }
@@ -72,9 +78,10 @@ view Compass() {
   }
 }
 
-view Marker(bird: Bird, label: Point?, ...g) {
+view Marker(bird: Bird, label: Point?, is_circled: Bool, ...g) {
   at = point_of(bird.first.spot)
   <g class="marker tinted" ...>
+    if is_circled { <circle class="halo" cx={at.x} cy={at.y} r="13"/> }
     <circle class="body" cx={at.x} cy={at.y} r="10.5"/>
     <text class="bird-number" x={at.x} y={at.y}>"{bird.number}"</text>
     if label is some(place) {

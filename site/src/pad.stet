@@ -1,4 +1,5 @@
 // The diagram as something to tap.
+import ./birds
 import ./diagram { Diagram }
 import ./plot { Point, half_width }
 import ./spot { Spot }
@@ -13,6 +14,7 @@ pub view Pad(stop: Stop, on.tap: Spot) {
   <Diagram
     stop={stop}
     sounding={@just_heard}
+    circled={birds.in_question(stop.sightings.count)}
     class="pad"
     role="application"
     aria-label="Tap pad"
