@@ -1,6 +1,6 @@
 @import "stet/look";
 
-@palette { color: #1d6b52 }
+@palette { color: #1d6b52; gray: warm }
 
 :root {
   --radius: 12px;
@@ -10,7 +10,7 @@
   --hue: 85;
 }
 
-h1, h2 { font-weight: 600; letter-spacing: 0 }
+h1, h2 { font-family: var(--font-heading); font-weight: 600; letter-spacing: 0 }
 h2 { font-size: 1.35rem }
 
 /* An element with a --hue gets that species' colors. */
@@ -52,6 +52,8 @@ h2 { font-size: 1.35rem }
     radial-gradient(90% 60% at 100% 100%, #d9803f99, #a34a5540 55%, transparent),
     linear-gradient(#0c1730, #1a2946 55%, #34344f);
 }
+
+.sky :is(button, .button):not(.sun) { background: #ffffff24; color: inherit }
 
 button.sun { border-color: transparent; background: var(--sun); color: #2b1d02; font-weight: 600 }
 button.sun svg { color: inherit }

@@ -3,14 +3,15 @@ import ./birds { Bird, birds_in }
 import ./count { Call }
 import ./plot { Point, half_width, point_of, radius_of, toward }
 import ./species
-import ./spot { Spot, compass_point, rim_meters }
+import ./spot { compass_point, rim_meters }
 import ./stop { Flyover, Stop }
 
 // The calls in `sounding` send out ripples, and the birds whose ids are in `circled` stand out.
 // `children` are drawn under the birds.
 pub view Diagram(stop: Stop, sounding: [Call] = [], circled: [Int] = [], children: view(), ...svg) {
   live shown = birds_in(stop.sightings.count)
-  live labels = plot.place_labels(@shown.map(bird => point_of(bird.first.spot)))
+  live markers = plot.spread(@shown.map(bird => point_of(bird.first.spot)))
+  live labels = plot.place_labels(@markers)
 
   <svg
     class="diagram"
@@ -33,17 +34,18 @@ pub view Diagram(stop: Stop, sounding: [Call] = [], circled: [Int] = [], childre
     for i, flyover in stop.sightings.flyovers key i {
       <FlyoverArrow flyover={flyover} hue={stop.hue_of(flyover.species)}/>
     }
-    for bird in @shown {
-      <Repeats bird={bird} hue={stop.hue_of(bird.first.species)}/>
+    for i, bird in @shown {
+      <Repeats bird={bird} marker={@markers[i]} hue={stop.hue_of(bird.first.species)}/>
     }
-    for bird in @shown {
-      for other in @shown if other.number > bird.number and bird.sang_with.has(other.number) {
-        <Line class="at-once" from={bird.first.spot} to={other.first.spot}/>
+    for i, bird in @shown {
+      for j, other in @shown if j > i and bird.sang_with.has(other.number) {
+        <Line class="at-once" from={@markers[i]} to={@markers[j]}/>
       }
     }
     for i, bird in @shown {
       <Marker
         bird={bird}
+        at={@markers[i]}
         label={@labels[i]}
         is_circled={circled.has(bird.id)}
         style.--hue={stop.hue_of(bird.first.species)}
@@ -78,8 +80,7 @@ view Compass() {
   }
 }
 
-view Marker(bird: Bird, label: Point?, is_circled: Bool, ...g) {
-  at = point_of(bird.first.spot)
+view Marker(bird: Bird, at: Point, label: Point?, is_circled: Bool, ...g) {
   <g class="marker tinted" ...>
     if is_circled { <circle class="halo" cx={at.x} cy={at.y} r="13"/> }
     <circle class="body" cx={at.x} cy={at.y} r="10.5"/>
@@ -90,20 +91,21 @@ view Marker(bird: Bird, label: Point?, is_circled: Bool, ...g) {
   </g>
 }
 
-view Repeats(bird: Bird, hue: Int) {
+view Repeats(bird: Bird, marker: Point, hue: Int) {
   <g class="tinted" style.--hue={hue}>
     for i in 1..bird.calls.size {
       at = point_of(bird.calls[i].spot)
-      <Line class="trail" from={bird.calls[i - 1].spot} to={bird.calls[i].spot}/>
+      <Line
+        class="trail"
+        from={if i == 1 { marker } else { point_of(bird.calls[i - 1].spot) }}
+        to={at}
+      />
       <circle class="repeat" cx={at.x} cy={at.y} r="3.2"/>
     }
   </g>
 }
 
-view Line(from: Spot, to: Spot, ...line) {
-  (start, end) = (point_of(from), point_of(to))
-  <line x1={start.x} y1={start.y} x2={end.x} y2={end.y} .../>
-}
+view Line(from: Point, to: Point, ...line) {<line x1={from.x} y1={from.y} x2={to.x} y2={to.y} .../>}
 
 view FlyoverArrow(flyover: Flyover, hue: Int) {
   <path

@@ -32,7 +32,7 @@ view Welcome(is_first_visit: Bool) {
       <div class="stack">
         <h1>"Dawn Bird Point Count"</h1>
         <p>
-          "Stand still for ten minutes and tap what you hear. Find out how many birds made all those calls, and how many kept quiet."
+          "Stand still for ten minutes and tap what you hear. Find out how many birds made all those calls, and how many went unnoticed."
         </p>
         <div class="row">
           <button class="sun" on.click={survey.add_stop()}>

@@ -9,6 +9,10 @@ pub const plot_radius = 180.0
 
 pub data Point { x: F64, y: F64 }
 
+fn Point.plus(self, offset: Point) -> Point { Point { x: @x + offset.x, y: @y + offset.y } }
+
+fn Point.distance_to(self, other: Point) -> F64 { (@x - other.x).hypot(@y - other.y) }
+
 pub fn toward(bearing: Int, radius: F64) -> Point {
   angle = F64(bearing).to_radians()
   Point { x: (radius * angle.sin()).round_to(1), y: (-radius * angle.cos()).round_to(1) }
@@ -27,6 +31,27 @@ pub fn spot_at(point: Point) -> Spot? {
   Spot { bearing: degrees.floor_mod(360), meters: meters.round().to_int_clamped(0, rim_meters) }
 }
 
+const marker_spacing = 22.0
+
+// Moves each marker just clear of those before it, so that two birds in one tree both show.
+pub fn spread(markers: [Point]) -> List<Point> {
+  var placed = List<Point>()
+  for marker in markers { placed.push(free_point_near(marker, placed)) }
+  placed
+}
+
+fn free_point_near(wanted: Point, taken: [Point]) -> Point {
+  for distance in 0..=48 by 4 {
+    for bearing in 0..360 by 30 {
+      point = wanted.plus(toward(bearing, F64(distance)))
+      is_inside = point.x.hypot(point.y) < radius_of(rim_meters) + 1.0
+      if is_inside and taken.all(it => it.distance_to(point) >= marker_spacing) { return point }
+    }
+  }
+
+  wanted
+}
+
 // Where a label may go, measured from its marker, in order of preference.
 const label_offsets: List<Point> = [
   Point { x: 0.0, y: 18.0 },
@@ -40,7 +65,7 @@ const label_offsets: List<Point> = [
 pub fn place_labels(markers: [Point]) -> List<Point?> {
   var labels = List<Point?>()
   for marker in markers {
-    places = label_offsets.map(offset => Point { x: marker.x + offset.x, y: marker.y + offset.y })
+    places = label_offsets.map(offset => marker.plus(offset))
     labels.push(places.first_where(place => is_clear(place, markers, labels)))
   }
 

@@ -14,3 +14,9 @@ test "a label moves out from under another marker" {
   labels = place_labels([Point { x: 0.0, y: 0.0 }, Point { x: 0.0, y: 22.0 }])
   expect labels == [Point { x: 0.0, y: -18.0 }, Point { x: 0.0, y: 40.0 }]
 }
+
+test "birds at one spot are drawn apart, with the first left where it is" (spot: Spot) {
+  points = spread(List.filled(3, point_of(spot)))
+  expect points[0] == point_of(spot)
+  for (a, b) in [(0, 1), (0, 2), (1, 2)] { expect points[a].distance_to(points[b]) >= 22.0 }
+}

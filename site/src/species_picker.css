@@ -1,4 +1,19 @@
-.picker { display: grid; grid-template-columns: repeat(4, minmax(0, 1fr)); gap: 0.35rem }
+.picker { display: grid; grid-template-columns: repeat(4, minmax(0, 1fr)); gap: 0.35rem; padding: 2px }
+
+/* Above the pad there are two rows that scroll sideways, so that adding a species never moves it. */
+@media (max-width: 39.99rem), (orientation: portrait) {
+  .picker { grid-template: auto auto / none; grid-auto-flow: column; grid-auto-columns: minmax(5rem, 1fr); overflow-x: auto }
+}
+
+.find {
+  display: grid;
+  place-content: center;
+  justify-items: center;
+  gap: 0.2rem;
+  border: 1px dashed var(--muted-foreground);
+  border-radius: 10px;
+  font-size: clamp(0.64rem, 1vw, 0.78rem);
+}
 
 .species {
   display: grid;
