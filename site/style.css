@@ -61,4 +61,5 @@ button.sun:hover { filter: brightness(1.07) }
 
 @media print {
   .sky { background: none }
+  .screen-only { display: none !important }
 }

@@ -2,6 +2,21 @@
 
 .corner { position: absolute; bottom: 0.5rem }
 .corner.left { left: 0.5rem }
+.corner.right { right: 0.5rem; gap: 0.15rem; padding-inline: 0.4rem 0.6rem }
+
+.hint {
+  position: absolute;
+  top: 38%;
+  left: 50%;
+  margin: 0;
+  padding: 0.3rem 0.8rem;
+  border-radius: 1rem;
+  background: var(--sun);
+  color: #2b1d02;
+  white-space: nowrap;
+  translate: -50%;
+  pointer-events: none;
+}
 
 .latest { margin: 0; padding: 0.25rem; color: var(--muted-foreground) }
 

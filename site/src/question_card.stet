@@ -1,7 +1,6 @@
 // Asks whether a call came from a bird that's already been counted. It never blocks the pad, since
 // the birds won't wait for an answer.
 import ./birds { Bird, open_questions }
-import ./count { Count }
 import ./periods { clock_text }
 import ./stop { Stop }
 import ./survey
@@ -26,7 +25,9 @@ pub view QuestionCard(stop: Stop) {
         "Counts as new for now."
         if @questions.size > 1 { " {@questions.size - 1} more to answer." }
       </small>
-      <button on.click={answer(event, count => count.confirm(bird.id))}>"A different bird"</button>
+      <button on.click={survey.revise_once(event, it => it.count.confirm(bird.id))}>
+        "A different bird"
+      </button>
     </footer>
   </section>
 }
@@ -41,21 +42,15 @@ view Candidate(bird: Bird, candidate: Bird) {
     <button
       class="primary"
       aria-label="Same bird as {candidate.number}"
-      on.click={answer(event, count => count.merge(bird.id, candidate.id))}
+      on.click={survey.revise_once(event, it => it.count.merge(bird.id, candidate.id))}
     >
       "Same bird"
     </button>
     <button
       aria-label="Sang at once with {candidate.number}"
-      on.click={answer(event, count => count.mark_at_once(bird.id, candidate.id))}
+      on.click={survey.revise_once(event, it => it.count.mark_at_once(bird.id, candidate.id))}
     >
       "Sang at once"
     </button>
   </li>
-}
-
-// The next question appears in the same place, so the second half of a double tap mustn't answer
-// it.
-fn answer(event: PointerEvent, decide: fn(edit Count)) {
-  if event.click_count <= 1 { survey.revise(it => decide(edit it.count)) }
 }

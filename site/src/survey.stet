@@ -67,6 +67,12 @@ pub fn revise(make_change: fn(edit Sightings)) {
   change(stop => stop.sightings = copy sightings)
 }
 
+// The same for a button whose place is then taken by another, such as the next question's. The
+// second half of a double click is ignored, so that it can't press that one too.
+pub fn revise_once(click: PointerEvent, make_change: fn(edit Sightings)) {
+  if click.click_count <= 1 { revise(make_change) }
+}
+
 pub fn step_back() {
   var sightings = copy (@open else return).sightings
   if @history.undo(edit sightings) { change(stop => stop.sightings = copy sightings) }

@@ -1,0 +1,69 @@
+// The birds that passed overhead, which are listed apart from the count.
+import fields
+import icons { Icon }
+import extra/data_table { column }
+import ./periods { clock_text }
+import ./spot { compass_point }
+import ./stop { FlockSize, Sightings }
+import ./survey
+
+pub data Row { index: Int, species: Text, size: FlockSize, heading: Text, time: Text }
+pub Row is fields.Fields
+
+fn rows_of(sightings: Sightings) -> List<Row> {
+  var rows = List<Row>()
+  for index, flyover in sightings.flyovers {
+    (heading, time) = (compass_point(flyover.heading), clock_text(flyover.second))
+    rows.push(Row { index, species: flyover.species, size: flyover.size, heading, time })
+  }
+
+  rows
+}
+
+pub view FlyoverTable(sightings: Sightings) {
+  live columns = [
+    column("species", "Species", cell_class: "wrap"),
+    column("size", "Birds"),
+    column("heading", "To"),
+    column("time", "At"),
+    data_table.actions_column("Remove", width: 48),
+  ]
+  live table = data_table.table(rows_of(sightings), row => "{row.index}", @columns, is_paged: false)
+
+  <section class="flyovers">
+    <hgroup>
+      <h2>"Flyovers"</h2>
+      <p>"Birds that only passed overhead are left out of the count and the estimate."</p>
+    </hgroup>
+    <data_table.Table table={@table} label="Flyovers" empty="Nothing flew over." cards={false}>
+      view cell(row, field) {
+        match field {
+          "size" => <FlockSizeField row={row}/>
+          "actions" => <RemoveButton row={row}/>
+          else => "{@table.cell_text(row, field)}"
+        }
+      }
+    </data_table.Table>
+  </section>
+}
+
+view FlockSizeField(row: Row) {
+  <input
+    inputmode="numeric"
+    style.width="4rem"
+    style.text-align="end"
+    aria-label="Birds in flyover {row.index + 1}"
+    value={row.size}
+    on.change={survey.revise(it => it.flyovers[row.index].size = value)}
+  />
+}
+
+view RemoveButton(row: Row) {
+  <button
+    class="ghost icon screen-only"
+    aria-label="Remove flyover {row.index + 1}"
+    on.click={survey.revise_once(event, it => _ = it.flyovers.remove(row.index))}
+  >
+    <Icon name={icons.x}/>
+  </button>
+}
