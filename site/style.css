@@ -11,7 +11,8 @@
 }
 
 h1, h2 { font-family: var(--font-heading); font-weight: 600; letter-spacing: 0 }
-h2 { font-size: 1.35rem }
+h2 { font-size: 1.4rem }
+hgroup { margin-bottom: 0.6rem }
 
 /* An element with a --hue gets that species' colors. */
 .tinted {

@@ -11,6 +11,8 @@ pub fn start_count() -> BrowserTab {
   tab
 }
 
+pub fn open_example() -> BrowserTab { open_tab("/?stop=example") }
+
 pub fn time_shown(tab: BrowserTab) -> Text { tab.texts(role(:timer)).join("") }
 
 // Taps a point of the pad, where x runs east and y runs south. The rings for 25 m and 100 m are 90
@@ -29,3 +31,13 @@ pub fn hear(tab: BrowserTab, species: Str, x: F64, y: F64) {
 pub fn latest(tab: BrowserTab) -> Text { tab.texts(css(".latest")).join("") }
 
 pub fn birds_drawn(tab: BrowserTab) -> Int { tab.count(css(".diagram .marker")) }
+
+// The numbers of distinct birds, species, calls and birds that flew over.
+pub fn totals(tab: BrowserTab) -> Text { tab.texts(css(".totals dd")).join(" ") }
+
+pub fn bird_rows(tab: BrowserTab) -> List<Text> { tab.texts(css(".birds tr:has(.dot)")) }
+
+pub fn end_early(tab: BrowserTab) {
+  tab.click("End")
+  tab.click("End early")
+}

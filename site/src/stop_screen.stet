@@ -1,6 +1,8 @@
 // The screen of one stop.
 import icons { Icon }
+import unicode
 import ./counting { Counting }
+import ./results { Results }
 import ./stop { Stop }
 import ./survey
 import ./timer_bar { TimerBar }
@@ -12,7 +14,7 @@ pub view StopScreen(stop: Stop) {
       <a class="button ghost icon" href="?" aria-label="All stops">
         <Icon name={icons.arrow_left}/>
       </a>
-      <h1>{stop.name}</h1>
+      <h1><NameField name={stop.name}/></h1>
       if stop.timer is :ended(_) {
         <button class="primary" on.click={survey.add_stop()}>"New stop"</button>
       } else {
@@ -21,9 +23,29 @@ pub view StopScreen(stop: Stop) {
     </header>
     match stop.timer.phase(survey.now) {
       :lapsed => <Lapsed/>
+      :ended => <Results stop={stop}/>
       else => <Counting stop={stop}/>
     }
   </main>
+}
+
+// The name is saved as it's typed, unless it's blank.
+view NameField(name: Text) {
+  var draft: Text? = none
+
+  fn rename(typed: Text) {
+    @draft = typed
+    trimmed = unicode.trim(typed)
+    if not trimmed.is_empty() { survey.change(stop => stop.name = trimmed) }
+  }
+
+  <input
+    aria-label="Stop name"
+    title="Rename this stop"
+    value={@draft else name}
+    on.input={rename(value)}
+    on.blur={@draft = none}
+  />
 }
 
 view Lapsed() {

@@ -1,0 +1,20 @@
+.results { display: grid; grid-template-columns: minmax(0, 1fr); gap: 2rem }
+.toolbar { margin-bottom: -1.25rem }
+.toolbar p { margin: 0 auto 0 0 }
+
+.pair {
+  display: grid;
+  grid-template-columns: repeat(auto-fit, minmax(min(20rem, 100%), 1fr));
+  align-items: start;
+  gap: 2rem;
+}
+
+figure { display: grid; gap: 0.6rem; padding: clamp(0.25rem, 1.5vw, 1.25rem); padding-bottom: 1rem }
+.findings { --gap: 1.5rem }
+
+.totals { display: grid; grid-template-columns: repeat(4, 1fr); margin: 0; padding-block: 0.75rem; border-block: 1px solid var(--border) }
+.totals div { display: flex; flex-direction: column-reverse; justify-content: start; text-align: center }
+.totals dt { color: var(--muted-foreground); font-size: 0.8rem }
+.totals dd { margin: 0; font: 600 2.4rem/1.15 var(--font-heading) }
+
+textarea { width: 100%; min-height: 7rem }

@@ -1,0 +1,70 @@
+// What a finished stop yields.
+import locale
+import ./bird_table { BirdTable }
+import ./birds
+import ./diagram { Diagram, Legend }
+import ./flyover_table { FlyoverTable }
+import ./question_card { QuestionCard }
+import ./stop { Sightings, Stop }
+import ./survey
+import ./undo_buttons { UndoButtons }
+
+pub view Results(stop: Stop) {
+  <div class="results">
+    <div class="row toolbar">
+      <p class="muted">
+        if survey.open_id == survey.example_id {
+          "This is a made-up example. Changes to it aren't saved."
+        } else {
+          {locale.date_time(stop.began, :long)}
+        }
+      </p>
+      <UndoButtons class="screen-only"/>
+    </div>
+    <div class="pair">
+      <figure class="sky dark">
+        <Diagram
+          stop={stop}
+          circled={birds.in_question(stop.sightings.count)}
+          role="img"
+          aria-label="Where each bird was heard"
+        />
+        <Legend/>
+      </figure>
+      <div class="stack findings">
+        <QuestionCard stop={stop}/>
+        <Totals sightings={stop.sightings}/>
+      </div>
+    </div>
+    <BirdTable stop={stop}/>
+    <div class="pair">
+      <FlyoverTable sightings={stop.sightings}/>
+      <Notes notes={stop.notes}/>
+    </div>
+  </div>
+}
+
+view Totals(sightings: Sightings) {
+  firsts = sightings.count.first_calls()
+
+  <dl class="totals">
+    <div><dt>"Distinct birds"</dt><dd>"{firsts.size}"</dd></div>
+    <div><dt>"Species"</dt><dd>"{Set.of(firsts.map(call => call.species)).size}"</dd></div>
+    <div><dt>"Calls"</dt><dd>"{sightings.count.calls.size}"</dd></div>
+    <div><dt>"Flew over"</dt><dd>{sightings.birds_overhead().with_commas()}</dd></div>
+  </dl>
+}
+
+view Notes(notes: Text) {
+  <section>
+    <hgroup>
+      <h2>"Notes"</h2>
+      <p>"Wind, rain, a loud river, howler monkeys: whatever made it harder to hear."</p>
+    </hgroup>
+    <textarea
+      aria-label="Notes"
+      value={notes}
+      on.input={survey.change(it => it.notes = copy value)}
+    ></textarea>
+  </section>
+}

@@ -1,0 +1,50 @@
+import test_tabs { css, role, wait }
+import ./helpers { bird_rows, end_early, hear, open_example, start_count, totals, toucan, wren }
+
+with test_tabs
+
+test "a bird that calls in two periods is listed once, in the first" {
+  tab = start_count()
+  wait(119.2s)
+  hear(tab, wren, 90.0, 0.0)
+  wait(1s)
+  hear(tab, toucan, 0.0, 190.0)
+  wait(478s)
+  hear(tab, wren, 108.0, 0.0)
+
+  // The time runs out before the last question is answered.
+  wait(5s)
+  expect totals(tab) == "3 2 3 0"
+  tab.click("Same bird as 1")
+  expect totals(tab) == "2 2 3 0"
+  expect bird_rows(tab) == [
+    "1 {wren} Henicorhina leucosticta 0–2 min 1:59 25 m E 90° 2",
+    "2 {toucan} Ramphastos sulfuratus 2–4 min 2:00 over 100 m S 180° 1",
+  ]
+}
+
+test "the example's totals and table, sorted by distance" {
+  tab = open_example()
+  expect totals(tab) == "16 8 32 8" and bird_rows(tab).size == 16
+  expect bird_rows(tab)[10] == "11 {wren} Henicorhina leucosticta 2–4 min 3:08 55 m NE 62° 2 Bird 1"
+  tab.click(role(:button, "Distance"))
+  expect tab.texts(css(".birds .dot"))[..4] == ["14", "10", "1", "2"]
+}
+
+test "a silent stop says so" {
+  tab = start_count()
+  end_early(tab)
+  expect totals(tab) == "0 0 0 0"
+  expect tab.is_visible("No birds were heard.") and tab.is_visible("Nothing flew over.")
+}
+
+test "the name and the notes are saved as they're typed, and a blank name isn't" {
+  tab = start_count()
+  end_early(tab)
+  tab.type("Stop name", "Ridge trail ")
+  tab.type("Stop name", " ")
+  tab.type("Notes", "Light rain")
+  expect tab.value("Stop name") == "Ridge trail"
+  tab.reload()
+  expect tab.value("Stop name") == "Ridge trail" and tab.value("Notes") == "Light rain"
+}
