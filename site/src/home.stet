@@ -4,6 +4,7 @@ import locale
 import widgets/dialog
 import ./diagram { Diagram }
 import ./example { example_stop }
+import ./missed
 import ./periods { clock_text }
 import ./stop { Stop }
 import ./survey
@@ -101,6 +102,8 @@ view StopCard(id: Str, stop: Stop) {
 }
 
 view Progress(stop: Stop) {
+  live verdict = stop.verdict()
+
   time = clock_text(stop.timer.elapsed(survey.now))
 
   match stop.timer.phase(survey.now) {
@@ -108,7 +111,11 @@ view Progress(stop: Stop) {
     :listening => <span class="badge success">"Counting, {time}"</span>
     :paused => <span class="badge warning">"Paused at {time}"</span>
     :lapsed => <span class="badge warning">"Time ran out"</span>
-    :ended => if not stop.timer.is_complete() { <span class="badge">"Ended at {time}"</span> }
+    :ended => if @verdict is :estimated(estimate) {
+      <span class="badge">{missed.headline(estimate)}</span>
+    } else if not stop.timer.is_complete() {
+      <span class="badge">"Ended at {time}"</span>
+    }
   }
 }
 

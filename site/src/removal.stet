@@ -19,6 +19,10 @@ pub data Estimate { share_missed: F64, missed: Int, fewest_missed: Int, most_mis
 
 pub type Verdict = estimated(Estimate) | cut_short | too_few | not_declining
 
+pub fn Verdict.estimate(self) -> Estimate? {
+  if self is :estimated(estimate) { estimate } else { none }
+}
+
 // The periods that weren't listened to have no new birds, which looks just like a decline. So only
 // a count that `is_complete` gets an estimate.
 pub fn judge(new: NewBirds, is_complete: Bool) -> Verdict {

@@ -10,7 +10,9 @@
 }
 
 figure { display: grid; gap: 0.6rem; padding: clamp(0.25rem, 1.5vw, 1.25rem); padding-bottom: 1rem }
-.findings { --gap: 1.5rem }
+.findings { --gap: 1.1rem }
+.findings :global(.missed h2) { font-size: 1.9rem }
+h3 { margin: 0 0 0.4rem; font-size: 0.9rem }
 
 .totals { display: grid; grid-template-columns: repeat(4, 1fr); margin: 0; padding-block: 0.75rem; border-block: 1px solid var(--border) }
 .totals div { display: flex; flex-direction: column-reverse; justify-content: start; text-align: center }

@@ -2,14 +2,19 @@
 import locale
 import ./bird_table { BirdTable }
 import ./birds
+import ./decline_chart { DeclineChart }
 import ./diagram { Diagram, Legend }
 import ./flyover_table { FlyoverTable }
+import ./missed { Method, Missed }
 import ./question_card { QuestionCard }
 import ./stop { Sightings, Stop }
 import ./survey
 import ./undo_buttons { UndoButtons }
 
 pub view Results(stop: Stop) {
+  live verdict = stop.verdict()
+  live seconds_listened = stop.timer.elapsed(survey.now)
+
   <div class="results">
     <div class="row toolbar">
       <p class="muted">
@@ -34,6 +39,12 @@ pub view Results(stop: Stop) {
       <div class="stack findings">
         <QuestionCard stop={stop}/>
         <Totals sightings={stop.sightings}/>
+        <Missed verdict={@verdict} seconds_listened={@seconds_listened}/>
+        <div>
+          <h3>"New birds in each two minutes"</h3>
+          <DeclineChart stop={stop} estimate={@verdict.estimate()}/>
+        </div>
+        <Method/>
       </div>
     </div>
     <BirdTable stop={stop}/>

@@ -4,6 +4,7 @@ import ./helpers { bird_rows, end_early, hear, open_example, start_count, totals
 with test_tabs
 
 test "a bird that calls in two periods is listed once, in the first" {
+  set_time_limit(2m)
   tab = start_count()
   wait(119.2s)
   hear(tab, wren, 90.0, 0.0)

@@ -5,6 +5,7 @@ import ./helpers { start_count, time_shown }
 with test_tabs
 
 test "the timer waits through a pause, runs through a reload, and ends after ten minutes" {
+  set_time_limit(2m)
   tab = start_count()
   wait(65.5s)
   expect time_shown(tab) == "1:05 of 10:00"

@@ -1,0 +1,79 @@
+import json
+import test_tabs { BrowserTab, css, open_tab }
+import ./helpers { open_example }
+import ./spot { Spot }
+import ./stop { next_stop }
+import ./timer { Elapsed }
+
+with test_tabs
+
+// Opens a saved stop that had this many new birds in each period.
+fn open_stop(new: [Int], seconds: Elapsed = 600) -> BrowserTab {
+  var stop = next_stop([], Clock.now())
+  stop.timer = :ended(seconds)
+  for period, birds in new {
+    for i in 0..birds {
+      spot = Spot { bearing: 20 * i, meters: 20 + 20 * period }
+      bird = stop.sightings.count.hear("Bay Wren", 120 * period + i, spot)
+      stop.sightings.count.confirm(bird)
+    }
+  }
+
+  tab = open_tab("/")
+  tab.store_file("stops/saved", json.encode(stop).bytes)
+  tab.visit("/?stop=saved")
+  tab
+}
+
+fn finding(tab: BrowserTab) -> List<Text> { tab.texts(css(".missed > *")) }
+
+// A separate fit of 8, 4, 2, 1, 1 gives 4.67% missed, and 7.69 birds in the first period.
+test "the example's estimate and chart" {
+  tab = open_example()
+  expect finding(tab) == [
+    "About 5% missed",
+    "Roughly 1 more bird went unnoticed. The number missed is likely to be from 0 to 8.",
+  ]
+  expect tab.texts(css(".chart .total")) == ["8", "4", "2", "1", "1"]
+  for period, blocks in [8, 4, 2, 1, 1] {
+    expect tab.count(css(".chart g:nth-of-type({period + 1}) .bird")) == blocks
+  }
+
+  start = tab.attribute(css(".axis + .curve"), "y1")?.to_float() else panic("there's no curve")
+  expect start.is_near(170.0 - 148.0 * 7.69 / 8.0, 0.3)
+}
+
+test "a level count gets no estimate and no curve" {
+  tab = open_stop([2, 2, 2, 2, 2])
+  expect finding(tab)[0] == "No estimate of missed birds"
+  expect finding(tab)[1].starts_with("New birds weren't clearly tapering off")
+  expect tab.count(css(".curve, .unheard")) == 0
+  tab.click("All stops")
+  expect tab.texts(css(".stop .badge")) == []
+}
+
+test "a count that was cut short isn't mistaken for a declining one" {
+  tab = open_stop([4, 4], seconds: 240)
+  expect finding(tab)[1] == "This count ended at 4:00, and an estimate takes all ten minutes."
+}
+
+test "four birds are too few" {
+  expect finding(open_stop([3, 1]))[1].starts_with("It takes at least 5 birds")
+}
+
+test "a weak decline comes with a warning" {
+  tab = open_stop([4, 3, 2, 2, 1])
+  expect finding(tab) == [
+    "About 22% missed",
+    "Roughly 3 more birds went unnoticed. The decline is weak, so the true number missed could be far higher.",
+  ]
+  tab.click("All stops")
+  expect tab.texts(css(".stop .badge")) == ["About 22% missed"]
+}
+
+test "a count whose birds all call at once misses next to none" {
+  expect finding(open_stop([12])) == [
+    "Under 1% missed",
+    "You probably heard every bird that was calling. The decline is steep and clear.",
+  ]
+}
