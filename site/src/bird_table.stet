@@ -3,9 +3,9 @@ import fields
 import extra/data_table { column }
 import ./birds { Bird, birds_in }
 import ./periods { Period, Second, clock_text, minutes_of }
-import ./species
 import ./spot { Bearing, Meters, Spot, compass_point }
 import ./stop { Stop }
+import ./tables { SpeciesName, one_page }
 
 pub data Row {
   id: Int,
@@ -36,10 +36,11 @@ fn row_of(bird: Bird) -> Row {
 }
 
 pub view BirdTable(stop: Stop) {
+  var query = one_page
   live rows = birds_in(stop.sightings.count).map(row_of)
   live columns = [
     column("number", "Bird"),
-    column("species", "Species", cell_class: "wrap"),
+    column("species", "Species"),
     column("period", "Period"),
     column("second", "First heard"),
     column("meters", "Distance"),
@@ -47,7 +48,7 @@ pub view BirdTable(stop: Stop) {
     column("calls", "Calls"),
     column("sang_with", "At once with"),
   ]
-  live table = data_table.table(@rows, row => "{row.id}", @columns, is_paged: false)
+  live table = data_table.table(@rows, row => "{row.id}", @columns, @query, on.query: @query = value)
 
   <section class="birds">
     <hgroup>
@@ -59,7 +60,6 @@ pub view BirdTable(stop: Stop) {
       label="Distinct birds"
       empty="No birds were heard."
       cards={false}
-      class="pin-first"
     >
       view cell(row, field) {
         match field {
@@ -76,9 +76,4 @@ pub view BirdTable(stop: Stop) {
       }
     </data_table.Table>
   </section>
-}
-
-pub view SpeciesName(name: Str) {
-  "{name} "
-  <i class="muted wide-only screen-only">{species.named(name).scientific_name}</i>
 }

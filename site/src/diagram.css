@@ -41,10 +41,10 @@ text { text-anchor: middle; dominant-baseline: central }
   display: flex;
   flex-wrap: wrap;
   justify-content: center;
-  gap: 0.25rem 1rem;
+  gap: 0.25rem clamp(0.4rem, 1.5vw, 1rem);
   margin: 0;
   padding: 0;
-  font-size: 0.8rem;
+  font-size: clamp(0.66rem, 1.5vw, 0.8rem);
 }
 .legend li { display: flex; align-items: center; gap: 0.3rem }
-.legend svg { width: 24px }
+.legend svg { width: 1.8em }

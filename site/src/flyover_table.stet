@@ -6,6 +6,7 @@ import ./periods { clock_text }
 import ./spot { compass_point }
 import ./stop { FlockSize, Sightings }
 import ./survey
+import ./tables { one_page }
 
 pub data Row { index: Int, species: Text, size: FlockSize, heading: Text, time: Text }
 pub Row is fields.Fields
@@ -21,6 +22,7 @@ fn rows_of(sightings: Sightings) -> List<Row> {
 }
 
 pub view FlyoverTable(sightings: Sightings) {
+  var query = one_page
   live columns = [
     column("species", "Species", cell_class: "wrap"),
     column("size", "Birds"),
@@ -28,7 +30,13 @@ pub view FlyoverTable(sightings: Sightings) {
     column("time", "At"),
     data_table.actions_column("Remove", width: 48),
   ]
-  live table = data_table.table(rows_of(sightings), row => "{row.index}", @columns, is_paged: false)
+  live table = data_table.table(
+    rows_of(sightings),
+    row => "{row.index}",
+    @columns,
+    @query,
+    on.query: @query = value,
+  )
 
   <section class="flyovers">
     <hgroup>

@@ -1,6 +1,6 @@
 .results { display: grid; grid-template-columns: minmax(0, 1fr); gap: 2rem }
 .toolbar { margin-bottom: -1.25rem }
-.toolbar p { margin: 0 auto 0 0 }
+.toolbar p { flex: 1 1 12rem; margin: 0 }
 
 .pair {
   display: grid;
