@@ -35,7 +35,7 @@ fn row_of(bird: Bird) -> Row {
   }
 }
 
-pub view BirdTable(stop: Stop) {
+pub view BirdTable(stop: Stop, on.inspect: Int) {
   var query = one_page
   live rows = birds_in(stop.sightings.count).map(row_of)
   live columns = [
@@ -48,12 +48,15 @@ pub view BirdTable(stop: Stop) {
     column("calls", "Calls"),
     column("sang_with", "At once with"),
   ]
-  live table = data_table.table(@rows, row => "{row.id}", @columns, @query, on.query: @query = value)
+  live table =
+    data_table.table(@rows, row => "{row.id}", @columns, @query, on.query: @query = value)
 
   <section class="birds">
     <hgroup>
       <h2>"Distinct birds"</h2>
-      <p>"Each counts once, in the period and at the place where it was first heard."</p>
+      <p>
+        "Each counts once, in the period and at the place where it was first heard. Tap a number to correct it."
+      </p>
     </hgroup>
     <data_table.Table
       table={@table}
@@ -63,9 +66,14 @@ pub view BirdTable(stop: Stop) {
     >
       view cell(row, field) {
         match field {
-          "number" => <span class="dot tinted" style.--hue={stop.hue_of(row.species)}>
+          "number" => <button
+            aria-label="Open bird {row.number}"
+            on.click={on.inspect(row.id)}
+            class="dot tinted"
+            style.--hue={stop.hue_of(row.species)}
+          >
             "{row.number}"
-          </span>
+          </button>
           "species" => <SpeciesName name={row.species}/>
           "period" => "{minutes_of(row.period)} min"
           "second" => "{clock_text(row.second)}"

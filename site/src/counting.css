@@ -20,8 +20,7 @@
 
 .latest { margin: 0; padding: 0.25rem; color: var(--muted-foreground) }
 
-.tally { padding-inline: 0.25rem }
-.tally h2 { margin: 0 0 0.4rem }
+.tally { --dot-size: 2.1rem; padding-inline: 0.25rem }
 .tally ul { margin: 0; padding: 0 }
 .tally li { display: flex; flex-wrap: wrap; align-items: center; gap: 0.4rem; padding-block: 0.35rem; border-top: 1px solid var(--border) }
 .tally .name { margin-inline-end: auto; overflow-wrap: anywhere }

@@ -13,7 +13,7 @@ import ./survey
 import ./timer_bar { StartPrompt }
 import ./undo_buttons { UndoButtons }
 
-pub view Counting(stop: Stop) {
+pub view Counting(stop: Stop, on.inspect: Int) {
   var picked: Text? = none
   var is_flyover = false
   live heard = birds_in(stop.sightings.count)
@@ -51,7 +51,7 @@ pub view Counting(stop: Stop) {
     <div class="stack">
       <QuestionCard stop={stop}/>
       <p class="latest" role="status">{describe_latest(@heard, stop.sightings.flyovers)}</p>
-      <Tally stop={stop} heard={@heard}/>
+      <Tally stop={stop} heard={@heard} on.inspect={on.inspect(value)}/>
       if not stop.sightings.flyovers.is_empty() { <FlyoverTable sightings={stop.sightings}/> }
     </div>
   </div>
@@ -70,17 +70,24 @@ fn describe_latest(heard: [Bird], flyovers: [Flyover]) -> Text {
   "{which}: {call.species}, {call.spot.text()}, at {clock_text(call.second)}."
 }
 
-view Tally(stop: Stop, heard: [Bird]) {
+view Tally(stop: Stop, heard: [Bird], on.inspect: Int) {
   if heard.is_empty() { return }
   <section class="tally">
-    <h2>"{heard.size.with_noun("bird", "birds")} so far"</h2>
+    <hgroup>
+      <h2>"{heard.size.with_noun("bird", "birds")} so far"</h2>
+      <p>"Tap a number to correct a bird, or to mark two as singing at once."</p>
+    </hgroup>
     <ul>
       for name in stop.species {
         birds = heard.filter(bird => bird.first.species == name)
         if birds.is_empty() { continue }
         <li class="tinted" style.--hue={stop.hue_of(name)}>
           <span class="name">{name}</span>
-          for bird in birds { <span class="dot">"{bird.number}"</span> }
+          for bird in birds {
+            <button class="dot" aria-label="Open bird {bird.number}" on.click={on.inspect(bird.id)}>
+              "{bird.number}"
+            </button>
+          }
         </li>
       }
     </ul>

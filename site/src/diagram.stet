@@ -8,7 +8,14 @@ import ./stop { Flyover, Stop }
 
 // The calls in `sounding` send out ripples, and the birds whose ids are in `circled` stand out.
 // `children` are drawn under the birds.
-pub view Diagram(stop: Stop, sounding: [Call] = [], circled: [Int] = [], children: view(), ...svg) {
+pub view Diagram(
+  stop: Stop,
+  sounding: [Call] = [],
+  circled: [Int] = [],
+  on.inspect: Int,
+  children: view(),
+  ...svg,
+) {
   live shown = birds_in(stop.sightings.count)
   live markers = plot.spread(@shown.map(bird => point_of(bird.first.spot)))
   live labels = plot.place_labels(@markers)
@@ -48,6 +55,7 @@ pub view Diagram(stop: Stop, sounding: [Call] = [], circled: [Int] = [], childre
         at={@markers[i]}
         label={@labels[i]}
         is_circled={circled.has(bird.id)}
+        on.click={on.inspect(bird.id)}
         style.--hue={stop.hue_of(bird.first.species)}
       />
     }

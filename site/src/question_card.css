@@ -13,4 +13,4 @@ h2 .dot { font-family: var(--font-sans) }
 ul { display: grid; gap: 0.4rem; margin: 0; padding: 0 }
 .evidence, footer small { flex: 1; line-height: 1.2 }
 small { display: block }
-button { min-height: 2.6rem; padding-inline: 0.7rem; touch-action: manipulation }
+.question button { min-height: 2.6rem; padding-inline: 0.7rem; touch-action: manipulation }

@@ -39,18 +39,23 @@ view Candidate(bird: Bird, candidate: Bird) {
       ", {bird.meters_to(candidate)} m off"
       <small class="muted">"last heard at {clock_text(candidate.last_call().second)}"</small>
     </span>
-    <button
-      class="primary"
-      aria-label="Same bird as {candidate.number}"
-      on.click={survey.revise_once(event, it => it.count.merge(bird.id, candidate.id))}
-    >
-      "Same bird"
-    </button>
-    <button
-      aria-label="Sang at once with {candidate.number}"
-      on.click={survey.revise_once(event, it => it.count.mark_at_once(bird.id, candidate.id))}
-    >
-      "Sang at once"
-    </button>
+    <PairButtons bird={bird} other={candidate}/>
   </li>
+}
+
+// The two things that can be said of a pair of birds.
+pub view PairButtons(bird: Bird, other: Bird) {
+  <button
+    class="primary"
+    aria-label="Same bird as {other.number}"
+    on.click={survey.revise_once(event, it => it.count.merge(bird.id, other.id))}
+  >
+    "Same bird"
+  </button>
+  <button
+    aria-label="Sang at once with {other.number}"
+    on.click={survey.revise_once(event, it => it.count.mark_at_once(bird.id, other.id))}
+  >
+    "Sang at once"
+  </button>
 }

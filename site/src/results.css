@@ -20,3 +20,4 @@ h3 { margin: 0 0 0.4rem; font-size: 0.9rem }
 .totals dd { margin: 0; font: 600 2.4rem/1.15 var(--font-heading) }
 
 textarea { width: 100%; min-height: 7rem }
+figure :global(.marker) { cursor: pointer }

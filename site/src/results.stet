@@ -11,7 +11,7 @@ import ./stop { Sightings, Stop }
 import ./survey
 import ./undo_buttons { UndoButtons }
 
-pub view Results(stop: Stop) {
+pub view Results(stop: Stop, on.inspect: Int) {
   live verdict = stop.verdict()
   live seconds_listened = stop.timer.elapsed(survey.now)
 
@@ -31,6 +31,7 @@ pub view Results(stop: Stop) {
         <Diagram
           stop={stop}
           circled={birds.in_question(stop.sightings.count)}
+          on.inspect={on.inspect(value)}
           role="img"
           aria-label="Where each bird was heard"
         />
@@ -47,7 +48,7 @@ pub view Results(stop: Stop) {
         <Method/>
       </div>
     </div>
-    <BirdTable stop={stop}/>
+    <BirdTable stop={stop} on.inspect={on.inspect(value)}/>
     <div class="pair">
       <FlyoverTable sightings={stop.sightings}/>
       <Notes notes={stop.notes}/>

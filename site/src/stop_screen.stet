@@ -1,6 +1,7 @@
 // The screen of one stop.
 import icons { Icon }
 import unicode
+import ./bird_sheet { BirdSheet }
 import ./counting { Counting }
 import ./results { Results }
 import ./stop { Stop }
@@ -8,6 +9,15 @@ import ./survey
 import ./timer_bar { TimerBar }
 
 pub view StopScreen(stop: Stop) {
+  // A call of the bird whose sheet is open.
+  var inspected: Int? = none
+
+  task close_sheet_of_deleted_bird {
+    run while @inspected is some(call) and not stop.sightings.count.calls.has(call)
+
+    @inspected = none
+  }
+
   <title>"{stop.name} · Dawn Bird Point Count"</title>
   <main class="stop-screen">
     <header>
@@ -23,8 +33,11 @@ pub view StopScreen(stop: Stop) {
     </header>
     match stop.timer.phase(survey.now) {
       :lapsed => <Lapsed/>
-      :ended => <Results stop={stop}/>
-      else => <Counting stop={stop}/>
+      :ended => <Results stop={stop} on.inspect={@inspected = value}/>
+      else => <Counting stop={stop} on.inspect={@inspected = value}/>
+    }
+    if @inspected is some(call) {
+      <BirdSheet stop={stop} call={call} on.close={@inspected = none}/>
     }
   </main>
 }

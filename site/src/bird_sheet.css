@@ -1,0 +1,9 @@
+.title { --dot-size: 2.4rem; display: flex; align-items: center; gap: 0.75rem }
+.title hgroup { flex: 1; margin: 0; overflow-wrap: anywhere }
+.title button { align-self: start }
+
+h3 { margin: 0.75rem 0 0; font-size: 0.9rem }
+ul { margin: 0; padding: 0 }
+ul:empty { display: none }
+li { display: flex; align-items: center; gap: 0.4rem; min-height: 2.9rem; border-top: 1px solid var(--border) }
+li > span { flex: 1 }

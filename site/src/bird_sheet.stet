@@ -1,0 +1,104 @@
+// One bird's calls, and the ways to correct it.
+import icons { Icon }
+import widgets/dialog
+import ./birds { Bird, birds_in }
+import ./count { Call, Count }
+import ./periods { clock_text, minutes_of }
+import ./question_card { PairButtons }
+import ./species_search { SpeciesSearch }
+import ./stop { Stop }
+import ./survey
+import ./undo_buttons { UndoButtons }
+
+// The sheet is for whichever bird made `call`, so it follows that bird through a merge.
+pub view BirdSheet(stop: Stop, call: Int, on.close) {
+  var is_searching = false
+  live heard = birds_in(stop.sightings.count)
+
+  fn identify(bird: Int, name: Text) {
+    survey.change(it => it.keep_at_hand(name))
+    survey.revise(it => it.count.identify(bird, name))
+  }
+
+  count = stop.sightings.count
+  bird = @heard.first_where(it => it.id == count.bird_of(call)) else return
+
+  <dialog.Dialog
+    class="sheet tinted"
+    style.--hue={stop.hue_of(bird.first.species)}
+    aria-label="Bird {bird.number}"
+    on.close={on.close()}
+  >
+    <div class="title">
+      <span class="dot">"{bird.number}"</span>
+      <hgroup>
+        <h2>{bird.first.species}</h2>
+        <p>"Counted in minutes {minutes_of(bird.period())}"</p>
+      </hgroup>
+      <button class="ghost icon" aria-label="Close" on.click={on.close()}>
+        <Icon name={icons.x}/>
+      </button>
+    </div>
+    <h3>"Its calls"</h3>
+    <ul class="calls" tabindex="-1">
+      for one in bird.calls key one.id {
+        <CallRow call={one} can_detach={count.can_detach(one.id)}/>
+      }
+    </ul>
+    others = @heard.filter(it => it.id != bird.id and it.first.species == bird.first.species)
+    if not others.is_empty() { <h3>"Others of its species"</h3> }
+    <ul class="others" tabindex="-1">
+      for other in others { <OtherBird count={count} bird={bird} other={other}/> }
+    </ul>
+    <div class="row">
+      <button on.click={@is_searching = true}>"Change species"</button>
+      <button
+        class="danger ghost"
+        on.click={survey.revise_once(event, it => it.count.remove_bird(bird.id))}
+      >
+        "Delete bird"
+      </button>
+      <UndoButtons class="end"/>
+    </div>
+  </dialog.Dialog>
+  if @is_searching {
+    <SpeciesSearch on.pick={identify(bird.id, value)} on.close={@is_searching = false}/>
+  }
+}
+
+view CallRow(call: Call, can_detach: Bool) {
+  time = clock_text(call.second)
+
+  <li>
+    <span><strong>{time}</strong>" {call.spot.text()}"</span>
+    if can_detach {
+      <button
+        aria-label="Split off the call at {time}"
+        on.click={survey.revise_once(event, it => it.count.split(call.id))}
+      >
+        "Split off"
+      </button>
+      <button
+        aria-label="Remove the call at {time}"
+        on.click={survey.revise_once(event, it => it.count.remove_call(call.id))}
+      >
+        "Remove"
+      </button>
+    } else {
+      <small class="muted">
+        if call.is_first() { "First heard" } else { "Heard over another bird" }
+      </small>
+    }
+  </li>
+}
+
+view OtherBird(count: Count, bird: Bird, other: Bird) {
+  <li>
+    <span><strong>"Bird {other.number}"</strong>", {bird.meters_to(other)} m off"</span>
+    if count.can_merge(bird.id, other.id) {
+      <PairButtons bird={bird} other={other}/>
+    } else {
+      <small class="muted"><Icon name={icons.lock}/>" Sang at once, so they stay two"</small>
+    }
+  </li>
+}
