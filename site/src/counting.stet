@@ -3,6 +3,7 @@ import icons { Icon }
 import widgets/toasts
 import ./birds { Bird, birds_in }
 import ./flyover_table { FlyoverTable }
+import ./keys { KeyHelp }
 import ./pad { Pad }
 import ./periods { clock_text }
 import ./question_card { QuestionCard }
@@ -53,6 +54,7 @@ pub view Counting(stop: Stop, on.inspect: Int) {
       <p class="latest" role="status">{describe_latest(@heard, stop.sightings.flyovers)}</p>
       <Tally stop={stop} heard={@heard} on.inspect={on.inspect(value)}/>
       if not stop.sightings.flyovers.is_empty() { <FlyoverTable sightings={stop.sightings}/> }
+      <KeyHelp/>
     </div>
   </div>
 }

@@ -7,8 +7,30 @@ import ./stop { Stop }
 import ./survey
 
 pub view Pad(stop: Stop, on.tap: Spot) {
+  // Where the arrow keys have aimed. It's drawn only while they're in use.
+  var aim = Spot { bearing: 0, meters: 25 }
+  var is_aiming = false
   live elapsed = stop.timer.elapsed(survey.now)
   live just_heard = stop.sightings.count.calls.values().filter(call => @elapsed - call.second <= 2)
+
+  fn press(event: KeyEvent) {
+    match event.key {
+      "ArrowLeft" => @aim = @aim.moved(-15, 0)
+      "ArrowRight" => @aim = @aim.moved(15, 0)
+      "ArrowUp" => @aim = @aim.moved(0, 5)
+      "ArrowDown" => @aim = @aim.moved(0, -5)
+      "Enter" => if @is_aiming and not event.repeat { on.tap(@aim) }
+      else => return
+    }
+
+    @is_aiming = true
+    event.prevent_default()
+  }
+
+  fn click(event: PointerEvent) {
+    @is_aiming = false
+    if spot_under(event) is some(spot) { on.tap(spot) }
+  }
 
   // This hears a click and not a press, so a finger that scrolls the page records nothing.
   <Diagram
@@ -19,8 +41,19 @@ pub view Pad(stop: Stop, on.tap: Spot) {
     role="application"
     aria-label="Tap pad"
     tabindex="0"
-    on.click={if spot_under(event) is some(spot) { on.tap(spot) }}
-  />
+    on.click={click(event)}
+    on.keydown={press(event)}
+    on.blur={@is_aiming = false}
+  >
+    if @is_aiming {
+      at = plot.point_of(@aim)
+      <line class="aim" x2={at.x} y2={at.y}/>
+      <circle class="aim" cx={at.x} cy={at.y} r="15"/>
+    }
+  </Diagram>
+  <p class="readout" aria-live="polite">
+    if @is_aiming { {@aim.text()} }
+  </p>
 }
 
 fn spot_under(event: PointerEvent) -> Spot? {

@@ -22,6 +22,13 @@ pub fn Spot.distance_text(self) -> Text {
 
 pub fn Spot.text(self) -> Text { "{@distance_text()} {compass_point(@bearing)}" }
 
+pub fn Spot.moved(self, degrees: Int, meters: Int) -> Spot {
+  Spot {
+    bearing: (@bearing + degrees).floor_mod(360),
+    meters: (@meters + meters).clamp(0, rim_meters),
+  }
+}
+
 pub fn Spot.meters_to(self, other: Spot) -> Int {
   angle = F64(@bearing - other.bearing).to_radians()
   along = F64(@meters) * angle.cos() - F64(other.meters)

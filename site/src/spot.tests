@@ -8,6 +8,8 @@ expect at(338, 0).text() == "0 m N"
 expect at(0, 30).meters_to(at(90, 40)) == 50
 expect at(90, 120).meters_to(at(270, 120)) == 240
 
+expect at(0, 115).moved(-15, 10) == at(345, 120)
+
 test "spots on either side of north are near each other" { expect at(355, 50).is_near(at(5, 50)) }
 
 test "distant calls are given more room than close ones" {

@@ -1,8 +1,10 @@
 // The screen of one stop.
 import icons { Icon }
 import unicode
+import widgets/shortcuts
 import ./bird_sheet { BirdSheet }
 import ./counting { Counting }
+import ./keys
 import ./results { Results }
 import ./stop { Stop }
 import ./survey
@@ -11,6 +13,14 @@ import ./timer_bar { TimerBar }
 pub view StopScreen(stop: Stop) {
   // A call of the bird whose sheet is open.
   var inspected: Int? = none
+  var listener = shortcuts.Listener()
+
+  fn press(event: KeyEvent) {
+    // A key that's held down mustn't answer every question that's waiting.
+    if not event.repeat and @listener.press(event, keys.commands) is some(chosen) {
+      keys.run(chosen)
+    }
+  }
 
   task close_sheet_of_deleted_bird {
     run while @inspected is some(call) and not stop.sightings.count.calls.has(call)
@@ -19,7 +29,7 @@ pub view StopScreen(stop: Stop) {
   }
 
   <title>"{stop.name} · Dawn Bird Point Count"</title>
-  <main class="stop-screen">
+  <main class="stop-screen" on.keydown={press(event)}>
     <header>
       <a class="button ghost icon" href="?" aria-label="All stops">
         <Icon name={icons.arrow_left}/>

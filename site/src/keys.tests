@@ -1,0 +1,41 @@
+import test_tabs { css }
+import ./helpers { birds_drawn, hear, latest, start_count, wren }
+
+with test_tabs
+
+test "a call can be placed and its question answered with keys alone" {
+  (key, birds, lines) = each(("s", 1, 0), ("a", 2, 1), ("d", 2, 0))
+  tab = start_count()
+  tab.press_in(wren, "enter")
+  tab.focus("Tap pad")
+  for arrow in ["left", "left", "left", "up", "enter", "down", "enter"] { tab.press(arrow) }
+  expect latest(tab) == "Bird 2: {wren}, 25 m NW, at 0:00."
+
+  tab.press(key)
+  expect birds_drawn(tab) == birds and tab.count(css(".diagram .at-once")) == lines
+  expect tab.count(css(".question")) == 0
+  tab.press("ctrl+z")
+  expect tab.count(css(".question")) == 1
+}
+
+test "typing a name answers no question, and a held key answers just one" {
+  tab = start_count()
+  for _ in 0..3 { hear(tab, wren, 90.0, 0.0) }
+  tab.type("Stop name", "sad pass")
+  expect birds_drawn(tab) == 3
+
+  tab.focus("Tap pad")
+  tab.key_down("s")
+  tab.key_repeat("s")
+  tab.key_up("s")
+  expect birds_drawn(tab) == 2
+}
+
+test "a paused count takes no calls" {
+  tab = start_count()
+  tab.click(wren)
+  tab.click("Pause")
+  tab.press_in("Tap pad", "up")
+  tab.press("enter")
+  expect birds_drawn(tab) == 0
+}
