@@ -164,6 +164,14 @@ pub fn Count.identify(edit self, bird: Int, species: Str) {
   }
 }
 
+// The count without the calls that came after `second`.
+pub fn Count.as_of(self, second: Int) -> Count {
+  var calls = @calls
+  calls.retain((_, call) => call.second <= second)
+  overlaps = @overlaps.filter(it => calls.has(it.one) and calls.has(it.other))
+  Count { calls, overlaps, next_id: @next_id }
+}
+
 // The first call of each bird.
 pub fn Count.first_calls(self) -> List<Call> {
   claim every _, call in @calls { result.count(first => first.id == call.bird) == 1 }

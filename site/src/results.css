@@ -9,7 +9,6 @@
   gap: 2rem;
 }
 
-figure { display: grid; gap: 0.6rem; padding: clamp(0.25rem, 1.5vw, 1.25rem); padding-bottom: 1rem }
 .findings { --gap: 1.1rem }
 .findings :global(.missed h2) { font-size: 1.9rem }
 h3 { margin: 0 0 0.4rem; font-size: 0.9rem }
@@ -20,4 +19,3 @@ h3 { margin: 0 0 0.4rem; font-size: 0.9rem }
 .totals dd { margin: 0; font: 600 2.4rem/1.15 var(--font-heading) }
 
 textarea { width: 100%; min-height: 7rem }
-figure :global(.marker) { cursor: pointer }

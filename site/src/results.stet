@@ -1,12 +1,11 @@
 // What a finished stop yields.
 import locale
 import ./bird_table { BirdTable }
-import ./birds
 import ./decline_chart { DeclineChart }
-import ./diagram { Diagram, Legend }
 import ./flyover_table { FlyoverTable }
 import ./missed { Method, Missed }
 import ./question_card { QuestionCard }
+import ./replay { Replay }
 import ./stop { Sightings, Stop }
 import ./survey
 import ./undo_buttons { UndoButtons }
@@ -27,16 +26,7 @@ pub view Results(stop: Stop, on.inspect: Int) {
       <UndoButtons class="screen-only"/>
     </div>
     <div class="pair">
-      <figure class="sky dark">
-        <Diagram
-          stop={stop}
-          circled={birds.in_question(stop.sightings.count)}
-          on.inspect={on.inspect(value)}
-          role="img"
-          aria-label="Where each bird was heard"
-        />
-        <Legend/>
-      </figure>
+      <Replay stop={stop} on.inspect={on.inspect(value)}/>
       <div class="stack findings">
         <QuestionCard stop={stop}/>
         <Totals sightings={stop.sightings}/>

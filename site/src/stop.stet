@@ -19,6 +19,10 @@ pub data Sightings { count: Count = Count(), flyovers: List<Flyover> = [] }
 
 pub fn Sightings.birds_overhead(self) -> Int { @flyovers.sum(flyover => flyover.size) }
 
+pub fn Sightings.as_of(self, second: Int) -> Sightings {
+  Sightings { count: @count.as_of(second), flyovers: @flyovers.filter(it => it.second <= second) }
+}
+
 pub fn Sightings.last_second(self) -> Second {
   seconds = @count.calls.map((_, call) => call.second) + @flyovers.map(flyover => flyover.second)
   seconds.max() else 0
