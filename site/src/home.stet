@@ -8,6 +8,7 @@ import ./missed
 import ./periods { clock_text }
 import ./stop { Stop }
 import ./survey
+import ./survey_totals { SurveyTotals }
 
 pub view Home() {
   <title>"Dawn Bird Point Count"</title>
@@ -23,6 +24,7 @@ pub view Home() {
         </p>
       }
       if survey.entries.is_empty() { <HowItWorks/> } else { <Stops/> }
+      <SurveyTotals stops={survey.stops}/>
     </div>
   </main>
 }

@@ -1,4 +1,5 @@
 // What a finished stop yields.
+import icons { Icon }
 import locale
 import ./bird_table { BirdTable }
 import ./decline_chart { DeclineChart }
@@ -8,6 +9,7 @@ import ./question_card { QuestionCard }
 import ./replay { Replay }
 import ./stop { Sightings, Stop }
 import ./survey
+import ./survey_totals { DownloadButton }
 import ./undo_buttons { UndoButtons }
 
 pub view Results(stop: Stop, on.inspect: Int) {
@@ -23,7 +25,11 @@ pub view Results(stop: Stop, on.inspect: Int) {
           {locale.date_time(stop.began, :long)}
         }
       </p>
-      <UndoButtons class="screen-only"/>
+      <div class="row screen-only">
+        <UndoButtons/>
+        <DownloadButton stops={[stop]} name={stop.name}/>
+        <button on.click={Window.print()}><Icon name={icons.printer}/>"Print"</button>
+      </div>
     </div>
     <div class="pair">
       <Replay stop={stop} on.inspect={on.inspect(value)}/>

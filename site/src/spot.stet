@@ -16,8 +16,10 @@ const compass_points: List<Text> = ["N", "NE", "E", "SE", "S", "SW", "W", "NW"]
 
 pub fn compass_point(bearing: Bearing) -> Text { compass_points[(bearing + 22) / 45 % 8] }
 
+pub fn Spot.is_beyond_plot(self) -> Bool { @meters > plot_meters }
+
 pub fn Spot.distance_text(self) -> Text {
-  if @meters > plot_meters { "over {plot_meters} m" } else { "{@meters} m" }
+  if @is_beyond_plot() { "over {plot_meters} m" } else { "{@meters} m" }
 }
 
 pub fn Spot.text(self) -> Text { "{@distance_text()} {compass_point(@bearing)}" }

@@ -31,12 +31,12 @@ pub view StopScreen(stop: Stop) {
   <title>"{stop.name} · Dawn Bird Point Count"</title>
   <main class="stop-screen" on.keydown={press(event)}>
     <header>
-      <a class="button ghost icon" href="?" aria-label="All stops">
+      <a class="button ghost icon screen-only" href="?" aria-label="All stops">
         <Icon name={icons.arrow_left}/>
       </a>
       <h1><NameField name={stop.name}/></h1>
       if stop.timer is :ended(_) {
-        <button class="primary" on.click={survey.add_stop()}>"New stop"</button>
+        <button class="primary screen-only" on.click={survey.add_stop()}>"New stop"</button>
       } else {
         <TimerBar timer={stop.timer}/>
       }

@@ -1,0 +1,50 @@
+// The species of all the finished stops, and the button that downloads stops.
+import icons { Icon }
+import extra/data_table { column }
+import ./report
+import ./stop { Stop }
+import ./tables { SpeciesName, one_page }
+
+pub view SurveyTotals(stops: [Stop]) {
+  var query = one_page
+  live finished = stops.filter(stop => stop.timer is :ended(_))
+  live rows = report.species_totals(@finished)
+  live columns = [
+    column("species", "Species", cell_class: "wrap"),
+    column("stops", "Stops"),
+    column("birds", "Birds"),
+    column("flew_over", "Flew over"),
+  ]
+  live table =
+    data_table.table(@rows, row => row.species, @columns, @query, on.query: @query = value)
+
+  if @finished.is_empty() { return }
+  <section class="survey-totals">
+    <div class="row">
+      <hgroup>
+        <h2>"All species"</h2>
+        <p>
+          "From {@finished.size.with_noun("finished stop", "finished stops")}. They're kept only in this browser, so download a copy."
+        </p>
+      </hgroup>
+      <DownloadButton stops={@finished} name="Point counts" class="end"/>
+    </div>
+    <data_table.Table table={@table} label="All species" empty="No birds were heard." cards={false}>
+      view cell(row, field) {
+        if field == "species" {
+          <SpeciesName name={row.species}/>
+        } else {
+          "{@table.cell_text(row, field)}"
+        }
+      }
+    </data_table.Table>
+  </section>
+}
+
+pub view DownloadButton(stops: [Stop], name: Str, ...button) {
+  <button on.click={download(stops, name)} ...><Icon name={icons.download}/>"Download CSV"</button>
+}
+
+fn download(stops: [Stop], name: Str) {
+  Files.download(Files.from_bytes("{name}.csv", "text/csv", report.spreadsheet(stops).bytes))
+}
