@@ -1,8 +1,13 @@
+import site
 import widgets/dialog
 import widgets/toasts
+import ./field_aids { KeepAwake }
 import ./home { Home }
 import ./stop_screen { StopScreen }
 import ./survey
+
+// There's no signal in the forest, so the page opens without one after its first visit.
+const config = site.Config { offline: site.Offline {} }
 
 // A morning's fieldwork can't be done again, so no stop is deleted without asking.
 claim before survey.remove_stop(_) { dialog.confirm returned true }
@@ -15,4 +20,5 @@ view Page() {
   }
   <dialog.ConfirmDialog/>
   <toasts.ToastList/>
+  <KeepAwake is_wanted={survey.is_counting}/>
 }

@@ -30,14 +30,14 @@ test "a finger that scrolls or is interrupted records nothing, and one that taps
   tab = start_count()
   tab.resize(390, 500)
   tab.click(wren)
-  tab.finger_down("Tap pad", 50.0, 0.0)
+  tab.finger_down(css(".pad svg"), 50.0, 0.0)
   tab.cancel_touch()
-  tab.finger_down("Tap pad", 50.0, 0.0)
-  tab.finger_move("Tap pad", 50.0, -80.0)
+  tab.finger_down(css(".pad svg"), 50.0, 0.0)
+  tab.finger_move(css(".pad svg"), 50.0, -80.0)
   tab.finger_up()
   expect birds_drawn(tab) == 0
 
-  tab.finger_down("Tap pad", -90.0, 0.0)
+  tab.finger_down(css(".pad svg"), -90.0, 0.0)
   tab.finger_up()
   expect latest(tab).contains("25 m W")
 }

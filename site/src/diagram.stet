@@ -89,7 +89,8 @@ view Compass() {
 }
 
 view Marker(bird: Bird, at: Point, label: Point?, is_circled: Bool, ...g) {
-  <g class="marker tinted" ...>
+  // The table has a button for each bird, so a marker is only a shortcut for the pointer.
+  <g class="marker tinted" role="presentation" ...>
     if is_circled { <circle class="halo" cx={at.x} cy={at.y} r="13"/> }
     <circle class="body" cx={at.x} cy={at.y} r="10.5"/>
     <text class="bird-number" x={at.x} y={at.y}>"{bird.number}"</text>

@@ -18,7 +18,7 @@ pub fn time_shown(tab: BrowserTab) -> Text { tab.texts(role(:timer)).join("") }
 // Taps a point of the pad, where x runs east and y runs south. The rings for 25 m and 100 m are 90
 // and 180 from the center.
 pub fn tap_pad(tab: BrowserTab, x: F64, y: F64) {
-  tab.point_at("Tap pad", x, y)
+  tab.point_at(css(".pad svg"), x, y)
   tab.pointer_down()
   tab.pointer_up()
 }

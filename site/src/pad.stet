@@ -10,6 +10,7 @@ pub view Pad(stop: Stop, on.tap: Spot) {
   // Where the arrow keys have aimed. It's drawn only while they're in use.
   var aim = Spot { bearing: 0, meters: 25 }
   var is_aiming = false
+  live in_question = birds.in_question(stop.sightings.count)
   live elapsed = stop.timer.elapsed(survey.now)
   live just_heard = stop.sightings.count.calls.values().filter(call => @elapsed - call.second <= 2)
 
@@ -33,10 +34,7 @@ pub view Pad(stop: Stop, on.tap: Spot) {
   }
 
   // This hears a click and not a press, so a finger that scrolls the page records nothing.
-  <Diagram
-    stop={stop}
-    sounding={@just_heard}
-    circled={birds.in_question(stop.sightings.count)}
+  <div
     class="pad"
     role="application"
     aria-label="Tap pad"
@@ -45,12 +43,14 @@ pub view Pad(stop: Stop, on.tap: Spot) {
     on.keydown={press(event)}
     on.blur={@is_aiming = false}
   >
-    if @is_aiming {
-      at = plot.point_of(@aim)
-      <line class="aim" x2={at.x} y2={at.y}/>
-      <circle class="aim" cx={at.x} cy={at.y} r="15"/>
-    }
-  </Diagram>
+    <Diagram stop={stop} sounding={@just_heard} circled={@in_question} aria-hidden="true">
+      if @is_aiming {
+        at = plot.point_of(@aim)
+        <line class="aim" x2={at.x} y2={at.y}/>
+        <circle class="aim" cx={at.x} cy={at.y} r="15"/>
+      }
+    </Diagram>
+  </div>
   <p class="readout" aria-live="polite">
     if @is_aiming { {@aim.text()} }
   </p>

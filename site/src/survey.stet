@@ -4,6 +4,7 @@ import router
 import storage
 import extra/undo
 import ./example { example_stop }
+import ./field_aids
 import ./periods { count_seconds }
 import ./stop { Sightings, Stop, next_stop }
 
@@ -26,6 +27,10 @@ pub data Entry { key id: Text, stop: Stop }
 // Oldest first.
 pub live entries = @saved.all.map((id, stop) => Entry { id, stop }).sorted_by(it => it.stop.began)
 pub live stops = @entries.map(entry => entry.stop)
+
+pub live is_counting =
+  @stops.any(stop => stop.timer.phase(@now) == :listening or stop.timer.has_just_run_out(@now))
+
 pub live is_loading = @saved.is_loading
 pub live unreadable_count = @saved.unreadable.size
 
@@ -43,15 +48,19 @@ task forget_history {
 }
 
 task keep_time {
-  run while @saved.all.any((_, stop) => stop.timer is :running(_))
+  run while @is_counting
 
   loop {
-    @now = Clock.now()
-    for entry in @entries.filter(it => it.stop.timer.has_just_run_out(@now)) {
-      @saved.change(entry.id, stop => stop.timer.end(Clock.now()))
-    }
-
     await sleep(250ms)
+    tick()
+  }
+}
+
+action tick() {
+  @now = Clock.now()
+  for entry in @entries.filter(it => it.stop.timer.has_just_run_out(@now)) {
+    @saved.change(entry.id, stop => stop.timer.end(Clock.now()))
+    field_aids.signal_time_up()
   }
 }
 

@@ -75,3 +75,11 @@ test "a damaged stop is reported, and the others still open" {
   tab.reload()
   expect tab.is_visible("1 saved stop couldn't be read.") and tab.is_visible("16 birds")
 }
+
+test "a count carries on with no network, even through a reload" {
+  tab = start_count()
+  wait(5.5s)
+  tab.set_network(:offline)
+  tab.reload()
+  expect time_shown(tab) == "0:05 of 10:00"
+}
