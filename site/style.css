@@ -6,6 +6,7 @@
   --radius: 12px;
   --font-heading: "Iowan Old Style", "Palatino Linotype", Palatino, Georgia, serif;
   --background: light-dark(#faf7ef, #0a1412);
+  --card: light-dark(#fff, #12201c);
   --sun: #f6c25b;
   --hue: 85;
 }
@@ -60,7 +61,12 @@ button.sun { border-color: transparent; background: var(--sun); color: #2b1d02; 
 button.sun svg { color: inherit }
 button.sun:hover { filter: brightness(1.07) }
 
+@media (max-width: 40rem) {
+  main table :is(th, td):not(:first-child) { padding-inline: 0.35rem }
+}
+
 @media print {
-  .sky { background: none }
+  :root { --background: #fff }
+  .sky { --foreground: #111; color-scheme: light; background: none }
   .screen-only { display: none !important }
 }

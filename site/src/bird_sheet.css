@@ -2,8 +2,11 @@
 .title hgroup { flex: 1; margin: 0; overflow-wrap: anywhere }
 .title button { align-self: start }
 
-h3 { margin: 0.75rem 0 0; font-size: 0.9rem }
+h3 { margin: 1rem 0 0.4rem; font-size: 0.9rem }
 ul { margin: 0; padding: 0 }
 ul:empty { display: none }
 li { display: flex; align-items: center; gap: 0.4rem; min-height: 2.9rem; border-top: 1px solid var(--border) }
 li > span { flex: 1 }
+li > span small { display: block }
+.calls strong { margin-inline-end: 0.4rem }
+.row { margin-top: 1rem }

@@ -24,7 +24,7 @@ pub view BirdSheet(stop: Stop, call: Int, on.close) {
   bird = @heard.first_where(it => it.id == count.bird_of(call)) else return
 
   <dialog.Dialog
-    class="sheet tinted"
+    class="tinted"
     style.--hue={stop.hue_of(bird.first.species)}
     aria-label="Bird {bird.number}"
     on.close={on.close()}
@@ -94,7 +94,10 @@ view CallRow(call: Call, can_detach: Bool) {
 
 view OtherBird(count: Count, bird: Bird, other: Bird) {
   <li>
-    <span><strong>"Bird {other.number}"</strong>", {bird.meters_to(other)} m off"</span>
+    <span>
+      <strong>"Bird {other.number}"</strong>
+      <small class="muted">"{bird.meters_to(other)} m off"</small>
+    </span>
     if count.can_merge(bird.id, other.id) {
       <PairButtons bird={bird} other={other}/>
     } else {

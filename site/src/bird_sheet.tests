@@ -29,7 +29,7 @@ test "two distant birds can be marked as singing at once during the count" {
   tab.click("Sang at once with 1")
   tab.reload()
   tab.click("Open bird 1")
-  expect tab.texts(css(".others li")) == ["Bird 2, 72 m off Sang at once, so they stay two"]
+  expect tab.texts(css(".others li")) == ["Bird 2 72 m off Sang at once, so they stay two"]
 }
 
 test "a repeat call can be split off as a new bird, or removed" {

@@ -55,7 +55,8 @@ pub view BirdTable(stop: Stop, on.inspect: Int) {
     <hgroup>
       <h2>"Distinct birds"</h2>
       <p>
-        "Each counts once, in the period and at the place where it was first heard. Tap a number to correct it."
+        "Each counts once, in the period and at the place where it was first heard."
+        <span class="screen-only">" Tap a number to correct it."</span>
       </p>
     </hgroup>
     <data_table.Table

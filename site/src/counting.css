@@ -2,7 +2,7 @@
 
 .corner { position: absolute; bottom: 0.5rem }
 .corner.left { left: 0.5rem }
-.corner.right { right: 0.5rem; gap: 0.15rem; padding-inline: 0.4rem 0.6rem }
+.corner.right { right: 0.5rem; flex-direction: column; gap: 0; height: auto; padding: 0.35em 0.6em; font-size: clamp(0.72rem, 1.3vw, 0.95rem) }
 
 .hint {
   position: absolute;

@@ -6,8 +6,8 @@ import ./removal { Estimate }
 import ./stop { Stop }
 
 const width = 440.0
-const baseline = 170.0
-const tallest = 148.0
+const baseline = 220.0
+const tallest = 198.0
 const periods_foreseen = 3
 
 // How wide a period is drawn, and how tall a bird.
@@ -27,7 +27,7 @@ pub view DeclineChart(stop: Stop, estimate: Estimate?) {
 
   <svg
     class="chart"
-    viewBox="0 0 {width} 192"
+    viewBox="0 0 {width} {baseline + 22.0}"
     role="img"
     aria-label="New birds in each two minutes: {new.map(n => "{n}").join(", ")}"
   >
@@ -44,7 +44,7 @@ pub view DeclineChart(stop: Stop, estimate: Estimate?) {
             scale={scale}
           />
         }
-        <text class="minutes" x={scale.x(period)} y="187">{minutes_of(period)}</text>
+        <text class="minutes" x={scale.x(period)} y={baseline + 17.0}>{minutes_of(period)}</text>
       </g>
     }
     <line class="axis" x2={width} y1={baseline} y2={baseline}/>
@@ -72,7 +72,7 @@ view Foreseen(expected: [F64], scale: Scale) {
   left = F64(period_count) * scale.column
 
   <rect class="after" x={left} width={width - left} height={baseline}/>
-  <text class="minutes" x={(left + width) / 2.0} y="187">"if you had stayed on"</text>
+  <text class="minutes" x={(left + width) / 2.0} y={baseline + 17.0}>"if you had stayed on"</text>
   for period in period_count..expected.size {
     <Block class="unheard" period={period} from={0.0} to={expected[period]} scale={scale}/>
   }

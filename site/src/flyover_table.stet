@@ -24,10 +24,10 @@ fn rows_of(sightings: Sightings) -> List<Row> {
 pub view FlyoverTable(sightings: Sightings) {
   var query = one_page
   live columns = [
-    column("species", "Species", cell_class: "wrap"),
-    column("size", "Birds"),
-    column("heading", "To"),
-    column("time", "At"),
+    column("species", "Species", sortable: false, cell_class: "wrap"),
+    column("size", "Birds", sortable: false),
+    column("heading", "To", sortable: false),
+    column("time", "At", sortable: false),
     data_table.actions_column("Remove", width: 48),
   ]
   live table = data_table.table(

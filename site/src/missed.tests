@@ -40,7 +40,7 @@ test "the example's estimate and chart" {
   }
 
   start = tab.attribute(css(".axis + .curve"), "y1")?.to_float() else panic("there's no curve")
-  expect start.is_near(170.0 - 148.0 * 7.69 / 8.0, 0.3)
+  expect start.is_near(220.0 - 198.0 * 7.69 / 8.0, 0.3)
 }
 
 test "a level count gets no estimate and no curve" {

@@ -36,7 +36,11 @@ pub view Pad(stop: Stop, on.tap: Spot) {
   // This hears a click and not a press, so a finger that scrolls the page records nothing.
   <div
     class="pad"
-    role="application"
+    role="slider"
+    aria-valuemin="0"
+    aria-valuemax="359"
+    aria-valuenow={@aim.bearing}
+    aria-valuetext={@aim.text()}
     aria-label="Tap pad"
     tabindex="0"
     on.click={click(event)}
@@ -51,7 +55,7 @@ pub view Pad(stop: Stop, on.tap: Spot) {
       }
     </Diagram>
   </div>
-  <p class="readout" aria-live="polite">
+  <p class="readout">
     if @is_aiming { {@aim.text()} }
   </p>
 }

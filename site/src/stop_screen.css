@@ -1,4 +1,5 @@
-.stop-screen { max-width: 78rem; margin-inline: auto; padding: 0 clamp(0.5rem, 2.5vw, 2rem) 2rem }
+/* A table reaches 10px past its box on each side, so the margin is never less than that. */
+.stop-screen { max-width: 78rem; margin-inline: auto; padding: 0 clamp(10px, 2.5vw, 2rem) 2rem }
 header { display: flex; align-items: center; gap: 0.4rem; min-height: clamp(3.5rem, 6vw, 4.5rem) }
 
 h1 { flex: 1; min-width: 0; margin: 0; font-size: clamp(1.15rem, 3vw, 1.75rem) }

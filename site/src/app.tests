@@ -1,0 +1,26 @@
+import test_tabs { css, open_tab }
+import ./helpers { hear, open_example, start_count, wren }
+
+with test_tabs
+
+test "a small phone shows the species, the pad and the question together" {
+  tab = start_count()
+  tab.resize(360, 680)
+  for _ in 0..2 { hear(tab, wren, 90.0, 0.0) }
+  question = tab.bounding_box(css(".question"))
+  expect tab.bounding_box(css(".picker")).y >= 0.0 and question.y + question.height <= 680.0
+  expect not question.overlaps(tab.bounding_box("Tap pad"))
+  expect not tab.overflows_horizontally(css("html"))
+}
+
+test "the other screens fit a phone too" {
+  tab = open_tab(each("/", "/?stop=example"))
+  tab.resize(360, 680)
+  expect not tab.overflows_horizontally(css("html"))
+}
+
+test "nothing that's pressed at random breaks a count or its results" {
+  set_time_limit(3m)
+  tab = if each(true, false) { start_count() } else { open_example() }
+  tab.run_random_steps(60)
+}
