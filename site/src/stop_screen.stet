@@ -29,7 +29,7 @@ pub view StopScreen(stop: Stop) {
   }
 
   <title>"{stop.name} · Dawn Bird Point Count"</title>
-  <main class="stop-screen" on.keydown={press(event)}>
+  <main class="stop-screen" inert={survey.has_just_ended} on.keydown={press(event)}>
     <header>
       <a class="button ghost icon screen-only" href="?" aria-label="All stops">
         <Icon name={icons.arrow_left}/>

@@ -3,6 +3,7 @@ import page
 import router
 import storage
 import extra/undo
+import widgets/toasts
 import ./example { example_stop }
 import ./field_aids
 import ./periods { count_seconds }
@@ -59,10 +60,21 @@ task keep_time {
 action tick() {
   @now = Clock.now()
   for entry in @entries.filter(it => it.stop.timer.has_just_run_out(@now)) {
-    @saved.change(entry.id, stop => stop.timer.end(Clock.now()))
-    field_aids.signal_time_up()
+    @saved.change(entry.id, stop => stop.timer = :ended(count_seconds))
+    announce_time_up()
   }
 }
+
+action announce_time_up() {
+  restart if running
+
+  field_aids.signal_time_up()
+  toasts.show("Ten minutes are up.", kind: :success)
+  await sleep(1.5s)
+}
+
+// The results take the pad's place with no warning, so for a moment they mustn't take its taps.
+pub live has_just_ended = announce_time_up.running
 
 pub fn change(make_change: fn(edit Stop)) {
   id = @open_id else return
@@ -116,7 +128,7 @@ pub fn run() {
 
 pub fn pause() { change(stop => stop.timer.pause(Clock.now())) }
 
-pub fn end_early() { change(stop => stop.timer.end(Clock.now())) }
+pub fn end_early() { change(stop => stop.timer.end_early(Clock.now())) }
 
 // Ends a count that has lapsed. If the surveyor gave up on it, it ends at her last record.
 pub fn settle_lapse(did_listen_to_end: Bool) {

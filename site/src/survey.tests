@@ -16,6 +16,9 @@ test "the timer waits through a pause, runs through a reload, and ends after ten
   wait(534.5s)
   expect time_shown(tab) == "9:59 of 10:00"
   wait(1s)
+  expect tab.is_visible("Ten minutes are up.") and tab.attribute(css("main"), "inert") is not none
+  wait(2s)
+  expect tab.attribute(css("main"), "inert") is none
   expect time_shown(tab) == "" and tab.is_visible("New stop")
 }
 

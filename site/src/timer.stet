@@ -57,4 +57,8 @@ pub fn Timer.pause(edit self, now: Moment) {
   if @second(now) is some(second) { self = :paused(second) }
 }
 
-pub fn Timer.end(edit self, now: Moment) { self = :ended(@elapsed(now)) }
+pub fn Timer.end_early(edit self, now: Moment) {
+  claim @is_complete() == old @is_complete()
+
+  if @elapsed(now) < count_seconds { self = :ended(@elapsed(now)) }
+}

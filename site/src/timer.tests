@@ -29,7 +29,7 @@ test "a count that ran out long ago isn't taken to be complete" {
 test "a count that ends early is incomplete, and can't be run again" {
   dawn = Clock.now()
   var timer = Timer.running(dawn)
-  timer.end(dawn + 599s)
+  timer.end_early(dawn + 599s)
   timer.run(dawn + 1h)
   expect timer == :ended(599) and not timer.is_complete()
 }
@@ -37,4 +37,11 @@ test "a count that ends early is incomplete, and can't be run again" {
 test "a clock that's set back gives no negative time" {
   dawn = Clock.now()
   expect Timer.running(dawn).second(dawn - 1h) == 0
+}
+
+test "confirming an early end an hour later doesn't make the count complete" {
+  dawn = Clock.now()
+  var timer = Timer.running(dawn)
+  timer.end_early(dawn + 1h)
+  expect timer.phase(dawn + 1h) == :lapsed
 }
