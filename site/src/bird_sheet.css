@@ -9,4 +9,4 @@ li { display: flex; align-items: center; gap: 0.4rem; min-height: 2.9rem; border
 li > span { flex: 1 }
 li > span small { display: block }
 .calls strong { margin-inline-end: 0.4rem }
-.row { margin-top: 1rem }
+.row:not(.end) { margin-top: 1rem }

@@ -5,4 +5,4 @@ figure :global(.marker) { cursor: pointer }
 
 .controls { display: flex; align-items: center; gap: 0.75rem; padding-inline: 0.5rem }
 .controls button { flex: 0 0 6.25rem }
-.controls input { flex: 1; min-width: 0; --primary: var(--sun) }
+.controls input { flex: 1; min-width: 0 }
