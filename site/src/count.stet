@@ -68,7 +68,13 @@ pub fn Count.hear(edit self, species: Str, second: Second, spot: Spot) -> ignora
 }
 
 pub fn Count.mark_at_once(edit self, a: Int, b: Int) {
-  claim if a != b and @has_bird(a) and @has_bird(b) { @sang_at_once(a, b) }
+  claim if a != b and @has_bird(a) and @has_bird(b) {
+    any overlap in @overlaps {
+      pair = (@calls[overlap.one].bird, @calls[overlap.other].bird)
+      pair == (a, b) or pair == (b, a)
+    }
+  }
+
   claim every overlap in old @overlaps { @overlaps.has(overlap) }
   claim identical(@calls, old @calls)
 
@@ -87,6 +93,7 @@ pub fn Count.can_merge(self, a: Int, b: Int) -> Bool {
 // Makes two birds one, which dates from the earlier of them. Returns false if they can't be one.
 pub fn Count.merge(edit self, a: Int, b: Int) -> ignorable Bool {
   claim result == old @can_merge(a, b)
+  claim if result { @bird_of(a) == a or @bird_of(a) == b }
   claim if result { @bird_of(a) == @bird_of(b) } else { identical(self, old self) }
   claim @overlaps == old @overlaps and @calls.size == old @calls.size
 
@@ -109,6 +116,9 @@ pub fn Count.merge(edit self, a: Int, b: Int) -> ignorable Bool {
 
 // Notes that the surveyor takes this bird to be a new one.
 pub fn Count.confirm(edit self, bird: Int) {
+  claim every id, call in old @calls { @bird_of(id) == call.bird }
+  claim @overlaps == old @overlaps
+
   if edit @calls.get(bird) is some(call) { call.is_confirmed = true }
 }
 
