@@ -1,5 +1,5 @@
 import test_tabs { BrowserTab, css, open_tab }
-import ./helpers { hear, start_count, wren }
+import ./helpers { hear, open_example, start_count, wren }
 
 // The ends of a line, to the nearest ten, since a tap is only as exact as a pixel.
 fn ends_of(tab: BrowserTab, selector: Str) -> List<Int> {
@@ -28,4 +28,11 @@ test "lines join a bird to its repeat call, and to the bird that it sang over" w
   tab.click("Sang at once with 2")
   expect ends_of(tab, ".diagram .trail") == [90, 20, 100, 50]
   expect ends_of(tab, ".diagram .at-once") == [90, 20, 110, -20]
+}
+
+test "a marker has its species' color, as its row in the table does" with test_tabs {
+  tab = open_example()
+  marker = tab.attribute(css(".marker", showing: "GRTI"), "style")
+  expect marker == tab.attribute("Open bird 4", "style")
+  expect marker != tab.attribute("Open bird 1", "style")
 }

@@ -39,3 +39,13 @@ test "a paused count takes no calls" {
   tab.press("enter")
   expect birds_drawn(tab) == 0
 }
+
+test "with two candidates, a key answers for the nearer" {
+  tab = start_count()
+  hear(tab, wren, 90.0, 0.0)
+  hear(tab, wren, 115.0, 0.0)
+  tab.press("d")
+  hear(tab, wren, 110.0, 0.0)
+  tab.press("s")
+  expect latest(tab).starts_with("Bird 2 again")
+}
