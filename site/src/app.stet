@@ -1,6 +1,7 @@
 import site
 import widgets/dialog
 import widgets/toasts
+import widgets/tooltips
 import ./field_aids { KeepAwake }
 import ./home { Home }
 import ./stop_screen { StopScreen }
@@ -20,5 +21,6 @@ view Page() {
   }
   <dialog.ConfirmDialog/>
   <toasts.ToastList/>
+  <tooltips.Tooltips/>
   <KeepAwake is_wanted={survey.is_counting}/>
 }

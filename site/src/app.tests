@@ -1,4 +1,4 @@
-import test_tabs { css, open_tab }
+import test_tabs { css, open_tab, role, wait }
 import ./helpers { hear, open_example, start_count, wren }
 
 with test_tabs
@@ -23,4 +23,11 @@ test "nothing that's pressed at random breaks a count or its results" {
   set_time_limit(3m)
   tab = if each(true, false) { start_count() } else { open_example() }
   tab.run_random_steps(60)
+}
+
+test "a button that's only an icon has a tooltip" {
+  tab = start_count()
+  tab.hover("Pause")
+  wait(1s)
+  expect tab.texts(role(:tooltip)) == ["Pause"]
 }

@@ -64,7 +64,7 @@ view NameField(name: Text) {
 
   <input
     aria-label="Stop name"
-    title="Rename this stop"
+    data-tip="Rename this stop"
     value={@draft else name}
     on.input={rename(value)}
     on.blur={@draft = none}

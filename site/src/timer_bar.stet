@@ -22,7 +22,7 @@ pub view TimerBar(timer: Timer) {
     <button
       class="icon"
       aria-label="Pause"
-      title="Pause"
+      data-tip="Pause"
       disabled={phase == :paused}
       on.click={survey.pause()}
     >

@@ -6,7 +6,7 @@ pub view UndoButtons(...div) {
     <button
       class="icon"
       aria-label="Undo"
-      title="Undo"
+      data-tip="Undo"
       disabled={not survey.can_undo}
       on.click={survey.step_back()}
     >
@@ -15,7 +15,7 @@ pub view UndoButtons(...div) {
     <button
       class="icon"
       aria-label="Redo"
-      title="Redo"
+      data-tip="Redo"
       disabled={not survey.can_redo}
       on.click={survey.step_forward()}
     >
