@@ -67,12 +67,41 @@ pub fn Count.hear(edit self, species: Str, second: Second, spot: Spot) -> ignora
   id
 }
 
+// The pair of calls that's likelier to have been heard at once is the one that's closer in time. If
+// they tie, it's the one tapped latest, going by each pair's last tap and then by its first.
+spec fn is_as_likely(pair: (Call, Call), rival: (Call, Call)) -> Bool {
+  gap = (pair.0.second - pair.1.second).abs()
+  rival_gap = (rival.0.second - rival.1.second).abs()
+  if gap != rival_gap { return gap < rival_gap }
+  last_tap = max(pair.0.id, pair.1.id)
+  rival_last_tap = max(rival.0.id, rival.1.id)
+  if last_tap != rival_last_tap { return last_tap > rival_last_tap }
+  min(pair.0.id, pair.1.id) >= min(rival.0.id, rival.1.id)
+}
+
 pub fn Count.mark_at_once(edit self, a: Int, b: Int) {
   claim if a != b and @has_bird(a) and @has_bird(b) {
     any overlap in @overlaps {
       pair = (@calls[overlap.one].bird, @calls[overlap.other].bird)
       pair == (a, b) or pair == (b, a)
     }
+  }
+
+  // A new mark joins a call of each bird, and no two of their calls are likelier to be the ones.
+  claim if a != b and @has_bird(a) and @has_bird(b) and not old @sang_at_once(a, b) {
+    mark = @overlaps[@overlaps.size - 1]
+    @overlaps == old @overlaps + [mark]
+      and @bird_of(mark.one) == a
+      and @bird_of(mark.other) == b
+      and every _, one in @calls {
+        every _, other in @calls {
+          if one.bird == a and other.bird == b {
+            is_as_likely((@calls[mark.one], @calls[mark.other]), (one, other))
+          }
+        }
+      }
+  } else {
+    @overlaps == old @overlaps
   }
 
   claim every overlap in old @overlaps { @overlaps.has(overlap) }

@@ -82,25 +82,80 @@ test "removing a bird takes its calls and its marks, and no others" {
 }
 
 type Pick = Int where 0 <= it < 6
-type Step = merge(Pick, Pick) | mark(Pick, Pick)
+type Step = merge(Pick, Pick) | mark(Pick, Pick) | split(Pick)
 
-// The model gives each call the number of a group, and looks for each group's earliest call.
-test "merges and marks agree with a plain model" (seconds: [Second; 6], steps: List<Step>) {
-  var count = wrens(seconds)
-  var groups: List<Int> = [0, 1, 2, 3, 4, 5]
-  var marks = List<(Pick, Pick)>()
-  for step in steps {
-    match step {
-      :mark(a, b) => {
-        count.mark_at_once(count.calls[a].bird, count.calls[b].bird)
-        if groups[a] != groups[b] { marks.push((a, b)) }
-      }
-      :merge(a, b) => {
-        count.merge(count.calls[a].bird, count.calls[b].bird)
-        joined = groups.map(group => if group == groups[b] { groups[a] } else { group })
-        if marks.all(((one, other)) => joined[one] != joined[other]) { groups = joined }
+fn take_step(edit count: Count, step: Step) {
+  match step {
+    :mark(a, b) => count.mark_at_once(count.calls[a].bird, count.calls[b].bird)
+    :merge(a, b) => count.merge(count.calls[a].bird, count.calls[b].bird)
+    :split(call) => count.split(call)
+  }
+}
+
+test "two singers that were both tapped stay two, whatever is answered before or after the mark" (
+  earlier: [Second; 4],
+  together: Second,
+  before: List<Step>,
+  after: List<Step>,
+) {
+  var count = wrens(earlier)
+  (one, other) = (count.hear("Wren", together, here), count.hear("Wren", together, here))
+  for step in before.filter(it => it is not :mark(_, _)) { take_step(edit count, step) }
+  if count.bird_of(one) == count.bird_of(other) { count.split(other) }
+  count.mark_at_once(count.calls[one].bird, count.calls[other].bird)
+
+  for step in after + [:split(one), :split(other), :merge(one, other)] {
+    take_step(edit count, step)
+    expect count.bird_of(one) != count.bird_of(other)
+  }
+}
+
+// The calls that the model marks for two groups. It tries the smallest gaps
+// first, and for each gap the latest taps.
+fn model_mark(seconds: [Second], groups: [Int], a: Int, b: Int) -> Overlap {
+  for gap in 0..600 {
+    for last in reverse 0..groups.size {
+      for first in reverse 0..last {
+        if (seconds[last] - seconds[first]).abs() != gap { continue }
+        if (groups[first], groups[last]) == (a, b) { return Overlap { one: first, other: last } }
+        if (groups[last], groups[first]) == (a, b) { return Overlap { one: last, other: first } }
       }
     }
+  }
+
+  panic("each group has a call")
+}
+
+// The model gives each call the number of a group, and looks for each group's earliest call.
+test "merges, marks and splits agree with a plain model" (drawn: [Second; 6], steps: List<Step>) {
+  // Calls that are crowded round the end of a period often tie.
+  is_crowded = each(false, true)
+  seconds: List<Second> = drawn.map(second => if is_crowded { 118 + second % 4 } else { second })
+  var count = wrens(seconds)
+  var groups: List<Int> = [0, 1, 2, 3, 4, 5]
+  var marks = List<Overlap>()
+  for index, step in steps {
+    take_step(edit count, step)
+    match step {
+      :mark(a, b) | :merge(a, b) => {
+        joined = groups.map(group => if group == groups[b] { groups[a] } else { group })
+        if joined != groups and marks.all(it => joined[it.one] != joined[it.other]) {
+          if step is :merge(_, _) {
+            groups = joined
+          } else {
+            marks.push(model_mark(seconds, groups, groups[a], groups[b]))
+          }
+        }
+      }
+      :split(call) => {
+        for other, second in seconds {
+          is_repeat = groups[other] == groups[call] and (second, other) < (seconds[call], call)
+          if is_repeat { groups[call] = groups.size + index }
+        }
+      }
+    }
+
+    expect count.overlaps == marks
   }
 
   var expected: List<Size> = [0, 0, 0, 0, 0]
