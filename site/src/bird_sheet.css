@@ -9,4 +9,6 @@ li { display: flex; align-items: center; gap: 0.4rem; min-height: 2.9rem; border
 li > span { flex: 1 }
 li > span small { display: block }
 .calls strong { margin-inline-end: 0.4rem }
+.calls span { white-space: nowrap }
+.calls small { text-align: end }
 .row:not(.end) { margin-top: 1rem }

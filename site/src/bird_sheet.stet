@@ -42,7 +42,7 @@ pub view BirdSheet(stop: Stop, call: Int, on.close) {
     <h3>"Its calls"</h3>
     <ul class="calls" tabindex="-1">
       for one in bird.calls key one.id {
-        <CallRow call={one} can_detach={count.can_detach(one.id)}/>
+        <CallRow call={one} is_marked={count.is_marked(one.id)}/>
       }
     </ul>
     others = @heard.filter(it => it.id != bird.id and it.first.species == bird.first.species)
@@ -66,28 +66,29 @@ pub view BirdSheet(stop: Stop, call: Int, on.close) {
   }
 }
 
-view CallRow(call: Call, can_detach: Bool) {
+view CallRow(call: Call, is_marked: Bool) {
   time = clock_text(call.second)
 
   <li>
     <span><strong>{time}</strong>" {call.spot.text()}"</span>
-    if can_detach {
+    if call.is_first() {
+      <small class="muted">"First heard"</small>
+    } else {
+      if is_marked { <small class="muted">"Heard over another bird"</small> }
       <button
         aria-label="Split off the call at {time}"
         on.click={survey.revise_once(event, it => it.count.split(call.id))}
       >
         "Split off"
       </button>
-      <button
-        aria-label="Remove the call at {time}"
-        on.click={survey.revise_once(event, it => it.count.remove_call(call.id))}
-      >
-        "Remove"
-      </button>
-    } else {
-      <small class="muted">
-        if call.is_first() { "First heard" } else { "Heard over another bird" }
-      </small>
+      if not is_marked {
+        <button
+          aria-label="Remove the call at {time}"
+          on.click={survey.revise_once(event, it => it.count.remove_call(call.id))}
+        >
+          "Remove"
+        </button>
+      }
     }
   </li>
 }

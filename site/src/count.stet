@@ -16,7 +16,7 @@ pub data Call {
 
 pub fn Call.is_first(self) -> Bool { @bird == @id }
 
-// Two birds that sang at once. It names a call of each, since a call keeps its id through merges.
+// A mark on two calls that were heard at once. It goes with them through merges and splits.
 pub data Overlap { one: Int, other: Int }
 
 pub type Count {
@@ -108,7 +108,23 @@ pub fn Count.mark_at_once(edit self, a: Int, b: Int) {
   claim identical(@calls, old @calls)
 
   if a == b or not @has_bird(a) or not @has_bird(b) or @sang_at_once(a, b) { return }
-  @overlaps.push(Overlap { one: a, other: b })
+
+  // Keeping just the best pair for each call saves holding every pair at once.
+  others = @calls_of(b)
+  pairs = @calls_of(a).map(one => @closest(others.map(other => Overlap { one, other })))
+  @overlaps.push(@closest(pairs))
+}
+
+fn Count.calls_of(self, bird: Int) -> List<Int> { @calls.keys().filter(id => @bird_of(id) == bird) }
+
+// Ids rise with each tap, so of pairs that tie, this takes the one tapped latest.
+fn Count.closest(self, pairs: [Overlap]) -> Overlap {
+  best = pairs.min_by(it => {
+    gap = (@calls[it.one].second - @calls[it.other].second).abs()
+    (gap, -max(it.one, it.other), -min(it.one, it.other))
+  })
+
+  best else panic("a bird has at least one call")
 }
 
 pub fn Count.can_merge(self, a: Int, b: Int) -> Bool {
@@ -151,29 +167,29 @@ pub fn Count.confirm(edit self, bird: Int) {
   if edit @calls.get(bird) is some(call) { call.is_confirmed = true }
 }
 
-// A first call stays with its bird, and so does one that shows that it sang over another.
-pub fn Count.can_detach(self, id: Int) -> Bool {
-  @calls.has(id)
-    and not @has_bird(id)
-    and @overlaps.all(overlap => overlap.one != id and overlap.other != id)
+fn Count.is_repeat(self, id: Int) -> Bool { @calls.has(id) and not @has_bird(id) }
+
+pub fn Count.is_marked(self, id: Int) -> Bool {
+  @overlaps.any(overlap => overlap.one == id or overlap.other == id)
 }
 
-// Makes a repeat call into a bird of its own.
+// Makes a repeat call into a bird of its own, which takes the call's marks.
 pub fn Count.split(edit self, id: Int) {
-  claim if old @can_detach(id) { @has_bird(id) } else { identical(self, old self) }
+  claim if old @is_repeat(id) { @has_bird(id) } else { identical(self, old self) }
   claim every other, call in old @calls { other == id or @calls.get(other) == call }
   claim @overlaps == old @overlaps
 
-  if @can_detach(id) {
+  if @is_repeat(id) {
     @calls[id] = Call { ..@calls[id], bird: id, is_confirmed: true }
   }
 }
 
+// A first call goes only with its bird, and so does one that shows that it sang over another.
 pub fn Count.remove_call(edit self, id: Int) {
   claim every other, call in old @calls { other == id or @calls.get(other) == call }
   claim @overlaps == old @overlaps
 
-  if @can_detach(id) { @calls.retain((other, _) => other != id) }
+  if @is_repeat(id) and not @is_marked(id) { @calls.retain((other, _) => other != id) }
 }
 
 pub fn Count.remove_bird(edit self, bird: Int) {

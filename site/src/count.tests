@@ -62,14 +62,16 @@ test "a call that's split off counts as a new bird in its own period" {
   expect count.new_by_period() == [1, 0, 0, 1, 0]
 }
 
-test "the call that overlapped with another bird can't be split off or removed" {
+test "a marked repeat call can't be removed, and is split off with its mark" {
   var count = wrens([10, 200, 201])
   count.mark_at_once(1, 2)
   count.merge(0, 1)
   before = copy count
-  count.split(1)
   count.remove_call(1)
   expect count == before
+
+  count.split(1)
+  expect count.sang_at_once(1, 2) and not count.sang_at_once(0, 2)
 }
 
 test "removing a bird takes its calls and its marks, and no others" {
