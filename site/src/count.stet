@@ -57,6 +57,7 @@ pub fn Count.sang_at_once(self, a: Int, b: Int) -> Bool {
 // Records a call as a new bird, and returns its id. A repeat is then merged into its bird.
 pub fn Count.hear(edit self, species: Str, second: Second, spot: Spot) -> ignorable Int {
   claim not (old @calls).has(result)
+  claim every id, _ in old @calls { id < result }
   claim @calls.get(result) == Call { id: result, bird: result, species, second, spot }
   claim every id, call in old @calls { @calls.get(id) == call }
   claim @calls.size == old @calls.size + 1 and @overlaps == old @overlaps
@@ -177,6 +178,7 @@ pub fn Count.is_marked(self, id: Int) -> Bool {
 pub fn Count.split(edit self, id: Int) {
   claim if old @is_repeat(id) { @has_bird(id) } else { identical(self, old self) }
   claim every other, call in old @calls { other == id or @calls.get(other) == call }
+  claim @calls.get(id)?.second == (old @calls).get(id)?.second and @calls.size == old @calls.size
   claim @overlaps == old @overlaps
 
   if @is_repeat(id) {
@@ -186,6 +188,7 @@ pub fn Count.split(edit self, id: Int) {
 
 // A first call goes only with its bird, and so does one that shows that it sang over another.
 pub fn Count.remove_call(edit self, id: Int) {
+  claim every mark in old @overlaps { @calls.has(mark.one) and @calls.has(mark.other) }
   claim every other, call in old @calls { other == id or @calls.get(other) == call }
   claim @overlaps == old @overlaps
 
