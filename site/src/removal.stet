@@ -23,13 +23,34 @@ pub fn Verdict.estimate(self) -> Estimate? {
   if self is :estimated(estimate) { estimate } else { none }
 }
 
+// Every condition for "declining" that README.md gives. It shares no code with `is_declining`, so
+// that a slip there can't change both.
+pub spec fn meets_conditions(new: NewBirds) -> Bool {
+  total = new.sum()
+
+  // The least-squares line drops by tenths / 10 birds a period. If birds came at a steady rate,
+  // each period's variance would be total / 5, and the slope's a tenth of that.
+  tenths = 2 * (new[0] - new[4]) + (new[1] - new[3])
+  is_steeper_than_its_error = tenths > 0 and 50 * tenths * tenths > 100 * total
+
+  new[4] < new[0]
+    and new[3] + new[4] < new[0] + new[1]
+    and 5 * new[4] < total
+    and (new[3] <= new[2] or new[4] <= new[3])
+    and is_steeper_than_its_error
+}
+
 // The periods that weren't listened to have no new birds, which looks just like a decline. So only
 // a count that `is_complete` gets an estimate.
 pub fn judge(new: NewBirds, is_complete: Bool) -> Verdict {
   spec is_given = result is :estimated(_)
-  claim is_given == (is_complete and new.sum() >= fewest_birds and is_declining(new))
+  claim is_given == (is_complete and new.sum() >= 5 and meets_conditions(new))
 
-  // Whatever `is_declining` may say, a count that's level or rising gets no estimate.
+  // The reason that's given for having none is a true one.
+  claim (result is :cut_short) == not is_complete
+  claim (result is :too_few) == (is_complete and new.sum() < 5)
+
+  // Whatever the conditions may say, a count that's level or rising gets no estimate.
   claim if every i in 1..period_count { new[i] >= new[i - 1] } { not is_given }
   claim if is_given { new[4] < new[0] and new[3] + new[4] < new[0] + new[1] }
   claim if new[2] < new[3] < new[4] { not is_given }

@@ -49,6 +49,10 @@ pub fn Stop.verdict(self) -> Verdict {
   spec new = @sightings.count.new_by_period()
   claim if result is :estimated(_) { @timer == :ended(600) and new[4] < new[0] }
 
+  // Nothing else has a say in it, such as a flyover or a repeat call.
+  claim (result is :estimated(_))
+    == (@timer == :ended(600) and new.sum() >= 5 and removal.meets_conditions(new))
+
   removal.judge(@sightings.count.new_by_period(), @timer.is_complete())
 }
 
