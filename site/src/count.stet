@@ -45,9 +45,18 @@ pub fn Count.new() -> Count { Count {} }
 
 pub fn Count.bird_of(self, call: Int) -> Int? { @calls.get(call)?.bird }
 
-pub fn Count.has_bird(self, bird: Int) -> Bool { @bird_of(bird) == bird }
+pub fn Count.has_bird(self, bird: Int) -> Bool {
+  claim result == any _, call in @calls { call.bird == bird }
+
+  @bird_of(bird) == bird
+}
 
 pub fn Count.sang_at_once(self, a: Int, b: Int) -> Bool {
+  claim result == any mark in @overlaps {
+    pair = (@calls[mark.one].bird, @calls[mark.other].bird)
+    pair == (a, b) or pair == (b, a)
+  }
+
   @overlaps.any(overlap => {
     (one, other) = (@bird_of(overlap.one), @bird_of(overlap.other))
     (one == a and other == b) or (one == b and other == a)
@@ -129,6 +138,17 @@ fn Count.closest(self, pairs: [Overlap]) -> Overlap {
 }
 
 pub fn Count.can_merge(self, a: Int, b: Int) -> Bool {
+  claim if result { a != b and @has_bird(a) and @has_bird(b) }
+
+  // Nothing but their species or a mark keeps two birds apart.
+  claim every _, one in @calls {
+    every _, other in @calls {
+      if one.bird == a and other.bird == b and a != b {
+        result == (one.species == other.species and not @sang_at_once(a, b))
+      }
+    }
+  }
+
   a != b
     and @has_bird(a)
     and @has_bird(b)
@@ -142,6 +162,9 @@ pub fn Count.merge(edit self, a: Int, b: Int) -> ignorable Bool {
   claim if result { @bird_of(a) == a or @bird_of(a) == b }
   claim if result { @bird_of(a) == @bird_of(b) } else { identical(self, old self) }
   claim @overlaps == old @overlaps and @calls.size == old @calls.size
+
+  // Of two that were first heard in the same second, it keeps the one that was tapped first.
+  claim if result and @calls[a].second == @calls[b].second { @bird_of(a) == min(a, b) }
 
   // No call is lost or altered, and the other birds keep theirs.
   claim if result {
@@ -162,15 +185,24 @@ pub fn Count.merge(edit self, a: Int, b: Int) -> ignorable Bool {
 
 // Notes that the surveyor takes this bird to be a new one.
 pub fn Count.confirm(edit self, bird: Int) {
-  claim every id, call in old @calls { @bird_of(id) == call.bird }
-  claim @overlaps == old @overlaps
+  claim every id, call in old @calls {
+    @calls.get(id) == if id == bird { Call { ..call, is_confirmed: true } } else { call }
+  }
+
+  claim @overlaps == old @overlaps and @calls.size == old @calls.size
 
   if edit @calls.get(bird) is some(call) { call.is_confirmed = true }
 }
 
-fn Count.is_repeat(self, id: Int) -> Bool { @calls.has(id) and not @has_bird(id) }
+fn Count.is_repeat(self, id: Int) -> Bool {
+  claim result == (@calls.get(id) is some(call) and call.bird != id)
+
+  @calls.has(id) and not @has_bird(id)
+}
 
 pub fn Count.is_marked(self, id: Int) -> Bool {
+  claim result == any mark in @overlaps { id == mark.one or id == mark.other }
+
   @overlaps.any(overlap => overlap.one == id or overlap.other == id)
 }
 
@@ -178,8 +210,12 @@ pub fn Count.is_marked(self, id: Int) -> Bool {
 pub fn Count.split(edit self, id: Int) {
   claim if old @is_repeat(id) { @has_bird(id) } else { identical(self, old self) }
   claim every other, call in old @calls { other == id or @calls.get(other) == call }
-  claim @calls.get(id)?.second == (old @calls).get(id)?.second and @calls.size == old @calls.size
-  claim @overlaps == old @overlaps
+  claim @overlaps == old @overlaps and @calls.size == old @calls.size
+
+  // The call keeps its species, time and place, and isn't asked about again.
+  claim if old @is_repeat(id) {
+    @calls.get(id) == Call { ..(old @calls)[id], bird: id, is_confirmed: true }
+  }
 
   if @is_repeat(id) {
     @calls[id] = Call { ..@calls[id], bird: id, is_confirmed: true }
@@ -188,6 +224,12 @@ pub fn Count.split(edit self, id: Int) {
 
 // A first call goes only with its bird, and so does one that shows that it sang over another.
 pub fn Count.remove_call(edit self, id: Int) {
+  claim if old @is_repeat(id) and not old @is_marked(id) {
+    not @calls.has(id) and @calls.size == old @calls.size - 1
+  } else {
+    identical(self, old self)
+  }
+
   claim every mark in old @overlaps { @calls.has(mark.one) and @calls.has(mark.other) }
   claim every other, call in old @calls { other == id or @calls.get(other) == call }
   claim @overlaps == old @overlaps
@@ -200,7 +242,10 @@ pub fn Count.remove_bird(edit self, bird: Int) {
     if call.bird == bird { not @calls.has(id) } else { @calls.get(id) == call }
   }
 
-  // The marks between other birds stay.
+  claim every id, _ in @calls { (old @calls).has(id) }
+
+  // The marks between other birds stay, and there are no new ones.
+  claim every overlap in @overlaps { (old @overlaps).has(overlap) }
   claim every overlap in old @overlaps {
     if @calls.has(overlap.one) and @calls.has(overlap.other) { @overlaps.has(overlap) }
   }
@@ -215,7 +260,7 @@ pub fn Count.identify(edit self, bird: Int, species: Str) {
     @calls.get(id) == if call.bird == bird { Call { ..call, species } } else { call }
   }
 
-  claim @overlaps == old @overlaps
+  claim @overlaps == old @overlaps and @calls.size == old @calls.size
 
   for _, edit call in @calls {
     if call.bird == bird { call.species = species }

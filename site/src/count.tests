@@ -62,6 +62,38 @@ test "a call that's split off counts as a new bird in its own period" {
   expect count.new_by_period() == [1, 0, 0, 1, 0]
 }
 
+test "a call that's split off keeps its own place, and its bird's latest species" {
+  there = Spot { bearing: 200, meters: 75 }
+  var count = wrens([10])
+  count.merge(0, count.hear("Wren", 400, there))
+  count.identify(0, "Antbird")
+  count.split(1)
+  expect count.calls[1]
+    == Call { id: 1, bird: 1, species: "Antbird", second: 400, spot: there, is_confirmed: true }
+}
+
+test "an unmarked repeat call can be removed, and a first call can't" {
+  var count = wrens([10, 200, 400])
+  for repeat in [1, 2] { count.merge(0, repeat) }
+  for id in [0, 1, 7] { count.remove_call(id) }
+  expect count.calls.keys() == [0, 2]
+}
+
+// README.md gives this limit.
+test "a second time that two birds sang together is kept only if it's marked before the last merge" {
+  is_marked_first = each(true, false)
+  var count = wrens([10, 11, 400, 401])
+  count.mark_at_once(0, 1)
+  count.merge(0, 2)
+  if is_marked_first { count.mark_at_once(0, 3) }
+  count.merge(1, 3)
+  count.mark_at_once(0, 1)
+
+  for id in [2, 3] { count.split(id) }
+  expect not count.can_merge(0, 1)
+  expect count.can_merge(2, 3) == not is_marked_first
+}
+
 test "a marked repeat call can't be removed, and is split off with its mark" {
   var count = wrens([10, 200, 201])
   count.mark_at_once(1, 2)
