@@ -6,7 +6,11 @@ import ./periods { Period, period_of }
 // order, and `sang_with` has the numbers of the birds that it was heard at once with.
 pub data Bird { key id: Int, number: Int, first: Call, calls: List<Call>, sang_with: List<Int> }
 
-pub fn Bird.period(self) -> Period { period_of(@first.second) }
+pub fn Bird.period(self) -> Period {
+  claim result * 120 <= @first.second < (result + 1) * 120
+
+  period_of(@first.second)
+}
 
 pub fn Bird.last_call(self) -> Call { @calls[@calls.size - 1] }
 
@@ -20,11 +24,57 @@ fn Bird.is_near(self, other: Bird) -> Bool {
   @calls.any(ours => other.calls.any(theirs => ours.spot.is_near(theirs.spot)))
 }
 
+// The table, the diagram, the chart's blocks and the spreadsheet all show this list.
 pub fn birds_in(count: Count) -> List<Bird> {
+  // Each bird is listed once, and nothing else is.
+  claim is_permutation(result.map(bird => bird.first), count.first_calls())
+  claim every _, call in count.calls { result.count(bird => bird.id == call.bird) == 1 }
+
+  // It has just its own calls, and dates from the earliest of them.
+  claim every bird in result {
+    bird.id == bird.first.id
+      and count.calls.get(bird.id) == bird.first
+      and is_permutation(bird.calls, count.calls.values().filter(call => call.bird == bird.id))
+      and every call in bird.calls { bird.first.second <= call.second }
+  }
+
+  // The birds are numbered from 1, in the order that they were first heard.
+  claim every index, bird in result { bird.number == index + 1 }
+  claim every i in 1..result.size {
+    (result[i - 1].first.second, result[i - 1].id) <= (result[i].first.second, result[i].id)
+  }
+
+  // Each period has the birds that the estimate is worked out from.
+  claim every period in 0..5 {
+    result.count(bird => bird.period() == period) == count.new_by_period()[period]
+  }
+
+  claim every bird in result {
+    every other in result {
+      bird.sang_with.has(other.number) == count.sang_at_once(bird.id, other.id)
+    }
+  }
+
   firsts = count.first_calls().sorted_by(call => (call.second, call.id))
   calls = count.calls.values().sorted_by(call => (call.second, call.id))
   var birds = List<Bird>()
   for index, first in firsts {
+    invariant birds.size == index
+    invariant every id: Int {
+      birds.count(bird => bird.id == id) == firsts[..index].count(call => call.id == id)
+    }
+
+    invariant every period in 0..5 {
+      birds.count(bird => bird.period() == period)
+        == firsts[..index].count(call => period_of(call.second) == period)
+    }
+
+    invariant every i, bird in birds {
+      bird.number == i + 1 and bird.id == firsts[i].id and every j, other in firsts {
+        bird.sang_with.has(j + 1) == count.sang_at_once(bird.id, other.id)
+      }
+    }
+
     birds.push(Bird {
       id: first.id,
       number: index + 1,
@@ -38,6 +88,11 @@ pub fn birds_in(count: Count) -> List<Bird> {
 }
 
 fn numbers_heard_with(count: Count, bird: Call, firsts: [Call]) -> List<Int> {
+  claim every number in result { 1 <= number <= firsts.size }
+  claim every index, other in firsts {
+    result.has(index + 1) == count.sang_at_once(bird.id, other.id)
+  }
+
   var numbers = List<Int>()
   for index, other in firsts {
     if count.sang_at_once(bird.id, other.id) { numbers.push(index + 1) }
