@@ -269,6 +269,22 @@ pub fn Count.identify(edit self, bird: Int, species: Str) {
 
 // The count without the calls that came after `second`.
 pub fn Count.as_of(self, second: Int) -> Count {
+  // It has every call up to then, with the same bird, and no others.
+  claim every id, call in @calls {
+    if call.second <= second { result.calls.get(id) == call } else { not result.calls.has(id) }
+  }
+
+  claim every id, _ in result.calls { @calls.has(id) }
+
+  // It has a mark once both of its calls have been heard.
+  claim every mark in result.overlaps { @overlaps.has(mark) }
+  claim every mark in @overlaps {
+    result.overlaps.has(mark) == (max(@calls[mark.one].second, @calls[mark.other].second) <= second)
+  }
+
+  // So at the end it's the whole count.
+  claim if second >= 599 { result.calls == @calls and result.overlaps == @overlaps }
+
   var calls = @calls
   calls.retain((_, call) => call.second <= second)
   overlaps = @overlaps.filter(it => calls.has(it.one) and calls.has(it.other))

@@ -20,6 +20,9 @@ pub data Sightings { count: Count = Count(), flyovers: List<Flyover> = [] }
 pub fn Sightings.birds_overhead(self) -> Int { @flyovers.sum(flyover => flyover.size) }
 
 pub fn Sightings.as_of(self, second: Int) -> Sightings {
+  claim result.count == @count.as_of(second)
+  claim result.flyovers == @flyovers.filter(flyover => flyover.second <= second)
+
   Sightings { count: @count.as_of(second), flyovers: @flyovers.filter(it => it.second <= second) }
 }
 

@@ -25,3 +25,10 @@ test "a new stop begins with the species that were heard at the last" {
   first.sightings.count.hear("Bay Wren", 5, Spot { bearing: 0, meters: 10 })
   expect next_stop([first], Clock.now()).species == ["Bay Wren"] + species.common[..6]
 }
+
+test "a replay has what was noticed in its own second, and nothing later" {
+  sightings = example_stop().sightings
+  (second, calls, flyovers) = each((5, 0, 0), (6, 1, 0), (74, 7, 0), (75, 7, 1), (600, 32, 2))
+  past = sightings.as_of(second)
+  expect past.count.calls.size == calls and past.flyovers.size == flyovers
+}
