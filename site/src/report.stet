@@ -3,29 +3,117 @@ import csv
 import fields
 import ./birds { birds_in }
 import ./periods { period_of }
-import ./stop { Stop }
+import ./stop { Flyover, Stop }
 
 pub data SpeciesTotal { species: Text, stops: Int = 0, birds: Int = 0, flew_over: Int = 0 }
 pub SpeciesTotal is fields.Fields
 
+// How many birds of a species were counted at a stop. A bird is known by its first call.
+spec fn counted_at(stop: Stop, species: Str) -> Int {
+  stop.sightings.count.calls.values()
+    .count(call => call.bird == call.id and call.species == species)
+}
+
+spec fn overhead_in(flyovers: [Flyover], species: Str) -> Int {
+  flyovers.sum(flyover => if flyover.species == species { flyover.size } else { 0 })
+}
+
+spec fn is_total_of(total: SpeciesTotal, species: Str, stops: [Stop]) -> Bool {
+  total.birds == stops.sum(stop => counted_at(stop, species))
+    and total.stops == stops.count(stop => counted_at(stop, species) > 0)
+    and total.flew_over == stops.sum(stop => overhead_in(stop.sightings.flyovers, species))
+}
+
 // A species that only flew over a stop doesn't count as heard there.
 pub fn species_totals(stops: [Stop]) -> List<SpeciesTotal> {
-  var totals = Map<Text, SpeciesTotal>()
-  for stop in stops {
-    heard = stop.sightings.count.first_calls().map(call => call.species)
-    for species in Set.of(heard) {
-      edit total = totals.get_or_insert(species, SpeciesTotal { species })
-      total.stops += 1
-      total.birds += heard.count(it => it == species)
-    }
+  claim every total in result {
+    is_total_of(total, total.species, stops) and total.birds + total.flew_over > 0
+  }
 
-    for flyover in stop.sightings.flyovers {
-      species = flyover.species
-      totals.get_or_insert(species, SpeciesTotal { species }).flew_over += flyover.size
-    }
+  // No species is listed twice, and none is left out.
+  claim every i, one in result {
+    every j, other in result { i == j or one.species != other.species }
+  }
+
+  claim every species: Text {
+    result.any(it => it.species == species) or is_total_of(SpeciesTotal { species }, species, stops)
+  }
+
+  var totals = Map<Text, SpeciesTotal>()
+  for at, stop in stops {
+    invariant every species: Text { is_total_of(so_far(totals, species), species, stops[..at]) }
+    invariant is_tidy(totals)
+
+    add_birds(edit totals, stop)
+    add_flyovers(edit totals, stop)
   }
 
   totals.values().sorted_by(it => (-it.birds, it.species[..]))
+}
+
+spec fn so_far(totals: Map<Text, SpeciesTotal>, species: Text) -> SpeciesTotal {
+  totals.get(species) else SpeciesTotal { species }
+}
+
+// Each total is kept under its own species, and has at least one bird.
+spec fn is_tidy(totals: Map<Text, SpeciesTotal>) -> Bool {
+  every species, total in totals {
+    total.species == species and total.birds + total.flew_over > 0
+  }
+}
+
+fn add_birds(edit totals: Map<Text, SpeciesTotal>, stop: Stop) {
+  proved require is_tidy(totals)
+  claim is_tidy(totals)
+  claim every species: Text {
+    (before, after) = (so_far(old totals, species), so_far(totals, species))
+    after.birds == before.birds + counted_at(stop, species)
+      and after.stops == before.stops + Int(counted_at(stop, species) > 0)
+      and after.flew_over == before.flew_over
+  }
+
+  heard = stop.sightings.count.first_calls().map(call => call.species)
+  prove every name: Text { heard.count(it => it == name) == counted_at(stop, name) }
+  prove every name: Text { heard.has(name) == (counted_at(stop, name) > 0) }
+  distinct = Set.of(heard)
+  for species in distinct {
+    invariant is_tidy(totals)
+    invariant every name: Text {
+      (before, after) = (so_far(old totals, name), so_far(totals, name))
+      is_done = heard.has(name) and not _rest.has(name)
+      after.birds == before.birds + (if is_done { counted_at(stop, name) } else { 0 })
+        and after.stops == before.stops + Int(is_done)
+        and after.flew_over == before.flew_over
+    }
+
+    edit total = totals.get_or_insert(species, SpeciesTotal { species })
+    total.stops += 1
+    total.birds += heard.count(it => it == species)
+  }
+}
+
+fn add_flyovers(edit totals: Map<Text, SpeciesTotal>, stop: Stop) {
+  proved require is_tidy(totals)
+  claim is_tidy(totals)
+  claim every species: Text {
+    (before, after) = (so_far(old totals, species), so_far(totals, species))
+    after.flew_over == before.flew_over + overhead_in(stop.sightings.flyovers, species)
+      and after.birds == before.birds
+      and after.stops == before.stops
+  }
+
+  for at, flyover in stop.sightings.flyovers {
+    invariant is_tidy(totals)
+    invariant every name: Text {
+      (before, after) = (so_far(old totals, name), so_far(totals, name))
+      after.flew_over == before.flew_over + overhead_in(stop.sightings.flyovers[..at], name)
+        and after.birds == before.birds
+        and after.stops == before.stops
+    }
+
+    species = flyover.species
+    totals.get_or_insert(species, SpeciesTotal { species }).flew_over += flyover.size
+  }
 }
 
 // One row of the spreadsheet. `record` is "stop", "bird" or "flyover", and decides which of the

@@ -1,6 +1,6 @@
 import ./example { example_stop }
 import ./spot { Spot }
-import ./stop { Flyover, next_stop }
+import ./stop { next_stop }
 
 fn small_stop() -> Stop {
   var stop = Stop {
@@ -31,6 +31,16 @@ test "species are added up across stops, with flyovers apart" {
   expect totals.has(SpeciesTotal { species: "Rufous Motmot", stops: 1, birds: 2, flew_over: 4 })
   expect totals.last() == SpeciesTotal { species: "Mealy Amazon", flew_over: 6 }
   expect totals.sum(it => it.birds) == 18
+}
+
+test "the commonest species comes first, and those that tie are in order of name" {
+  expect species_totals([]) == []
+  expect species_totals([example_stop()]).map(it => "{it.birds} {it.species}")[..4] == [
+    "3 Chestnut-backed Antbird",
+    "3 White-breasted Wood-Wren",
+    "2 Keel-billed Toucan",
+    "2 Rufous Motmot",
+  ]
 }
 
 test "the spreadsheet has a row for the stop, each bird and each flyover" {
