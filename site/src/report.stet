@@ -152,6 +152,29 @@ pub fn spreadsheet(stops: [Stop]) -> Text {
 
 // A stop has a row of its own, so that one where nothing was heard still shows.
 fn records_of(stop: Stop) -> List<Record> {
+  spec heard = birds_in(stop.sightings.count)
+  claim result.size == 1 + heard.size + stop.sightings.flyovers.size
+
+  // The stop's row has a share missed just when there's an estimate, and no other row has one.
+  claim result[0].record == "stop" and result[0].individuals is none
+  claim every i, row in result {
+    (row.share_missed is not none) == (i == 0 and stop.verdict() is :estimated(_))
+  }
+
+  // Then each bird has a row, as one individual in its first period. Periods are numbered from 1.
+  claim every i, bird in heard {
+    row = result[1 + i]
+    row.record == "bird"
+      and row.species == bird.first.species
+      and row.individuals == 1
+      and row.period == bird.first.second / 120 + 1
+  }
+
+  claim every i, flyover in stop.sightings.flyovers {
+    row = result[1 + heard.size + i]
+    row.record == "flyover" and row.species == flyover.species and row.individuals == flyover.size
+  }
+
   shared = Record { stop: stop.name, began: stop.began, record: "stop" }
   summary = Record {
     ..shared,
