@@ -1,7 +1,7 @@
 // One stop of a survey: ten minutes at one point.
 import json { Json }
 import ./count { Count }
-import ./periods { Second }
+import ./periods { Second, count_seconds }
 import ./removal { Verdict }
 import ./species
 import ./spot { Bearing }
@@ -26,7 +26,7 @@ pub fn Sightings.as_of(self, second: Int) -> Sightings {
   Sightings { count: @count.as_of(second), flyovers: @flyovers.filter(it => it.second <= second) }
 }
 
-pub fn Sightings.last_second(self) -> Second {
+fn Sightings.last_second(self) -> Second {
   seconds = @count.calls.map((_, call) => call.second) + @flyovers.map(flyover => flyover.second)
   seconds.max() else 0
 }
@@ -57,6 +57,14 @@ pub fn Stop.verdict(self) -> Verdict {
     == (@timer == :ended(600) and new.sum() >= 5 and removal.meets_conditions(new))
 
   removal.judge(@sightings.count.new_by_period(), @timer.is_complete())
+}
+
+// Ends a count that has lapsed. If the surveyor gave up on it, it ends at her last record.
+pub fn Stop.settle_lapse(edit self, did_listen_to_end: Bool) {
+  claim @timer is :ended(seconds) and (seconds == 600) == did_listen_to_end
+  claim identical(self, Stop { ..old self, timer: @timer })
+
+  @timer = :ended(if did_listen_to_end { count_seconds } else { @sightings.last_second() })
 }
 
 pub fn Stop.keep_at_hand(edit self, name: Str) {

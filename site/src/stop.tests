@@ -32,3 +32,14 @@ test "a replay has what was noticed in its own second, and nothing later" {
   past = sightings.as_of(second)
   expect past.count.calls.size == calls and past.flyovers.size == flyovers
 }
+
+test "a count that was given up on ends at its last call or flyover, and gets no estimate" {
+  (flew_over, ended) = each((100, 560), (599, 599))
+  var stop = Stop { ..example_stop(), timer: :running(Clock.now() - 1h) }
+  stop.sightings.flyovers.push(Flyover { species: "Swift", second: flew_over, heading: 0 })
+  stop.settle_lapse(false)
+  expect stop.timer == :ended(ended) and stop.verdict() == :cut_short
+
+  stop.settle_lapse(true)
+  expect stop.verdict() is :estimated(_)
+}

@@ -130,10 +130,4 @@ pub fn pause() { change(stop => stop.timer.pause(Clock.now())) }
 
 pub fn end_early() { change(stop => stop.timer.end_early(Clock.now())) }
 
-// Ends a count that has lapsed. If the surveyor gave up on it, it ends at her last record.
-pub fn settle_lapse(did_listen_to_end: Bool) {
-  change(stop => {
-    stop.timer =
-      :ended(if did_listen_to_end { count_seconds } else { stop.sightings.last_second() })
-  })
-}
+pub fn settle_lapse(did_listen_to_end: Bool) { change(stop => stop.settle_lapse(did_listen_to_end)) }

@@ -52,7 +52,9 @@ test "a count that ran out while the page was closed asks whether it was finishe
   wait(1s)
   first.close()
   wait(1h)
-  tab = open_tab(address)
+  tab = open_tab("/")
+  expect tab.texts(css(".stop .badge")) == ["Time ran out"]
+  tab.visit(address)
   tab.click(answer)
   tab.click("All stops")
   expect tab.count(css(".stop .badge", text: "Ended at 0:00")) == badges

@@ -39,21 +39,35 @@ pub fn Timer.phase(self, now: Moment) -> Phase {
 pub fn Timer.second(self, now: Moment) -> Second? {
   claim (result is not none) == (@phase(now) == :listening)
 
+  // It's the whole seconds since the start, and no call is counted after ten minutes.
+  claim if self is :running(zero) and now >= zero {
+    if now - zero < 10m { result == (now - zero).ms() / 1000 } else { result is none }
+  }
+
   if self is :running(_) { Second.of(@elapsed(now)) } else { none }
 }
 
 pub fn Timer.is_complete(self) -> Bool { self == :ended(count_seconds) }
 
 pub fn Timer.has_just_run_out(self, now: Moment) -> Bool {
+  claim result == (self is :running(zero) and 600s <= now - zero <= 690s)
+
   self is :running(zero) and count_length <= now - zero <= count_length + grace
 }
 
 // Starts the count, or resumes it.
 pub fn Timer.run(edit self, now: Moment) {
+  claim if old self is :ready | :paused(_) { self is :running(_) } else { self == old self }
+
+  // It goes on from where it was. Moments run out in 16,000 BC, so that's claimed from 1970 on.
+  claim if now >= Moment.epoch() { @elapsed(now) == old @elapsed(now) }
+
   if self is :ready | :paused(_) { self = :running(now - 1s * @elapsed(now)) }
 }
 
 pub fn Timer.pause(edit self, now: Moment) {
+  claim self == if old @phase(now) == :listening { :paused(old @elapsed(now)) } else { old self }
+
   if @second(now) is some(second) { self = :paused(second) }
 }
 
