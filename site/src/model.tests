@@ -1,0 +1,211 @@
+// Everything that a surveyor can do to a count, in any order, against a plain model. The model is
+// written from README.md, and calls none of the count's code.
+import ./birds { birds_in, open_questions }
+import ./count { Count, Overlap }
+import ./periods { Second }
+import ./report { species_totals }
+import ./spot { Spot }
+import ./stop { Sightings, next_stop }
+
+type Species = wren | toucan
+
+// One of the calls that are left, or the bird that made it.
+type Pick = u8
+
+type Step =
+  | hear(Species, Second)
+  | merge(Pick, Pick)
+  | mark(Pick, Pick)
+  | confirm(Pick)
+  | split(Pick)
+  | remove_call(Pick)
+  | remove_bird(Pick)
+  | identify(Pick, Species)
+
+type Steps = List<Step> where it.size <= 40
+
+// Calls with the same `group` are one bird's. A group's number means nothing else.
+data Tap { id: Int, second: Second, species: Species, group: Int, is_confirmed: Bool = false }
+
+data Model { taps: List<Tap> = [], marks: List<Overlap> = [], taps_made: Int = 0, groups: Int = 0 }
+
+// Each call has its own place, and they're all near each other.
+fn place_of(id: Int) -> Spot { Spot { bearing: id, meters: 5 } }
+
+fn Model.new_group(edit self) -> Int {
+  @groups += 1
+  @groups
+}
+
+fn Model.pick(self, pick: Pick) -> Tap { @taps[Int(pick) % @taps.size] }
+
+fn Model.group_of(self, id: Int) -> Int? { @taps.first_where(tap => tap.id == id)?.group }
+
+fn Model.in_order(self) -> List<Tap> { @taps.sorted_by(tap => (tap.second, tap.id)) }
+
+fn Model.taps_of(self, group: Int) -> List<Tap> { @in_order().filter(tap => tap.group == group) }
+
+fn Model.first_of(self, tap: Tap) -> Tap { @taps_of(tap.group)[0] }
+
+fn Model.firsts(self) -> List<Tap> { @in_order().filter(tap => @first_of(tap) == tap) }
+
+fn Model.are_marked(self, a: Tap, b: Tap) -> Bool {
+  @marks.any(mark => {
+    groups = [@group_of(mark.one), @group_of(mark.other)]
+    a.group != b.group and groups.has(a.group) and groups.has(b.group)
+  })
+}
+
+fn Model.could_be_one(self, a: Tap, b: Tap) -> Bool {
+  a.group != b.group and a.species == b.species and not @are_marked(a, b)
+}
+
+fn Model.mark(edit self, a: Tap, b: Tap) {
+  if a.group == b.group or @are_marked(a, b) { return }
+  var pairs = @taps_of(a.group).flat_map(one => @taps_of(b.group).map(other => (one, other)))
+  pairs.sort_by(((one, other)) => min(one.id, other.id))
+  pairs.sort_by(((one, other)) => max(one.id, other.id))
+  pairs.sort_by(((one, other)) => -(one.second - other.second).abs())
+  (one, other) = pairs[pairs.size - 1]
+  @marks.push(Overlap { one: one.id, other: other.id })
+}
+
+fn Model.keep_marks_of_calls_left(edit self) {
+  ids = @taps.map(tap => tap.id)
+  @marks.retain(mark => ids.has(mark.one) and ids.has(mark.other))
+}
+
+fn take_step(edit count: Count, edit model: Model, step: Step) {
+  if model.taps.is_empty() and step is not :hear(_, _) { return }
+  match step {
+    :hear(species, second) => {
+      id = model.taps_made
+      expect count.hear(species.name, second, place_of(id)) == id
+      group = model.new_group()
+      model.taps.push(Tap { id, second, species, group })
+      model.taps_made += 1
+    }
+    :merge(one, other) => {
+      (a, b) = (model.first_of(model.pick(one)), model.first_of(model.pick(other)))
+      is_allowed = model.could_be_one(a, b)
+      expect count.merge(a.id, b.id) == is_allowed
+      for edit tap in model.taps {
+        if is_allowed and tap.group == b.group { tap.group = a.group }
+      }
+    }
+    :mark(one, other) => {
+      (a, b) = (model.first_of(model.pick(one)), model.first_of(model.pick(other)))
+      count.mark_at_once(a.id, b.id)
+      model.mark(a, b)
+    }
+    :confirm(pick) => {
+      first = model.first_of(model.pick(pick))
+      count.confirm(first.id)
+      for edit tap in model.taps {
+        if tap.id == first.id { tap.is_confirmed = true }
+      }
+    }
+    :split(pick) => {
+      call = model.pick(pick)
+      count.split(call.id)
+      if model.first_of(call) == call { return }
+      group = model.new_group()
+      for edit tap in model.taps {
+        if tap.id == call.id { tap = Tap { ..call, group, is_confirmed: true } }
+      }
+    }
+    :remove_call(pick) => {
+      call = model.pick(pick)
+      count.remove_call(call.id)
+      is_marked = model.marks.any(mark => [mark.one, mark.other].has(call.id))
+      if model.first_of(call) != call and not is_marked { model.taps.retain(tap => tap != call) }
+    }
+    :remove_bird(pick) => {
+      first = model.first_of(model.pick(pick))
+      count.remove_bird(first.id)
+      model.taps.retain(tap => tap.group != first.group)
+      model.keep_marks_of_calls_left()
+    }
+    :identify(pick, species) => {
+      first = model.first_of(model.pick(pick))
+      count.identify(first.id, species.name)
+      for edit tap in model.taps {
+        if tap.group == first.group { tap.species = species }
+      }
+    }
+  }
+}
+
+fn expect_same_birds(count: Count, model: Model) {
+  expect count.overlaps == model.marks
+  (birds, firsts) = (birds_in(count), model.firsts())
+  expect birds.map(bird => bird.id) == firsts.map(tap => tap.id)
+  for index, first in firsts {
+    bird = birds[index]
+    expect bird.number == index + 1 and bird.period() == first.second / 120
+    expect bird.calls.map(call => (call.id, call.second, call.species, call.spot))
+      == model.taps_of(first.group)
+        .map(tap => (tap.id, tap.second, Text(tap.species.name), place_of(tap.id)))
+    expect bird.sang_with.map(number => firsts[number - 1])
+      == firsts.filter(other => model.are_marked(first, other))
+  }
+
+  for period, new in count.new_by_period() {
+    expect new == firsts.count(tap => tap.second / 120 == period)
+  }
+}
+
+fn expect_same_questions(count: Count, model: Model) {
+  firsts = model.firsts()
+  var expected = List<(Int, List<Int>)>()
+  for index, first in reverse firsts {
+    earlier = firsts[..index].filter(other => model.could_be_one(first, other))
+    if not first.is_confirmed and not earlier.is_empty() {
+      expected.push((first.id, earlier.map(tap => tap.id).sorted()))
+    }
+  }
+
+  asked = open_questions(count).map(it => (it.bird.id, it.candidates.map(bird => bird.id).sorted()))
+  expect asked == expected
+}
+
+fn expect_same_totals(count: Count, model: Model) {
+  var stop = next_stop([], Clock.now())
+  stop.sightings = Sightings { count }
+  totals = species_totals([stop, stop])
+  for species in Species.all {
+    birds = model.firsts().count(tap => tap.species == species)
+    expect totals.filter(it => it.species == species.name).map(it => (it.stops, it.birds))
+      == if birds == 0 { [] } else { [(2, 2 * birds)] }
+  }
+}
+
+// Calls that are crowded round the end of a period often tie.
+fn crowded(step: Step) -> Step {
+  if step is :hear(species, second) { :hear(species, 118 + second % 4) } else { step }
+}
+
+test "a count, its questions, its totals and its replay agree with a plain model" (
+  opening: [Second; 5],
+  later: Steps,
+  replayed_to: Second,
+) {
+  set_time_limit(2m)
+
+  // It opens with repeat calls, so that there's soon one to split off or remove.
+  drawn: List<Step> = opening.map(it => Step.hear(:wren, it)) + [:merge(0, 1), :merge(2, 3)] + later
+  is_crowded = each(false, true)
+  var count = Count(), model = Model {}
+  for step in if is_crowded { drawn.map(crowded) } else { drawn } {
+    take_step(edit count, edit model, step)
+    expect_same_birds(count, model)
+    expect_same_questions(count, model)
+  }
+
+  expect_same_totals(count, model)
+
+  second = if is_crowded { 118 + replayed_to % 4 } else { replayed_to }
+  model.taps.retain(tap => tap.second <= second)
+  model.keep_marks_of_calls_left()
+  expect_same_birds(count.as_of(second), model)
+}
