@@ -13,6 +13,7 @@ import ./stop { Flyover, Stop }
 import ./survey
 import ./timer_bar { StartPrompt }
 import ./undo_buttons { UndoButtons }
+import ./unsaved_warning { UnsavedWarning }
 
 pub view Counting(stop: Stop, on.inspect: Int) {
   var picked: Text? = none
@@ -51,6 +52,7 @@ pub view Counting(stop: Stop, on.inspect: Int) {
     </div>
     <div class="stack">
       <QuestionCard stop={stop}/>
+      <UnsavedWarning/>
       <p class="latest" role="status">{describe_latest(@heard, stop.sightings.flyovers)}</p>
       <Tally stop={stop} heard={@heard} on.inspect={on.inspect(value)}/>
       if not stop.sightings.flyovers.is_empty() { <FlyoverTable sightings={stop.sightings}/> }

@@ -9,12 +9,14 @@ import ./periods { clock_text }
 import ./stop { Stop }
 import ./survey
 import ./survey_totals { SurveyTotals }
+import ./unsaved_warning { UnsavedWarning }
 
 pub view Home() {
   <title>"Dawn Bird Point Count"</title>
   <main class="home">
     <Welcome is_first_visit={survey.entries.is_empty()}/>
     <div class="content">
+      <UnsavedWarning/>
       if survey.open_id is not none {
         <p class="alert warning">"That stop isn't saved in this browser."</p>
       }

@@ -11,12 +11,14 @@ import ./stop { Sightings, Stop }
 import ./survey
 import ./survey_totals { DownloadButton }
 import ./undo_buttons { UndoButtons }
+import ./unsaved_warning { UnsavedWarning }
 
 pub view Results(stop: Stop, on.inspect: Int) {
   live verdict = stop.verdict()
   live seconds_listened = stop.timer.elapsed(survey.now)
 
   <div class="results">
+    <UnsavedWarning/>
     <div class="row toolbar">
       <p class="muted">
         if survey.open_id == survey.example_id {

@@ -34,6 +34,7 @@ pub live is_counting =
 
 pub live is_loading = @saved.is_loading
 pub live unreadable_count = @saved.unreadable.size
+pub live has_failed_to_save = @saved.has_failed
 
 pub live open_id = router.query("stop")
 
@@ -108,6 +109,12 @@ pub fn add_stop() {
   id = page.uuid()
   @saved.set(id, next_stop(@stops, Clock.now()))
   router.push("?stop={id}")
+}
+
+// Saving any stop also saves all the others that are waiting.
+pub fn save_again() {
+  latest = copy (@entries.last() else return)
+  @saved.set(latest.id, latest.stop)
 }
 
 pub fn remove_stop(id: Str) { @saved.remove(id) }
