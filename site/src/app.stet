@@ -2,13 +2,15 @@ import site
 import widgets/dialog
 import widgets/toasts
 import widgets/tooltips
-import ./field_aids { KeepAwake }
+import ./field_aids { BrowserDevice, Device, KeepAwake }
 import ./home { Home }
 import ./stop_screen { StopScreen }
 import ./survey
 
 // There's no signal in the forest, so the page opens without one after its first visit.
 const config = site.Config { offline: site.Offline {} }
+
+with Device = BrowserDevice {}
 
 // A morning's fieldwork can't be done again, so no stop is deleted without asking.
 claim before survey.remove_stop(_) { dialog.confirm returned true }

@@ -3,6 +3,7 @@ import icons { Icon }
 import locale
 import ./bird_table { BirdTable }
 import ./decline_chart { DeclineChart }
+import ./field_aids { Device }
 import ./flyover_table { FlyoverTable }
 import ./missed { Method, Missed }
 import ./question_card { QuestionCard }
@@ -30,7 +31,7 @@ pub view Results(stop: Stop, on.inspect: Int) {
       <div class="row screen-only">
         <UndoButtons/>
         <DownloadButton stops={[stop]} name={stop.name}/>
-        <button on.click={Window.print()}><Icon name={icons.printer}/>"Print"</button>
+        <button on.click={Device.print()}><Icon name={icons.printer}/>"Print"</button>
       </div>
     </div>
     <div class="pair">

@@ -49,3 +49,20 @@ test "the name and the notes are saved as they're typed, and a blank name isn't"
   tab.reload()
   expect tab.value("Stop name") == "Ridge trail" and tab.value("Notes") == "Light rain"
 }
+
+test "on paper there's all of the results and none of the controls" {
+  tab = open_example()
+  controls = [
+    "All stops", "New stop", "Undo", "Download CSV", "Print", "Replay", "Remove flyover 1",
+  ]
+  expect controls.all(it => tab.is_visible(it))
+
+  // This is about as wide as a sheet of A4, inside its margins.
+  tab.resize(720, 1000)
+  tab.set_printing(true)
+  expect controls.filter(it => tab.is_visible(it)) == []
+  expect totals(tab) == "16 8 32 8" and tab.is_visible("About 5% missed")
+  expect tab.texts(css(".diagram .bird-number")).size == 16 and bird_rows(tab).size == 16
+  expect tab.texts(css(".flyovers tbody tr:has(input)")).size == 2
+  expect not tab.overflows_horizontally(css("html, .birds *:has(> table)"))
+}

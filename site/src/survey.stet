@@ -5,7 +5,7 @@ import storage
 import extra/undo
 import widgets/toasts
 import ./example { example_stop }
-import ./field_aids
+import ./field_aids { Device }
 import ./periods { count_seconds }
 import ./stop { Sightings, Stop, next_stop }
 
@@ -69,7 +69,7 @@ action tick() {
 action announce_time_up() {
   restart if running
 
-  field_aids.signal_time_up()
+  Device.buzz()
   toasts.show("Ten minutes are up.", kind: :success)
   await sleep(1.5s)
 }
