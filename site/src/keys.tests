@@ -49,3 +49,17 @@ test "with two candidates, a key answers for the nearer" {
   tab.press("s")
   expect latest(tab).starts_with("Bird 2 again")
 }
+
+test "an answer can be redone, and a key does nothing when there's no question" {
+  tab = start_count()
+  tab.click(wren)
+  tab.focus("Tap pad")
+  for key in ["right", "right", "right", "enter", "enter", "a", "ctrl+z", "ctrl+shift+z", "s"] {
+    tab.press(key)
+  }
+
+  expect latest(tab) == "Bird 2: {wren}, 25 m NE, at 0:00."
+  expect birds_drawn(tab) == 2 and tab.count(css(".diagram .at-once")) == 1
+  tab.press("ctrl+z")
+  expect tab.count(css(".question")) == 1
+}

@@ -197,3 +197,19 @@ test "the replay draws a mark's line once both of its calls have been heard" {
     expect tab.count(css(".diagram .at-once")) == lines
   }
 }
+
+test "a mark that's made in one tab can't be merged away or undone in another" {
+  tab = start_count()
+  for meters in [25, 30] { hear_wren(tab, 1s, meters) }
+  other = open_tab(tab.address())
+  tab.click("Open bird 1")
+  expect tab.texts(css(".others li")) == ["Bird 2 5 m off Same bird Sang at once"]
+
+  other.click("Sang at once with 1")
+  wait(1s)
+  expect tab.texts(css(".others li")) == ["Bird 2 5 m off Sang at once, so they stay two"]
+  tab.click("Close")
+  for key in ["s", "ctrl+z"] { tab.press_in("Tap pad", key) }
+  wait(1s)
+  for one in [tab, other] { expect one.count(css(".diagram .at-once")) == 1 }
+}
