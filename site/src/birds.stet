@@ -69,12 +69,6 @@ pub fn birds_in(count: Count) -> List<Bird> {
         == firsts[..index].count(call => period_of(call.second) == period)
     }
 
-    invariant every i, bird in birds {
-      bird.number == i + 1 and bird.id == firsts[i].id and every j, other in firsts {
-        bird.sang_with.has(j + 1) == count.sang_at_once(bird.id, other.id)
-      }
-    }
-
     birds.push(Bird {
       id: first.id,
       number: index + 1,

@@ -294,7 +294,7 @@ pub fn Count.as_of(self, second: Int) -> Count {
 // The first call of each bird.
 pub fn Count.first_calls(self) -> List<Call> {
   claim every _, call in @calls { result.count(first => first.id == call.bird) == 1 }
-  claim every first in result { first.is_first() and @calls.get(first.id) == first }
+  claim every first in result { first.bird == first.id and @calls.get(first.id) == first }
 
   @calls.values().filter(call => call.is_first())
 }

@@ -137,4 +137,6 @@ pub fn pause() { change(stop => stop.timer.pause(Clock.now())) }
 
 pub fn end_early() { change(stop => stop.timer.end_early(Clock.now())) }
 
-pub fn settle_lapse(did_listen_to_end: Bool) { change(stop => stop.settle_lapse(did_listen_to_end)) }
+pub fn settle_lapse(did_listen_to_end: Bool) {
+  change(stop => stop.settle_lapse(did_listen_to_end))
+}
