@@ -55,6 +55,14 @@ test "a saved count that merges an overlapping pair isn't read" {
   expect json.try_decode<Count>(saved.replace(`"bird":1`, `"bird":0`)) is none
 }
 
+test "nor is one whose bird called before its first call" {
+  var count = wrens([10, 11])
+  count.merge(0, 1)
+  saved = json.encode(count)
+  expect json.try_decode<Count>(saved.replace(`"second":11`, `"second":10`)) is not none
+  expect json.try_decode<Count>(saved.replace(`"second":11`, `"second":9`)) is none
+}
+
 test "a call that's split off counts as a new bird in its own period" {
   var count = wrens([10, 400])
   count.merge(0, 1)
