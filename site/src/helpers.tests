@@ -1,4 +1,6 @@
+import json
 import test_tabs { BrowserTab, css, open_tab, role }
+import ./stop { Stop, next_stop }
 
 pub const wren = "White-breasted Wood-Wren"
 pub const toucan = "Keel-billed Toucan"
@@ -8,6 +10,17 @@ pub fn start_count() -> BrowserTab {
   tab = open_tab("/")
   tab.click("New stop")
   tab.click("Start the count")
+  tab
+}
+
+// Opens a count that has been running for `so_far`, which spares a test the wait. It's saved as the
+// file "stops/late".
+pub fn join_count(so_far: Duration) -> BrowserTab {
+  tab = open_tab("/")
+  zero = Clock.now() - so_far
+  stop = Stop { ..next_stop([], zero), timer: :running(zero) }
+  tab.store_file("stops/late", json.encode(stop).bytes)
+  tab.visit("/?stop=late")
   tab
 }
 

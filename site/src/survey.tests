@@ -1,6 +1,6 @@
 import json
 import test_tabs { css, open_tab, role, wait }
-import ./helpers { start_count, time_shown }
+import ./helpers { hear, join_count, start_count, time_shown, totals, wren }
 
 with test_tabs
 
@@ -87,4 +87,22 @@ test "a count carries on with no network, even through a reload" {
   tab.set_network(:offline)
   tab.reload()
   expect time_shown(tab) == "0:05 of 10:00"
+}
+
+test "a second tab that missed some calls doesn't erase them when the time is up" {
+  tab = join_count(595s)
+  other = open_tab("/")
+
+  // With storage full, the other tab can't hear of these, as it can't while it's frozen.
+  for one in [tab, other] { one.set_storage_full(true) }
+  for x in [-90.0, 90.0] { hear(tab, wren, x, 0.0) }
+  wait(10s)
+  for one in [tab, other] { one.set_storage_full(false) }
+  tab.click("Try saving again")
+  wait(1s)
+
+  other.click("New stop")
+  wait(1s)
+  tab.reload()
+  expect totals(tab) == "2 1 2 0"
 }
