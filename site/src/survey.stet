@@ -59,6 +59,9 @@ task keep_time {
 }
 
 action tick() {
+  // A tab that was frozen has an old copy of the stop, and saving that would erase newer calls.
+  claim never uses Storage.set_file
+
   @now = Clock.now()
   for entry in @entries.filter(it => it.stop.timer.has_just_run_out(@now)) {
     @saved.change(entry.id, stop => stop.timer = :ended(count_seconds))

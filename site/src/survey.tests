@@ -106,3 +106,19 @@ test "a second tab that missed some calls doesn't erase them when the time is up
   tab.reload()
   expect totals(tab) == "2 1 2 0"
 }
+
+// Whatever a tab writes unasked may be out of date, and would replace what another tab has saved.
+test "a tab that nobody touches never rewrites a stop, even as its time runs out" {
+  screen = each("/?stop=late", "/", "/?stop=example")
+  tab = join_count(597s)
+  before = tab.stored_file("stops/late")?.text() else panic("the stop isn't saved")
+  tab.visit(screen)
+  if each(false, true) { tab.hide() }
+  wait(2m)
+  tab.show()
+  tab.visit("/")
+  expect tab.stored_file("stops/late")?.text() == before
+
+  // It's a full count all the same.
+  expect tab.count(css(".stop")) == 1 and tab.texts(css(".stop .badge")) == []
+}
