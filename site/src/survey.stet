@@ -6,12 +6,20 @@ import extra/undo
 import widgets/toasts
 import ./example { example_stop }
 import ./field_aids { Device }
-import ./periods { count_seconds }
 import ./stop { Sightings, Stop, next_stop }
+import ./timer { Endings }
 
 pub const example_id = "example"
 
 live saved = storage.records<Stop>("stops", on.outside_change: @history.clear())
+
+// These are kept apart from the stops, since every open tab notes them, and one that was frozen
+// would save its old copy of a stop over a newer one. If one is lost, its count has only lapsed.
+live endings = storage.slot("endings", Endings {}, shows_notice: false)
+
+fn with_ending(stop: Stop) -> Stop {
+  Stop { ..stop, timer: @endings.value.applied_to(stop.timer) }
+}
 
 // The example can be changed like any stop, but it's never saved.
 var sample = example_stop()
@@ -26,7 +34,9 @@ pub var now = Clock.now()
 pub data Entry { key id: Text, stop: Stop }
 
 // Oldest first.
-pub live entries = @saved.all.map((id, stop) => Entry { id, stop }).sorted_by(it => it.stop.began)
+pub live entries =
+  @saved.all.map((id, stop) => Entry { id, stop: with_ending(stop) }).sorted_by(it => it.stop.began)
+
 pub live stops = @entries.map(entry => entry.stop)
 
 pub live is_counting =
@@ -39,7 +49,7 @@ pub live has_failed_to_save = @saved.has_failed
 pub live open_id = router.query("stop")
 
 pub live open: Stop? = match @open_id {
-  some(id) => if id == example_id { @sample } else { @saved.all.get(id) }
+  some(id) => if id == example_id { @sample } else { @saved.all.get(id).map(with_ending) }
   none => none
 }
 
@@ -59,12 +69,12 @@ task keep_time {
 }
 
 action tick() {
-  // A tab that was frozen has an old copy of the stop, and saving that would erase newer calls.
+  // Time that passes never rewrites a stop, so a tab that's left open can't erase another's calls.
   claim never uses Storage.set_file
 
   @now = Clock.now()
   for entry in @entries.filter(it => it.stop.timer.has_just_run_out(@now)) {
-    @saved.change(entry.id, stop => stop.timer = :ended(count_seconds))
+    @endings.change(it => it.note(entry.stop.timer))
     announce_time_up()
   }
 }
@@ -82,7 +92,9 @@ pub live has_just_ended = announce_time_up.running
 
 pub fn change(make_change: fn(edit Stop)) {
   id = @open_id else return
-  if id == example_id { make_change(edit @sample) } else { @saved.change(id, make_change) }
+  var stop = copy (@open else return)
+  make_change(edit stop)
+  if id == example_id { @sample = stop } else { @saved.set(id, stop) }
 }
 
 // Changes what's been noticed at the open stop, as one step that can be undone.

@@ -76,3 +76,18 @@ pub fn Timer.end_early(edit self, now: Moment) {
 
   if @elapsed(now) < count_seconds { self = :ended(@elapsed(now)) }
 }
+
+// The counts that have been seen to their end, each known by its `zero`.
+pub data Endings { zeros: Set<Moment> = Set() }
+pub Endings is Json
+
+pub fn Endings.note(edit self, timer: Timer) {
+  if timer is :running(zero) { @zeros.add(zero) }
+}
+
+pub fn Endings.applied_to(self, timer: Timer) -> Timer {
+  // A count that has since been paused or ended early is left as it is.
+  claim result == timer or (timer is :running(zero) and @zeros.has(zero))
+
+  if timer is :running(zero) and @zeros.has(zero) { :ended(count_seconds) } else { timer }
+}

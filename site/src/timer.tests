@@ -45,3 +45,13 @@ test "confirming an early end an hour later doesn't make the count complete" {
   timer.end_early(dawn + 1h)
   expect timer.phase(dawn + 1h) == :lapsed
 }
+
+test "an ending that a stale tab notes doesn't complete a count that was paused or ended early" {
+  dawn = Clock.now()
+  var endings = Endings {}
+  endings.note(:running(dawn))
+  expect endings.applied_to(:running(dawn)).is_complete()
+  for timer in [Timer.paused(590), :running(dawn + 5s), :ended(590)] {
+    expect endings.applied_to(timer) == timer
+  }
+}
