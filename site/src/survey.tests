@@ -122,3 +122,14 @@ test "a tab that nobody touches never rewrites a stop, even as its time runs out
   // It's a full count all the same.
   expect tab.count(css(".stop")) == 1 and tab.texts(css(".stop .badge")) == []
 }
+
+test "a page that was closed at 0:30 and opened at 10:20 doesn't take it for a full count" {
+  first = join_count(25s)
+  for i in 0..6 { hear(first, wren, 30.0 * F64(i) - 90.0, 0.0) }
+  wait(5s)
+  first.close()
+  wait(590s)
+  tab = open_tab("/?stop=late")
+  wait(3s)
+  expect tab.texts(css(".missed h2, .lapsed h2")) == ["Did you listen for all ten minutes?"]
+}
