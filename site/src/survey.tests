@@ -133,3 +133,13 @@ test "a page that was closed at 0:30 and opened at 10:20 doesn't take it for a f
   wait(3s)
   expect tab.texts(css(".missed h2, .lapsed h2")) == ["Did you listen for all ten minutes?"]
 }
+
+test "whenever time runs out with no page open, the count waits for her answer" {
+  closed_at = each(5s, 540s, 599s)
+  opened_at = each(600.5s, 689s, 691s)
+  join_count(closed_at).close()
+  wait(opened_at - closed_at)
+  tab = open_tab("/")
+  wait(2s)
+  expect tab.texts(css(".stop .badge")) == ["Time ran out"]
+}
