@@ -39,8 +39,7 @@ pub live entries =
 
 pub live stops = @entries.map(entry => entry.stop)
 
-pub live is_counting =
-  @stops.any(stop => stop.timer.phase(@now) == :listening or stop.timer.has_just_run_out(@now))
+pub live is_counting = @stops.any(stop => stop.timer.phase(@now) == :listening)
 
 pub live is_loading = @saved.is_loading
 pub live unreadable_count = @saved.unreadable.size
@@ -72,8 +71,8 @@ action tick() {
   // Time that passes never rewrites a stop, so a tab that's left open can't erase another's calls.
   claim never uses Storage.set_file
 
-  @now = Clock.now()
-  for entry in @entries.filter(it => it.stop.timer.has_just_run_out(@now)) {
+  last_look = replace(edit @now, Clock.now())
+  for entry in @entries.filter(it => it.stop.timer.has_just_run_out(last_look, @now)) {
     @endings.change(it => it.note(entry.stop.timer))
     announce_time_up()
   }

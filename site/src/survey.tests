@@ -90,6 +90,7 @@ test "a count carries on with no network, even through a reload" {
 }
 
 test "a second tab that missed some calls doesn't erase them when the time is up" {
+  set_time_limit(2m)
   tab = join_count(595s)
   other = open_tab("/")
 
@@ -109,6 +110,7 @@ test "a second tab that missed some calls doesn't erase them when the time is up
 
 // Whatever a tab writes unasked may be out of date, and would replace what another tab has saved.
 test "a tab that nobody touches never rewrites a stop, even as its time runs out" {
+  set_time_limit(2m)
   screen = each("/?stop=late", "/", "/?stop=example")
   tab = join_count(597s)
   before = tab.stored_file("stops/late")?.text() else panic("the stop isn't saved")
@@ -124,6 +126,7 @@ test "a tab that nobody touches never rewrites a stop, even as its time runs out
 }
 
 test "a page that was closed at 0:30 and opened at 10:20 doesn't take it for a full count" {
+  set_time_limit(2m)
   first = join_count(25s)
   for i in 0..6 { hear(first, wren, 30.0 * F64(i) - 90.0, 0.0) }
   wait(5s)
@@ -135,6 +138,7 @@ test "a page that was closed at 0:30 and opened at 10:20 doesn't take it for a f
 }
 
 test "whenever time runs out with no page open, the count waits for her answer" {
+  set_time_limit(2m)
   closed_at = each(5s, 540s, 599s)
   opened_at = each(600.5s, 689s, 691s)
   join_count(closed_at).close()

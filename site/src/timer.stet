@@ -3,10 +3,9 @@
 import json { Json }
 import ./periods { Second, count_seconds }
 
-// A hidden tab's timers may run only once a minute. If the page notices the end any later than
-// this, it was closed or asleep, and can't tell whether anyone was still listening.
+// A hidden tab's timers may run only once a minute. If the page goes any longer than this without
+// a look at the clock, it was asleep, and can't tell whether anyone was still listening.
 const grace = 90s
-const count_length = 1s * count_seconds
 
 pub type Elapsed = Int where 0 <= it <= count_seconds
 
@@ -49,10 +48,15 @@ pub fn Timer.second(self, now: Moment) -> Second? {
 
 pub fn Timer.is_complete(self) -> Bool { self == :ended(count_seconds) }
 
-pub fn Timer.has_just_run_out(self, now: Moment) -> Bool {
-  claim result == (self is :running(zero) and 600s <= now - zero <= 690s)
+// Whether the page was there for the end, given its last two looks at the clock.
+pub fn Timer.has_just_run_out(self, last_look: Moment, now: Moment) -> Bool {
+  claim result
+    == (self is :running(zero) and last_look - zero < 600s <= now - zero and now - last_look <= 90s)
 
-  self is :running(zero) and count_length <= now - zero <= count_length + grace
+  // A page that's opened after the end never takes the count to be finished.
+  claim if @phase(last_look) != :listening { not result }
+
+  @phase(last_look) == :listening and @phase(now) == :lapsed and now - last_look <= grace
 }
 
 // Starts the count, or resumes it.

@@ -15,15 +15,24 @@ test "time spent paused isn't counted" {
 test "the last call is at 9:59" {
   dawn = Clock.now()
   timer = Timer.running(dawn)
-  expect timer.second(dawn + 599_999ms) == 599 and not timer.has_just_run_out(dawn + 599_999ms)
-  expect timer.second(dawn + 10m) is none and timer.has_just_run_out(dawn + 10m)
+  last = dawn + 599_999ms
+  expect timer.second(last) == 599 and not timer.has_just_run_out(dawn + 599s, last)
+  expect timer.second(dawn + 10m) is none and timer.has_just_run_out(last, dawn + 10m)
 }
 
 test "a count that ran out long ago isn't taken to be complete" {
   dawn = Clock.now()
   timer = Timer.running(dawn)
   expect timer.phase(dawn + 12m) == :lapsed
-  expect not timer.has_just_run_out(dawn + 12m) and not timer.is_complete()
+  expect not timer.has_just_run_out(dawn + 599s, dawn + 12m) and not timer.is_complete()
+}
+
+test "a hidden tab that ticks once a minute sees the end, and one that slept doesn't" {
+  dawn = Clock.now()
+  timer = Timer.running(dawn)
+  expect timer.has_just_run_out(dawn + 560s, dawn + 620s)
+  expect timer.has_just_run_out(dawn + 530s, dawn + 620s)
+  expect not timer.has_just_run_out(dawn + 529s, dawn + 620s)
 }
 
 test "a count that ends early is incomplete, and can't be run again" {
