@@ -1,5 +1,5 @@
 import test_tabs { BrowserTab, css, wait }
-import ./helpers { birds_drawn, hear, latest, start_count, tap_pad, toucan }
+import ./helpers { birds_drawn, hear, join_count, latest, start_count, tap_pad, totals, toucan }
 
 with test_tabs
 
@@ -39,4 +39,14 @@ test "a double click removes just one flyover" {
   hear(tab, toucan, 0.0, 60.0)
   tab.double_click("Remove flyover 1")
   expect tab.texts(css(".flyovers tbody tr:has(input)")) == ["{toucan} S 0:12"]
+}
+
+test "a flock's size that's still being typed when the time is up is kept" {
+  set_time_limit(2m)
+  tab = join_count(595s)
+  tab.click("Flyover")
+  hear(tab, "Mealy Amazon", -60.0, 0.0)
+  tab.type("Birds in flyover 1", "40")
+  wait(10s)
+  expect totals(tab) == "0 0 0 40"
 }
