@@ -1,5 +1,5 @@
 import test_tabs { css, open_tab, role, wait }
-import ./helpers { hear, open_example, start_count, wren }
+import ./helpers { end_early, hear, join_count, open_example, start_count, wren }
 
 with test_tabs
 
@@ -30,4 +30,34 @@ test "a button that's only an icon has a tooltip" {
   tab.hover("Pause")
   wait(1s)
   expect tab.texts(role(:tooltip)) == ["Pause"]
+}
+
+test "what's typed in any field is kept, however its screen goes" {
+  set_time_limit(3m)
+  (field, is_counting) = each(
+    ("Stop name", true),
+    ("Birds in flyover 1", true),
+    ("Birds in flyover 1", false),
+    ("Notes", false),
+  )
+
+  tab = join_count(595s)
+  tab.click("Flyover")
+  hear(tab, wren, 90.0, 0.0)
+  if not is_counting { end_early(tab) }
+
+  // A new field has to be added to the list above.
+  expect tab.count(css("input:not([type=range]), textarea")) == if is_counting { 2 } else { 3 }
+
+  tab.type(field, "40")
+  match each("reload", "back", "time") {
+    "reload" => tab.reload()
+    "back" => {
+      tab.back()
+      tab.forward()
+    }
+    else => wait(10s)
+  }
+
+  expect tab.value(field) == "40"
 }
