@@ -55,14 +55,29 @@ pub view FlyoverTable(sightings: Sightings) {
   </section>
 }
 
+// The size is saved as it's typed, since the time may run out first. All its digits are one step
+// for Undo.
 view FlockSizeField(row: Row) {
+  var has_undo_step = false
+
+  fn resize(size: FlockSize) {
+    if @has_undo_step {
+      survey.change(stop => stop.sightings.flyovers[row.index].size = size)
+    } else if size != row.size {
+      survey.revise(it => it.flyovers[row.index].size = size)
+      @has_undo_step = true
+    }
+  }
+
+  // allow(form-timing): a size has no sign or point to lose, and typing "1,200" is tested.
   <input
     inputmode="numeric"
     style.width="4rem"
     style.text-align="end"
     aria-label="Birds in flyover {row.index + 1}"
     value={row.size}
-    on.change={survey.revise(it => it.flyovers[row.index].size = value)}
+    on.input={resize(value)}
+    on.blur={@has_undo_step = false}
   />
 }
 

@@ -50,3 +50,23 @@ test "a flock's size that's still being typed when the time is up is kept" {
   wait(10s)
   expect totals(tab) == "0 0 0 40"
 }
+
+test "a flock's size can be typed with a comma" {
+  tab = parrots_fly_west()
+  tab.type("Birds in flyover 1", "1,200")
+  tab.reload()
+  expect tab.value("Birds in flyover 1") == "1200"
+}
+
+test "Undo takes back the whole of a flock's size, and no more" {
+  tab = parrots_fly_west()
+  for typed in ["140", "25"] {
+    tab.type("Birds in flyover 1", typed)
+    tab.focus("Tap pad")
+  }
+
+  for (button, size) in [("Undo", "140"), ("Undo", "1"), ("Redo", "140")] {
+    tab.click(button)
+    expect tab.value("Birds in flyover 1") == size
+  }
+}
