@@ -1,5 +1,5 @@
 import test_tabs { css, role }
-import ./helpers { bird_rows, hear, open_example, start_count, totals, wren }
+import ./helpers { bird_rows, hear, open_example, start_count, totals, toucan, wren }
 
 with test_tabs
 
@@ -58,4 +58,20 @@ test "deleting a bird closes its sheet, and can be undone" {
   expect totals(tab) == "15 7 30 8"
   tab.click("Undo")
   expect totals(tab) == "16 8 32 8" and tab.count(role(:dialog)) == 0
+}
+
+test "a call that's split off and given another species is asked about among that species" {
+  tab = start_count()
+  hear(tab, toucan, 90.0, 0.0)
+  for x in [92.0, 94.0] { hear(tab, wren, x, 0.0) }
+  tab.click("Same bird as 2")
+  tab.click("Open bird 2")
+  tab.click(css("[aria-label^='Split off']"))
+  tab.click("Close")
+  tab.click("Open bird 3")
+  tab.click("Change species")
+  tab.type("Name or code", toucan)
+  tab.press("enter")
+  tab.click("Close")
+  expect tab.texts(css(".question h2, .evidence strong")) == ["3 Same {toucan}?", "Bird 1"]
 }
