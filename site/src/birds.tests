@@ -1,3 +1,4 @@
+import ./periods { Second }
 import ./spot { Bearing, Spot }
 
 fn toward(bearing: Bearing) -> Spot { Spot { bearing, meters: 50 } }
@@ -50,4 +51,43 @@ test "unanswered questions wait, with the newest first" {
   var count = Count()
   for second in 1..=3 { count.hear("Wren", second, toward(0)) }
   expect asked(count) == [(3, [1, 2]), (2, [1])]
+}
+
+// Calls that are placed like this are near some of the others, and far from the rest.
+data Heard { is_wren: Bool, second: Second, bearing: u8, is_confirmed: Bool }
+
+fn pairs_asked(count: Count) -> List<List<Int>> {
+  open_questions(count).flat_map(it => it.candidates.map(other => [it.bird.id, other.id].sorted()))
+}
+
+test "a change of species asks about each pair that it brings together, and reopens no other bird" (
+  heard: [Heard; 7],
+  pick: u8,
+) {
+  var count = Count()
+  for it in heard {
+    id = count.hear(if it.is_wren { "Wren" } else { "Toucan" }, it.second, toward(it.bearing / 2))
+    if it.is_confirmed { count.confirm(id) }
+  }
+
+  for repeat in [5, 6] { count.merge(repeat - 5, repeat) }
+  birds = birds_in(count)
+  bird = birds[Int(pick) % birds.size]
+  before = pairs_asked(count)
+  count.identify(bird.id, "Wren")
+  after = pairs_asked(count)
+
+  if bird.first.species == "Wren" {
+    expect after == before
+    return
+  }
+
+  met = birds.filter(it => it.first.species == "Wren" and it.is_near(bird))
+  for other in met { expect after.has([bird.id, other.id].sorted()) }
+
+  // An answer stands unless it's that of the later bird in one of those pairs.
+  reopened = [bird.id] + met.filter(it => it.number > bird.number).map(it => it.id)
+  for other in birds.filter(it => not reopened.has(it.id)) {
+    expect count.calls[other.id] == other.first
+  }
 }
