@@ -256,15 +256,35 @@ pub fn Count.remove_bird(edit self, bird: Int) {
 }
 
 pub fn Count.identify(edit self, bird: Int, species: Str) {
+  // Besides the species of the bird's calls, only which birds are asked about can change.
   claim every id, call in old @calls {
-    @calls.get(id) == if call.bird == bird { Call { ..call, species } } else { call }
+    @calls.get(id) is some(after)
+      and after.species == (if call.bird == bird { species } else { call.species })
+      and call == Call { ..after, species: call.species, is_confirmed: call.is_confirmed }
   }
 
   claim @overlaps == old @overlaps and @calls.size == old @calls.size
 
-  for _, edit call in @calls {
+  reopened = @reopened_by(bird, species)
+  for id, edit call in @calls {
     if call.bird == bird { call.species = species }
+    if reopened.has(id) { call.is_confirmed = false }
   }
+}
+
+// The birds to ask about again if `bird` becomes one of `species`, which are itself and the later
+// ones that could then be it. When they were taken to be new, that wasn't a choice.
+fn Count.reopened_by(self, bird: Int, species: Str) -> List<Int> {
+  first = @calls.get(bird) else return []
+  if not first.is_first() or first.species == species { return [] }
+  later = @first_calls().filter(it => (it.second, it.id) > (first.second, first.id))
+  rivals = later.filter(it => it.species == species and not @sang_at_once(bird, it.id))
+  [bird] + rivals.map(it => it.id).filter(other => @are_near(bird, other))
+}
+
+fn Count.are_near(self, a: Int, b: Int) -> Bool {
+  others = @calls_of(b)
+  @calls_of(a).any(one => others.any(other => @calls[one].spot.is_near(@calls[other].spot)))
 }
 
 // The count without the calls that came after `second`.

@@ -70,6 +70,21 @@ fn Model.mark(edit self, a: Tap, b: Tap) {
   @marks.push(Overlap { one: one.id, other: other.id })
 }
 
+// The bird is asked about again, and so is each later one that could now be the same.
+fn Model.identify(edit self, first: Tap, species: Species) {
+  if first.species == species { return }
+  for edit tap in @taps {
+    if tap.group == first.group { tap.species = species }
+  }
+
+  firsts = @firsts()
+  at = firsts.find_where(tap => tap.id == first.id) else panic("it's still a bird")
+  reopened = [firsts[at]] + firsts[at..].filter(other => @could_be_one(firsts[at], other))
+  for edit tap in @taps {
+    if reopened.has(tap) { tap.is_confirmed = false }
+  }
+}
+
 fn Model.keep_marks_of_calls_left(edit self) {
   ids = @taps.map(tap => tap.id)
   @marks.retain(mark => ids.has(mark.one) and ids.has(mark.other))
@@ -129,9 +144,7 @@ fn take_step(edit count: Count, edit model: Model, step: Step) {
     :identify(pick, species) => {
       first = model.first_of(model.pick(pick))
       count.identify(first.id, species.name)
-      for edit tap in model.taps {
-        if tap.group == first.group { tap.species = species }
-      }
+      model.identify(first, species)
     }
   }
 }
