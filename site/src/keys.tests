@@ -1,5 +1,5 @@
-import test_tabs { css }
-import ./helpers { birds_drawn, hear, latest, start_count, wren }
+import test_tabs { css, open_tab, wait }
+import ./helpers { birds_drawn, hear, join_count, latest, start_count, wren }
 
 with test_tabs
 
@@ -62,4 +62,16 @@ test "an answer can be redone, and a key does nothing when there's no question" 
   expect birds_drawn(tab) == 2 and tab.count(css(".diagram .at-once")) == 1
   tab.press("ctrl+z")
   expect tab.count(css(".question")) == 1
+}
+
+test "a key doesn't merge two birds behind the question about a lapsed count" {
+  first = join_count(5s)
+  for _ in 0..2 { hear(first, wren, 90.0, 0.0) }
+  wait(1s)
+  first.close()
+  wait(1h)
+  tab = open_tab("/?stop=late")
+  tab.press("s")
+  tab.click("Yes, to the end")
+  expect birds_drawn(tab) == 2
 }
