@@ -1,5 +1,9 @@
+import json
 import test_tabs { css, open_tab, wait }
 import ./helpers { birds_drawn, hear, join_count, latest, start_count, wren }
+import ./spot { Spot }
+import ./stop { Stop, next_stop }
+import ./timer { Timer }
 
 with test_tabs
 
@@ -74,4 +78,30 @@ test "a key doesn't merge two birds behind the question about a lapsed count" {
   tab.press("s")
   tab.click("Yes, to the end")
   expect birds_drawn(tab) == 2
+}
+
+test "in every phase, a key changes the birds just when their question is showing" {
+  set_time_limit(2m)
+  now = Clock.now()
+  (timer, shows_question) = each(
+    (Timer.running(now), true),
+    (Timer.paused(9), true),
+    (Timer.running(now - 1h), false),
+    (Timer.ended(600), true),
+  )
+
+  var stop = Stop { ..next_stop([], now), timer }
+  for _ in 0..2 {
+    stop.sightings.count.hear(wren, 0, Spot { bearing: 0, meters: 25 })
+  }
+
+  tab = open_tab("/")
+  tab.store_file("stops/two", json.encode(stop).bytes)
+  tab.visit("/?stop=two")
+  expect tab.is_visible(css(".question")) == shows_question
+
+  tab.press(each("s", "a", "d"))
+  wait(1s)
+  is_changed = tab.stored_file("stops/two")?.text() != json.encode(stop)
+  expect is_changed == shows_question
 }
