@@ -16,6 +16,9 @@ pub view StopScreen(stop: Stop) {
   var listener = shortcuts.Listener()
 
   fn press(event: KeyEvent) {
+    // A lapsed count shows no birds, so nothing that a key did to them would be seen.
+    if stop.timer.phase(survey.now) == :lapsed { return }
+
     // A key that's held down mustn't answer every question that's waiting.
     if not event.repeat and @listener.press(event, keys.commands) is some(chosen) {
       keys.run(chosen)
