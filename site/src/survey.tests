@@ -147,3 +147,12 @@ test "whenever time runs out with no page open, the count waits for her answer" 
   wait(2s)
   expect tab.texts(css(".stop .badge")) == ["Time ran out"]
 }
+
+test "the tab in use says that time is up, though another tab saw it first" {
+  other = join_count(597s)
+  other.hide()
+  wait(100ms)
+  tab = open_tab("/?stop=late")
+  wait(3.6s)
+  expect tab.is_visible("Ten minutes are up.") and tab.attribute(css("main"), "inert") is not none
+}
