@@ -1,5 +1,5 @@
 import test_tabs { css, open_tab, wait }
-import ./helpers { birds_drawn, end_early, hear, open_example, start_count, wren }
+import ./helpers { birds_drawn, end_early, hear, join_count, open_example, start_count, wren }
 
 shared type FakeDevice {
   is_screen_kept_on: Bool = false,
@@ -79,6 +79,19 @@ test "it buzzes once when ten minutes are up, even if it's hidden, and lets the 
   tab.reload()
   wait(1s)
   expect Device.buzzes == 1
+}
+
+test "each open tab buzzes just once, whichever sees the end first" {
+  set_time_limit(2m)
+  _ = join_count(597s)
+  stagger = each(0ms, 100ms, 200ms)
+  for address in ["/", "/?stop=late"] {
+    wait(stagger)
+    _ = open_tab(address)
+  }
+
+  wait(10s)
+  expect Device.buzzes == 3
 }
 
 test "it doesn't buzz for a count that was ended early, paused or left to lapse" {
