@@ -15,7 +15,7 @@ live saved = storage.records<Stop>("stops", on.outside_change: @history.clear())
 
 // These are kept apart from the stops, since every open tab notes them, and one that was frozen
 // would save its old copy of a stop over a newer one. If one is lost, its count has only lapsed.
-live endings = storage.slot("endings", Endings {}, shows_notice: false)
+live endings = storage.slot("endings", Endings {}, shows_notice: false, on.outside_change: tick())
 
 fn with_ending(stop: Stop) -> Stop {
   Stop { ..stop, timer: @endings.value.applied_to(stop.timer) }
@@ -72,8 +72,12 @@ action tick() {
   claim never uses Storage.set_file
 
   last_look = replace(edit @now, Clock.now())
-  for entry in @entries.filter(it => it.stop.timer.has_just_run_out(last_look, @now)) {
-    @endings.change(it => it.note(entry.stop.timer))
+
+  // These are the timers as they were saved, so that the end is announced here even if another tab
+  // has noted it first.
+  timers = @saved.all.map((_, stop) => stop.timer)
+  for timer in timers.filter(it => it.has_just_run_out(last_look, @now)) {
+    @endings.change(it => it.note(timer))
     announce_time_up()
   }
 }
