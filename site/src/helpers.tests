@@ -41,6 +41,13 @@ pub fn hear(tab: BrowserTab, species: Str, x: F64, y: F64) {
   tap_pad(tab, x, y)
 }
 
+// They're too far apart to be asked about.
+pub fn hear_six_wrens(tab: BrowserTab) {
+  for x in [-130.0, 0.0, 130.0] {
+    for y in [-100.0, 100.0] { hear(tab, wren, x, y) }
+  }
+}
+
 pub fn latest(tab: BrowserTab) -> Text { tab.texts(css(".latest")).join("") }
 
 pub fn birds_drawn(tab: BrowserTab) -> Int { tab.count(css(".diagram .marker")) }
