@@ -57,6 +57,13 @@ pub fn totals(tab: BrowserTab) -> Text { tab.texts(css(".totals dd")).join(" ") 
 
 pub fn bird_rows(tab: BrowserTab) -> List<Text> { tab.texts(css(".birds tr:has(.dot)")) }
 
+// The rows of a CSV that's downloaded now, without its header.
+pub fn download_rows(tab: BrowserTab) -> List<Text> {
+  tab.click("Download CSV")
+  file = copy (tab.downloads().last() else panic("nothing was downloaded"))
+  file.text().replace("\"", "").lines()[1..].map(line => Text(line))
+}
+
 pub fn end_early(tab: BrowserTab) {
   tab.click("End")
   tab.click("End early")

@@ -117,6 +117,8 @@ view Progress(stop: Stop) {
     :lapsed => <span class="badge warning">"Time ran out"</span>
     :ended => if @verdict is :estimated(estimate) {
       <span class="badge">{missed.headline(estimate)}</span>
+    } else if stop.timer == :incomplete {
+      <span class="badge">"Incomplete"</span>
     } else if not stop.timer.is_complete() {
       <span class="badge">"Ended at {time}"</span>
     }

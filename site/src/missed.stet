@@ -25,6 +25,7 @@ fn explain(verdict: Verdict, seconds_listened: Int) -> Text {
     :estimated(estimate) => "{best_guess(estimate)} {range(estimate)}"
     :cut_short =>
       "This count ended at {clock_text(seconds_listened)}, and an estimate takes all ten minutes."
+    :incomplete => "This count is incomplete. Minutes that nobody listened to look quiet, and would make an estimate too low."
     :too_few => "It takes at least {fewest_birds} birds to tell whether new ones are tapering off."
     :not_declining =>
       "New birds weren't clearly tapering off, so there's no telling how many more there were."

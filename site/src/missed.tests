@@ -1,6 +1,6 @@
 import json
 import test_tabs { BrowserTab, css, open_tab }
-import ./helpers { open_example }
+import ./helpers { bird_rows, download_rows, open_example, totals }
 import ./spot { Spot }
 import ./stop { next_stop }
 import ./timer { Elapsed }
@@ -76,4 +76,40 @@ test "a count whose birds all call at once misses next to none" {
     "Under 1% missed",
     "You probably heard every bird that was calling. The decline is steep and clear.",
   ]
+}
+
+test "a count that's called incomplete keeps its birds, and has no estimate until it's made full" {
+  tab = open_example()
+  (birds, rows) = (bird_rows(tab), download_rows(tab))
+  tab.double_click("Call it incomplete")
+  expect totals(tab) == "16 8 32 8" and bird_rows(tab) == birds
+  expect tab.texts(css(".chart .total")) == ["8", "4", "2", "1", "1"]
+  expect tab.count(css(".curve, .unheard")) == 0
+  expect rows[0].ends_with(",600,0.047,")
+  expect download_rows(tab) == [rows[0].replace(",600,0.047,", ",,,")] + rows[1..]
+
+  tab.set_printing(true)
+  expect finding(tab)[0] == "No estimate of missed birds"
+  expect finding(tab)[1].starts_with("This count is incomplete.")
+  expect not tab.is_visible("Make it a full count")
+  tab.set_printing(false)
+
+  tab.click("Make it a full count")
+  expect finding(tab)[0] == "About 5% missed" and download_rows(tab) == rows
+}
+
+test "an incomplete count is saved as one, and keeps its place in the totals" {
+  tab = open_stop([4, 2])
+  tab.click("Call it incomplete")
+  tab.reload()
+  expect tab.is_visible("New stop") and tab.is_visible("Make it a full count")
+  tab.click("All stops")
+  expect tab.texts(css(".stop .badge")) == ["Incomplete"]
+  expect tab.texts(css("tbody tr")) == ["Bay Wren Cantorchilus nigricapillus 1 6 0"]
+}
+
+test "a count that ended early can't be made full, or called incomplete" {
+  tab = open_stop([4, 2], seconds: each(180, 599))
+  expect finding(tab)[1].starts_with("This count ended at")
+  expect not tab.is_visible("Call it incomplete") and not tab.is_visible("Make it a full count")
 }

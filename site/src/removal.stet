@@ -17,7 +17,7 @@ pub type NewBirds = List<Size> where it.size == period_count
 // `most_missed` is none when the count is too weak to put any ceiling on it.
 pub data Estimate { share_missed: F64, missed: Int, fewest_missed: Int, most_missed: Int? }
 
-pub type Verdict = estimated(Estimate) | cut_short | too_few | not_declining
+pub type Verdict = estimated(Estimate) | cut_short | incomplete | too_few | not_declining
 
 pub fn Verdict.estimate(self) -> Estimate? {
   if self is :estimated(estimate) { estimate } else { none }

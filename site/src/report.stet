@@ -161,6 +161,11 @@ fn records_of(stop: Stop) -> List<Record> {
     (row.share_missed is not none) == (i == 0 and stop.verdict() is :estimated(_))
   }
 
+  // Nobody knows how much of an incomplete count was heard.
+  claim if stop.timer == :incomplete {
+    every row in result { row.share_missed is none and row.seconds_listened is none }
+  }
+
   // Then each bird has a row, as one individual in its first period. Periods are numbered from 1.
   claim every i, bird in heard {
     row = result[1 + i]

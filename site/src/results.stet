@@ -40,6 +40,7 @@ pub view Results(stop: Stop, on.inspect: Int) {
         <QuestionCard stop={stop}/>
         <Totals sightings={stop.sightings}/>
         <Missed verdict={@verdict} seconds_listened={@seconds_listened}/>
+        if stop.timer.ran_ten_minutes() { <FullOrIncomplete is_full={stop.timer.is_complete()}/> }
         <div>
           <h3>"New birds in each two minutes"</h3>
           <DeclineChart stop={stop} estimate={@verdict.estimate()}/>
@@ -64,6 +65,18 @@ view Totals(sightings: Sightings) {
     <div><dt>"Calls"</dt><dd>"{sightings.count.calls.size}"</dd></div>
     <div><dt>"Flew over"</dt><dd>{sightings.birds_overhead().with_commas()}</dd></div>
   </dl>
+}
+
+// The page can't know that the surveyor walked off and left it open, so she can say so here.
+view FullOrIncomplete(is_full: Bool) {
+  <div class="row screen-only">
+    <span class="muted">
+      if is_full { "Didn't listen for all ten minutes?" } else { "Listened for all ten minutes?" }
+    </span>
+    <button on.click={if event.click_count <= 1 { survey.change(it => it.set_full(not is_full)) }}>
+      if is_full { "Call it incomplete" } else { "Make it a full count" }
+    </button>
+  </div>
 }
 
 view Notes(notes: Text) {

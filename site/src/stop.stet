@@ -56,6 +56,10 @@ pub fn Stop.verdict(self) -> Verdict {
   claim (result is :estimated(_))
     == (@timer == :ended(600) and new.sum() >= 5 and removal.meets_conditions(new))
 
+  // An incomplete count never has an estimate, and says that this is why.
+  claim (result is :incomplete) == (@timer == :incomplete)
+
+  if @timer == :incomplete { return :incomplete }
   removal.judge(@sightings.count.new_by_period(), @timer.is_complete())
 }
 
@@ -65,6 +69,21 @@ pub fn Stop.settle_lapse(edit self, did_listen_to_end: Bool) {
   claim identical(self, Stop { ..old self, timer: @timer })
 
   @timer = :ended(if did_listen_to_end { count_seconds } else { @sightings.last_second() })
+}
+
+// Calls a count full or incomplete. One that ended early, or hasn't ended, is left as it is.
+pub fn Stop.set_full(edit self, is_full: Bool) {
+  claim if old @timer is :ended(600) | :incomplete {
+    @timer == if is_full { :ended(600) } else { :incomplete }
+  } else {
+    @timer == old @timer
+  }
+
+  claim identical(self, Stop { ..old self, timer: @timer })
+
+  if @timer.ran_ten_minutes() {
+    @timer = if is_full { :ended(count_seconds) } else { :incomplete }
+  }
 }
 
 pub fn Stop.keep_at_hand(edit self, name: Str) {

@@ -38,7 +38,7 @@ pub view StopScreen(stop: Stop) {
         <Icon name={icons.arrow_left}/>
       </a>
       <h1><NameField name={stop.name}/></h1>
-      if stop.timer is :ended(_) {
+      if stop.timer.has_ended() {
         <button class="primary screen-only" on.click={survey.add_stop()}>"New stop"</button>
       } else {
         <TimerBar timer={stop.timer}/>

@@ -7,7 +7,7 @@ import ./tables { SpeciesName, one_page }
 
 pub view SurveyTotals(stops: [Stop]) {
   var query = one_page
-  live finished = stops.filter(stop => stop.timer is :ended(_))
+  live finished = stops.filter(stop => stop.timer.has_ended())
   live rows = report.species_totals(@finished)
   live columns = [
     column("species", "Species", cell_class: "wrap"),

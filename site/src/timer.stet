@@ -9,8 +9,9 @@ const grace = 90s
 
 pub type Elapsed = Int where 0 <= it <= count_seconds
 
-// `zero` is when the count would have begun if it had never been paused.
-pub type Timer = ready | running(zero: Moment) | paused(Second) | ended(Elapsed)
+// `zero` is when the count would have begun if it had never been paused. An `incomplete` count ran
+// for ten minutes, but the surveyor says that she didn't listen to them all.
+pub type Timer = ready | running(zero: Moment) | paused(Second) | ended(Elapsed) | incomplete
 pub Timer is Json
 
 // A count has `lapsed` if its time ran out while the page was away.
@@ -22,6 +23,7 @@ pub fn Timer.elapsed(self, now: Moment) -> Elapsed {
     :running(zero) => ((now - zero).ms() / 1000).clamp(0, count_seconds)
     :paused(second) => second
     :ended(seconds) => seconds
+    :incomplete => count_seconds
   }
 }
 
@@ -30,7 +32,7 @@ pub fn Timer.phase(self, now: Moment) -> Phase {
     :ready => :ready
     :running(_) => if @elapsed(now) < count_seconds { :listening } else { :lapsed }
     :paused(_) => :paused
-    :ended(_) => :ended
+    :ended(_) | :incomplete => :ended
   }
 }
 
@@ -46,7 +48,11 @@ pub fn Timer.second(self, now: Moment) -> Second? {
   if self is :running(_) { Second.of(@elapsed(now)) } else { none }
 }
 
+pub fn Timer.has_ended(self) -> Bool { self is :ended(_) | :incomplete }
+
 pub fn Timer.is_complete(self) -> Bool { self == :ended(count_seconds) }
+
+pub fn Timer.ran_ten_minutes(self) -> Bool { @is_complete() or self == :incomplete }
 
 // Whether the page was there for the end, given its last two looks at the clock.
 pub fn Timer.has_just_run_out(self, last_look: Moment, now: Moment) -> Bool {

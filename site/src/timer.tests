@@ -35,7 +35,7 @@ test "a hidden tab that ticks once a minute sees the end, and one that slept doe
   expect not timer.has_just_run_out(dawn + 529s, dawn + 620s)
 }
 
-test "a count that ends early is incomplete, and can't be run again" {
+test "a count that ends early isn't full, and can't be run again" {
   dawn = Clock.now()
   var timer = Timer.running(dawn)
   timer.end_early(dawn + 599s)
