@@ -1,6 +1,7 @@
 import json
 import test_tabs { BrowserTab, css, open_tab, role }
 import ./stop { Stop, next_stop }
+import ./timer { Watch }
 
 pub const wren = "White-breasted Wood-Wren"
 pub const toucan = "Keel-billed Toucan"
@@ -13,13 +14,14 @@ pub fn start_count() -> BrowserTab {
   tab
 }
 
-// Opens a count that has been running for `so_far`, which spares a test the wait. It's saved as the
-// file "stops/late".
+// Opens a count that has been running for `so_far` with the page open, which spares a test the wait.
+// It's saved as the file "stops/late".
 pub fn join_count(so_far: Duration) -> BrowserTab {
   tab = open_tab("/")
   zero = Clock.now() - so_far
   stop = Stop { ..next_stop([], zero), timer: :running(zero) }
   tab.store_file("stops/late", json.encode(stop).bytes)
+  tab.store(:local, "watch", json.encode(Watch { timer: stop.timer, last_look: Clock.now() }))
   tab.visit("/?stop=late")
   tab
 }

@@ -5,7 +5,7 @@ import ./periods { Second, count_seconds }
 import ./removal { Verdict }
 import ./species
 import ./spot { Bearing }
-import ./timer { Timer }
+import ./timer { Timer, Watch }
 
 // Migrating raptors cross Costa Rica by the hundred thousand, and no flock is larger.
 pub type FlockSize = Int where 1 <= it <= 1_000_000, "A flock has from 1 to 1,000,000 birds."
@@ -36,7 +36,8 @@ pub fn Sightings.has_species(self, name: Str) -> Bool {
 }
 
 // `species` are those that the surveyor has at hand to pick from. `began` is when the count began,
-// or until then when the stop was made.
+// or until then when the stop was made. `was_away` says that the page had a long absence before the
+// count's latest pause.
 pub data Stop {
   name: Text,
   began: Moment,
@@ -44,6 +45,7 @@ pub data Stop {
   timer: Timer = :ready,
   sightings: Sightings = Sightings {},
   notes: Text = "",
+  was_away: Bool = false,
 }
 
 pub Stop is Json
@@ -63,7 +65,36 @@ pub fn Stop.verdict(self) -> Verdict {
   removal.judge(@sightings.count.new_by_period(), @timer.is_complete())
 }
 
-// Ends a count that has lapsed. If the surveyor gave up on it, it ends at her last record.
+// Whether the page has had no long absence from a running count.
+pub fn Stop.was_watched(self, watch: Watch, now: Moment) -> Bool {
+  claim if @was_away or not watch.is_unbroken(@timer, now) { not result }
+
+  not @was_away and watch.is_unbroken(@timer, now)
+}
+
+// Resuming begins a new watch, so the stop has to keep what this one found.
+pub fn Stop.pause(edit self, watch: Watch, now: Moment) {
+  claim if old @timer.phase(now) == :listening {
+    @timer == :paused(old @timer.elapsed(now)) and @was_away == not old @was_watched(watch, now)
+  } else {
+    identical(self, old self)
+  }
+
+  claim identical(self, Stop { ..old self, timer: @timer, was_away: @was_away })
+
+  if @timer.phase(now) == :listening { @was_away = not @was_watched(watch, now) }
+  @timer.pause(now)
+}
+
+// Ends a count that the page was back in time for, after a long absence.
+pub fn Stop.settle_absence(edit self, did_listen_to_all: Bool) {
+  claim @timer == if did_listen_to_all { :ended(600) } else { :incomplete }
+  claim identical(self, Stop { ..old self, timer: @timer })
+
+  @timer = if did_listen_to_all { :ended(count_seconds) } else { :incomplete }
+}
+
+// Ends a count whose time ran out while the page was away. If the surveyor gave up on it, it ends at her last record.
 pub fn Stop.settle_lapse(edit self, did_listen_to_end: Bool) {
   claim @timer is :ended(seconds) and (seconds == 600) == did_listen_to_end
   claim identical(self, Stop { ..old self, timer: @timer })

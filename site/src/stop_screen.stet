@@ -75,14 +75,22 @@ view NameField(name: Text) {
 }
 
 view Lapsed() {
+  harm = "Minutes that nobody listened to would look quiet, and make the estimate of missed birds too low."
+
   <section class="card stack lapsed">
     <h2>"Did you listen for all ten minutes?"</h2>
-    <p>
-      "The time ran out while this page was closed or asleep. Minutes that nobody listened to would look quiet, and make the estimate of missed birds too low."
-    </p>
-    <div class="row">
-      <button on.click={survey.settle_lapse(true)}>"Yes, to the end"</button>
-      <button on.click={survey.settle_lapse(false)}>"No, I stopped early"</button>
-    </div>
+    if survey.was_back_by_the_end {
+      <p>"This page seems to have been closed or asleep for part of the count. {harm}"</p>
+      <div class="row">
+        <button on.click={survey.settle_absence(true)}>"Yes, all ten minutes"</button>
+        <button on.click={survey.settle_absence(false)}>"No, I missed some"</button>
+      </div>
+    } else {
+      <p>"The time ran out while this page was closed or asleep. {harm}"</p>
+      <div class="row">
+        <button on.click={survey.settle_lapse(true)}>"Yes, to the end"</button>
+        <button on.click={survey.settle_lapse(false)}>"No, I stopped early"</button>
+      </div>
+    }
   </section>
 }

@@ -7,7 +7,7 @@ import widgets/toasts
 import ./example { example_stop }
 import ./field_aids { Device }
 import ./stop { Sightings, Stop, next_stop }
-import ./timer { Endings }
+import ./timer { Endings, Watch }
 
 pub const example_id = "example"
 
@@ -16,6 +16,9 @@ live saved = storage.records<Stop>("stops", on.outside_change: @history.clear())
 // These are kept apart from the stops, since every open tab notes them, and one that was frozen
 // would save its old copy of a stop over a newer one. If one is lost, its count has only lapsed.
 live endings = storage.slot("endings", Endings {}, shows_notice: false, on.outside_change: tick())
+
+// Every open tab renews this as it ticks, so it's kept apart from the stops too.
+live watch = storage.slot("watch", Watch {}, shows_notice: false)
 
 fn with_ending(stop: Stop) -> Stop {
   Stop { ..stop, timer: @endings.value.applied_to(stop.timer) }
@@ -52,6 +55,9 @@ pub live open: Stop? = match @open_id {
   none => none
 }
 
+// Whether the open stop has lapsed for an absence that was over before its time ran out.
+pub live was_back_by_the_end = @open is some(stop) and @endings.value.came_after_absence(stop.timer)
+
 task forget_history {
   restart on @open_id
 
@@ -71,13 +77,16 @@ action tick() {
   // Time that passes never rewrites a stop, so a tab that's left open can't erase another's calls.
   claim never uses Storage.set_file
 
-  last_look = replace(edit @now, Clock.now())
+  moment = Clock.now()
+  last_look = replace(edit @now, moment)
+  @watch.change(it => it.look(moment))
 
-  // These are the timers as they were saved, so that the end is announced here even if another tab
+  // These are the stops as they were saved, so that the end is announced here even if another tab
   // has noted it first.
-  timers = @saved.all.map((_, stop) => stop.timer)
-  for timer in timers.filter(it => it.has_just_run_out(last_look, @now)) {
-    @endings.change(it => it.note(timer))
+  for _, stop in @saved.all {
+    if not stop.timer.has_just_run_out(last_look, moment) { continue }
+    (timer, was_watched) = (stop.timer, stop.was_watched(@watch.value, moment))
+    @endings.change(it => it.note(timer, was_watched))
     announce_time_up()
   }
 }
@@ -139,22 +148,31 @@ pub fn remove_stop(id: Str) { @saved.remove(id) }
 
 // Starts or resumes the open stop. Nobody can listen at two points at once, so any other is paused.
 pub fn run() {
+  // A new watch on a count that's already running would hide an absence.
+  if @open?.timer is :running(_) { return }
+
   moment = Clock.now()
   @now = moment
   for entry in @entries.filter(it => it.id != @open_id and it.stop.timer is :running(_)) {
-    @saved.change(entry.id, stop => stop.timer.pause(moment))
+    @saved.change(entry.id, stop => stop.pause(@watch.value, moment))
   }
 
   change(stop => {
     if stop.timer == :ready { stop.began = moment }
     stop.timer.run(moment)
   })
+
+  @watch.set(Watch { timer: @open?.timer, last_look: moment })
 }
 
-pub fn pause() { change(stop => stop.timer.pause(Clock.now())) }
+pub fn pause() { change(stop => stop.pause(@watch.value, Clock.now())) }
 
 pub fn end_early() { change(stop => stop.timer.end_early(Clock.now())) }
 
 pub fn settle_lapse(did_listen_to_end: Bool) {
   change(stop => stop.settle_lapse(did_listen_to_end))
+}
+
+pub fn settle_absence(did_listen_to_all: Bool) {
+  change(stop => stop.settle_absence(did_listen_to_all))
 }

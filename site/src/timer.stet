@@ -14,7 +14,8 @@ pub type Elapsed = Int where 0 <= it <= count_seconds
 pub type Timer = ready | running(zero: Moment) | paused(Second) | ended(Elapsed) | incomplete
 pub Timer is Json
 
-// A count has `lapsed` if its time ran out while the page was away.
+// A count has `lapsed` if its time has run out, and the page was away then or for a long stretch
+// before. It waits for the surveyor to say whether she listened.
 pub type Phase = ready | listening | paused | lapsed | ended
 
 pub fn Timer.elapsed(self, now: Moment) -> Elapsed {
@@ -87,12 +88,43 @@ pub fn Timer.end_early(edit self, now: Moment) {
   if @elapsed(now) < count_seconds { self = :ended(@elapsed(now)) }
 }
 
-// The counts that have been seen to their end, each known by its `zero`.
-pub data Endings { zeros: Set<Moment> = Set() }
+// The timer that the page has kept looking at since it was last started or resumed. This is
+// evidence that the page was there, so a watch that's lost can only raise a needless question.
+pub data Watch { timer: Timer? = none, last_look: Moment = Moment.epoch() }
+pub Watch is Json
+
+pub fn Watch.is_unbroken(self, timer: Timer, now: Moment) -> Bool {
+  claim result == (@timer == timer and now - @last_look <= 90s)
+
+  @timer == timer and now - @last_look <= grace
+}
+
+pub fn Watch.look(edit self, now: Moment) {
+  // Looking again neither breaks a watch nor mends one.
+  claim every timer: Timer { @is_unbroken(timer, now) == old @is_unbroken(timer, now) }
+  claim @last_look == now
+
+  if now - @last_look > grace { @timer = none }
+  @last_look = now
+}
+
+// The counts whose ends the page has seen, each known by its `zero`. Those in `zeros` are full
+// counts. It had been away from those in `after_absence`, so they've only lapsed.
+pub data Endings { zeros: Set<Moment> = Set(), after_absence: Set<Moment> = Set() }
 pub Endings is Json
 
-pub fn Endings.note(edit self, timer: Timer) {
-  if timer is :running(zero) { @zeros.add(zero) }
+pub fn Endings.note(edit self, timer: Timer, was_watched: Bool) {
+  // An end that follows an absence makes no count a full one.
+  claim if not was_watched {
+    every other: Timer { @applied_to(other) == old @applied_to(other) }
+  }
+
+  :running(zero) = timer else return
+  if was_watched { @zeros.add(zero) } else { @after_absence.add(zero) }
+}
+
+pub fn Endings.came_after_absence(self, timer: Timer) -> Bool {
+  timer is :running(zero) and @after_absence.has(zero)
 }
 
 pub fn Endings.applied_to(self, timer: Timer) -> Timer {

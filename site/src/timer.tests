@@ -58,9 +58,21 @@ test "confirming an early end an hour later doesn't make the count complete" {
 test "an ending that a stale tab notes doesn't complete a count that was paused or ended early" {
   dawn = Clock.now()
   var endings = Endings {}
-  endings.note(:running(dawn))
+  endings.note(:running(dawn), true)
   expect endings.applied_to(:running(dawn)).is_complete()
   for timer in [Timer.paused(590), :running(dawn + 5s), :ended(590)] {
     expect endings.applied_to(timer) == timer
+  }
+}
+
+test "a watch outlasts a sleep of 90 seconds, and stays broken after a longer one" {
+  dawn = Clock.now()
+  timer = Timer.running(dawn)
+  (sleep, is_unbroken) = each((90s, true), (90.001s, false))
+  var watch = Watch { timer, last_look: dawn }
+  expect watch.is_unbroken(timer, dawn + sleep) == is_unbroken
+  for later in [0s, 1s, 60s] {
+    watch.look(dawn + sleep + later)
+    expect watch.is_unbroken(timer, dawn + sleep + later) == is_unbroken
   }
 }
