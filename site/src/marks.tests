@@ -1,6 +1,6 @@
 // Marks of singing at once, followed through the page as birds are split and merged.
 import test_tabs { BrowserTab, css, open_tab, wait }
-import ./helpers { end_early, hear, open_example, start_count, totals, wren }
+import ./helpers { download_rows, end_early, hear, open_example, start_count, totals, wren }
 
 with test_tabs
 
@@ -71,6 +71,36 @@ test "two wrens that sang at once stay two when one is split from an earlier bir
     == ["0:10 25 m E First heard", "5:02 40 m E Heard over another bird Split off"]
   expect sheet(tab, 1, "others") == ["Bird 2 5 m off Sang at once, so they stay two"]
   expect new_by_period(tab) == "1 0 1 0 0"
+}
+
+test "two wrens that sing together again can be marked again, from either sheet" {
+  set_time_limit(3m)
+  (bird, other) = each((1, 2), (2, 1))
+  tab = start_count()
+  for (delay, meters) in [(10.2s, 25), (2s, 40)] { hear_wren(tab, delay, meters) }
+  tab.click("Sang at once with 1")
+  for (delay, meters, singer) in [(288s, 25, 1), (2s, 40, 2)] {
+    hear_wren(tab, delay, meters)
+    tab.click("Same bird as {singer}")
+  }
+
+  end_early(tab)
+  apart = "15 m off Sang at once, so they stay two"
+  expect sheet(tab, bird, "others") == ["Bird {other} {apart} Sang at once at 5:00 and 5:02"]
+  tab.click("Open bird {bird}")
+  tab.click("Sang at once at 5:00 and 5:02 with {other}")
+  tab.reload()
+  expect sheet(tab, 1, "calls")[1] == "5:00 25 m E Heard over another bird Split off"
+  expect sheet(tab, 2, "calls")[1] == "5:02 40 m E Heard over another bird Split off"
+  expect sheet(tab, bird, "others") == ["Bird {other} {apart}"]
+  expect marks_listed(tab) == [("0:10", "Bird 2"), ("0:12", "Bird 1")]
+  expect download_rows(tab)[1].ends_with(",25,false,2,2,,,")
+
+  split_off(tab, 1, "5:00")
+  expect sheet(tab, 3, "others") == ["Bird 1 0 m off Same bird Sang at once", "Bird 2 {apart}"]
+  split_off(tab, 2, "5:02")
+  expect marks_listed(tab)
+    == [("0:10", "Bird 2"), ("0:12", "Bird 1"), ("5:00", "Bird 4"), ("5:02", "Bird 3")]
 }
 
 test "marking before the merge comes to the same" {
