@@ -152,6 +152,30 @@ test "two singers that were both tapped stay two, whatever is answered before or
   }
 }
 
+test "two singers stay two once they're marked, however often their birds were marked before" (
+  earlier: [Second; 6],
+  before: List<Step>,
+  singers: (Pick, Pick),
+  together: Second,
+  after: List<Step>,
+) {
+  var count = wrens(earlier)
+  for step in before { take_step(edit count, step) }
+  (one, other) = (count.hear("Wren", together, here), count.hear("Wren", together, here))
+  take_step(edit count, :mark(singers.0, singers.1))
+  count.merge(count.calls[singers.0].bird, one)
+  if count.bird_of(singers.1) != count.bird_of(one) {
+    count.merge(count.calls[singers.1].bird, other)
+  }
+
+  count.mark_at_once(count.calls[one].bird, count.calls[other].bird)
+
+  for step in after { take_step(edit count, step) }
+  for id in [one, other] { count.split(id) }
+  expect count.is_marked(one) and count.is_marked(other)
+  expect not count.can_merge(count.calls[one].bird, count.calls[other].bird)
+}
+
 // The calls that the model marks for two groups. It tries the smallest gaps
 // first, and for each gap the latest taps.
 fn model_mark(seconds: [Second], groups: [Int], a: Int, b: Int) -> Overlap {

@@ -60,9 +60,16 @@ fn Model.could_be_one(self, a: Tap, b: Tap) -> Bool {
   a.group != b.group and a.species == b.species and not @are_marked(a, b)
 }
 
+// The calls of a's bird that aren't yet marked against b's.
+fn Model.free_taps(self, a: Tap, b: Tap) -> List<Tap> {
+  ends = @marks.flat_map(mark => [(mark.one, mark.other), (mark.other, mark.one)])
+  taken = ends.filter(end => @group_of(end.1) == b.group).map(end => end.0)
+  @taps_of(a.group).filter(tap => not taken.has(tap.id))
+}
+
 fn Model.mark(edit self, a: Tap, b: Tap) {
-  if a.group == b.group or @are_marked(a, b) { return }
-  var pairs = @taps_of(a.group).flat_map(one => @taps_of(b.group).map(other => (one, other)))
+  var pairs = @free_taps(a, b).flat_map(one => @free_taps(b, a).map(other => (one, other)))
+  if a.group == b.group or pairs.is_empty() { return }
   pairs.sort_by(((one, other)) => min(one.id, other.id))
   pairs.sort_by(((one, other)) => max(one.id, other.id))
   pairs.sort_by(((one, other)) => -(one.second - other.second).abs())
