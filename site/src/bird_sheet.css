@@ -8,6 +8,8 @@ ul:empty { display: none }
 li { display: flex; align-items: center; gap: 0.4rem; min-height: 2.9rem; border-top: 1px solid var(--border) }
 li > span { flex: 1 }
 li > span small { display: block }
+li:has(> .again) { flex-wrap: wrap; padding-block: 0.4rem }
+.again { flex-basis: 100% }
 .calls strong { margin-inline-end: 0.4rem }
 .calls span { white-space: nowrap }
 .calls small { text-align: end }

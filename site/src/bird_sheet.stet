@@ -103,6 +103,22 @@ view OtherBird(count: Count, bird: Bird, other: Bird) {
       <PairButtons bird={bird} other={other}/>
     } else {
       <small class="muted"><Icon name={icons.lock}/>" Sang at once, so they stay two"</small>
+      <MarkAgain count={count} bird={bird} other={other}/>
     }
   </li>
+}
+
+// The button names both times, so that the surveyor can see that they're the calls that she meant.
+view MarkAgain(count: Count, bird: Bird, other: Bird) {
+  mark = count.next_mark(bird.id, other.id) else return
+  (ours, theirs) = (count.calls[mark.one].second, count.calls[mark.other].second)
+  label = "Sang at once at {clock_text(min(ours, theirs))} and {clock_text(max(ours, theirs))}"
+
+  <button
+    class="again"
+    aria-label="{label} with {other.number}"
+    on.click={survey.revise_once(event, it => it.count.mark_at_once(bird.id, other.id))}
+  >
+    {label}
+  </button>
 }

@@ -89,6 +89,44 @@ spec fn is_as_likely(pair: (Call, Call), rival: (Call, Call)) -> Bool {
   min(pair.0.id, pair.1.id) >= min(rival.0.id, rival.1.id)
 }
 
+// Whether this is a call of `bird` that isn't yet marked against any call of `rival`.
+spec fn is_free(count: Count, call: Call, bird: Int, rival: Int) -> Bool {
+  call.bird == bird and every mark in count.overlaps {
+    (mark.one != call.id or count.calls[mark.other].bird != rival)
+      and (mark.other != call.id or count.calls[mark.one].bird != rival)
+  }
+}
+
+// The two calls that a new mark on these birds would go on.
+pub fn Count.next_mark(self, a: Int, b: Int) -> Overlap? {
+  // There's one so long as each bird has a call that isn't yet marked against the other.
+  claim (result is not none)
+    == (a != b
+      and (any _, one in @calls { is_free(self, one, a, b) })
+      and (any _, other in @calls { is_free(self, other, b, a) }))
+
+  // It joins one such call of each bird, and no two of them are likelier to be the ones.
+  claim if result is some(mark) {
+    @calls.has(mark.one)
+      and @calls.has(mark.other)
+      and is_free(self, @calls[mark.one], a, b)
+      and is_free(self, @calls[mark.other], b, a)
+      and every _, one in @calls {
+        every _, other in @calls {
+          if is_free(self, one, a, b) and is_free(self, other, b, a) {
+            is_as_likely((@calls[mark.one], @calls[mark.other]), (one, other))
+          }
+        }
+      }
+  }
+
+  (ours, theirs) = (@free_calls(a, b), @free_calls(b, a))
+  if a == b or ours.is_empty() or theirs.is_empty() { return none }
+
+  // Keeping just the best pair for each call saves holding every pair at once.
+  @closest(ours.map(one => @closest(theirs.map(other => Overlap { one, other }))))
+}
+
 pub fn Count.mark_at_once(edit self, a: Int, b: Int) {
   claim if a != b and @has_bird(a) and @has_bird(b) {
     any overlap in @overlaps {
@@ -97,19 +135,8 @@ pub fn Count.mark_at_once(edit self, a: Int, b: Int) {
     }
   }
 
-  // A new mark joins a call of each bird, and no two of their calls are likelier to be the ones.
-  claim if a != b and @has_bird(a) and @has_bird(b) and not old @sang_at_once(a, b) {
-    mark = @overlaps[@overlaps.size - 1]
+  claim if old @next_mark(a, b) is some(mark) {
     @overlaps == old @overlaps + [mark]
-      and @bird_of(mark.one) == a
-      and @bird_of(mark.other) == b
-      and every _, one in @calls {
-        every _, other in @calls {
-          if one.bird == a and other.bird == b {
-            is_as_likely((@calls[mark.one], @calls[mark.other]), (one, other))
-          }
-        }
-      }
   } else {
     @overlaps == old @overlaps
   }
@@ -117,12 +144,17 @@ pub fn Count.mark_at_once(edit self, a: Int, b: Int) {
   claim every overlap in old @overlaps { @overlaps.has(overlap) }
   claim identical(@calls, old @calls)
 
-  if a == b or not @has_bird(a) or not @has_bird(b) or @sang_at_once(a, b) { return }
+  if @next_mark(a, b) is some(mark) { @overlaps.push(mark) }
+}
 
-  // Keeping just the best pair for each call saves holding every pair at once.
-  others = @calls_of(b)
-  pairs = @calls_of(a).map(one => @closest(others.map(other => Overlap { one, other })))
-  @overlaps.push(@closest(pairs))
+// The calls of `bird` that aren't yet marked against `rival`.
+fn Count.free_calls(self, bird: Int, rival: Int) -> List<Int> {
+  @calls_of(bird).filter(id => {
+    not @overlaps.any(it => {
+      (it.one == id and @bird_of(it.other) == rival)
+        or (it.other == id and @bird_of(it.one) == rival)
+    })
+  })
 }
 
 fn Count.calls_of(self, bird: Int) -> List<Int> { @calls.keys().filter(id => @bird_of(id) == bird) }

@@ -35,7 +35,7 @@ test "nor can they be merged by way of other birds" {
   expect count.new_by_period() == [2, 0, 0, 0, 0]
 }
 
-test "a pair is marked once, and a bird can't overlap with itself" {
+test "a pair of calls is marked once, and a bird can't overlap with itself" {
   var count = wrens([10, 11])
   for (a, b) in [(0, 1), (1, 0), (0, 0), (0, 7)] { count.mark_at_once(a, b) }
   expect count.overlaps == [Overlap { one: 0, other: 1 }]
@@ -87,19 +87,23 @@ test "an unmarked repeat call can be removed, and a first call can't" {
   expect count.calls.keys() == [0, 2]
 }
 
-// README.md gives this limit.
-test "a second time that two birds sang together is kept only if it's marked before the last merge" {
-  is_marked_first = each(true, false)
+test "a second time that two birds sang together is kept, whether it's marked before or after the last merge" {
   var count = wrens([10, 11, 400, 401])
   count.mark_at_once(0, 1)
   count.merge(0, 2)
-  if is_marked_first { count.mark_at_once(0, 3) }
+  if each(true, false) { count.mark_at_once(0, 3) }
   count.merge(1, 3)
   count.mark_at_once(0, 1)
+  expect count.overlaps == [Overlap { one: 0, other: 1 }, Overlap { one: 2, other: 3 }]
 
   for id in [2, 3] { count.split(id) }
-  expect not count.can_merge(0, 1)
-  expect count.can_merge(2, 3) == not is_marked_first
+  expect not count.can_merge(0, 1) and not count.can_merge(2, 3)
+}
+
+test "a call that's marked against one bird can still be marked against another" {
+  var count = wrens([10, 11, 12])
+  for other in [1, 2] { count.mark_at_once(0, other) }
+  expect count.overlaps == [Overlap { one: 0, other: 1 }, Overlap { one: 0, other: 2 }]
 }
 
 test "a marked repeat call can't be removed, and is split off with its mark" {
@@ -176,20 +180,23 @@ test "two singers stay two once they're marked, however often their birds were m
   expect not count.can_merge(count.calls[one].bird, count.calls[other].bird)
 }
 
-// The calls that the model marks for two groups. It tries the smallest gaps
-// first, and for each gap the latest taps.
-fn model_mark(seconds: [Second], groups: [Int], a: Int, b: Int) -> Overlap {
+// The calls that the model marks for two groups. It tries the smallest gaps first, and for each gap
+// the latest taps, and passes over those that are already marked between the groups.
+fn model_mark(seconds: [Second], groups: [Int], marks: [Overlap], a: Int, b: Int) -> Overlap? {
+  between = marks.filter(it => [groups[it.one], groups[it.other]].sorted() == [a, b].sorted())
+  taken = between.flat_map(it => [it.one, it.other])
   for gap in 0..600 {
     for last in reverse 0..groups.size {
       for first in reverse 0..last {
         if (seconds[last] - seconds[first]).abs() != gap { continue }
+        if taken.has(first) or taken.has(last) { continue }
         if (groups[first], groups[last]) == (a, b) { return Overlap { one: first, other: last } }
         if (groups[last], groups[first]) == (a, b) { return Overlap { one: last, other: first } }
       }
     }
   }
 
-  panic("each group has a call")
+  none
 }
 
 // The model gives each call the number of a group, and looks for each group's earliest call.
@@ -203,15 +210,13 @@ test "merges, marks and splits agree with a plain model" (drawn: [Second; 6], st
   for index, step in steps {
     take_step(edit count, step)
     match step {
-      :mark(a, b) | :merge(a, b) => {
+      :mark(a, b) => {
+        mark = model_mark(seconds, groups, marks, groups[a], groups[b])
+        if groups[a] != groups[b] and mark is some(new) { marks.push(new) }
+      }
+      :merge(a, b) => {
         joined = groups.map(group => if group == groups[b] { groups[a] } else { group })
-        if joined != groups and marks.all(it => joined[it.one] != joined[it.other]) {
-          if step is :merge(_, _) {
-            groups = joined
-          } else {
-            marks.push(model_mark(seconds, groups, groups[a], groups[b]))
-          }
-        }
+        if marks.all(it => joined[it.one] != joined[it.other]) { groups = joined }
       }
       :split(call) => {
         for other, second in seconds {

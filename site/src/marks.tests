@@ -138,6 +138,34 @@ test "the example's two wrens of 3:08 stay two when that call is split off" {
   ]
 }
 
+test "the example's birds are offered a mark until one of them has no call left for it" {
+  tab = open_example()
+  expect sheet(tab, 1, "others")[0].ends_with("stay two Sang at once at 7:10 and 8:25")
+  tab.click("Open bird 2")
+  offer = "Sang at once at 5:40 and 5:45 with 5"
+  tab.click(offer)
+  expect tab.texts(css(".others li"))[0].ends_with("so they stay two")
+  expect tab.texts(css(".calls small"))
+    == ["First heard", "Heard over another bird", "Heard over another bird"]
+
+  tab.click(css("dialog [aria-label=Undo]"))
+  expect tab.is_visible(offer) and not tab.is_visible("Same bird as 5")
+}
+
+test "a double click makes one mark, and not the next that's offered as well" {
+  tab = start_count()
+  for meters in [25, -60] { hear_wren(tab, 1.1s, meters) }
+  mark_in_sheet(tab, 1, 2)
+  for (meters, bird) in [(25, 1), (-60, 2), (25, 1), (-60, 2)] {
+    hear_wren(tab, if bird == 1 { 10s } else { 1s }, meters)
+    tab.click("Same bird as {bird}")
+  }
+
+  tab.click("Open bird 1")
+  tab.double_click("Sang at once at 0:23 and 0:24 with 2")
+  expect tab.texts(css(".again")) == ["Sang at once at 0:12 and 0:13"]
+}
+
 test "a call with no mark takes none when it's split off, and can join the other singer" {
   tab = open_example()
   split_off(tab, 1, "7:10")
