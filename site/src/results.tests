@@ -32,6 +32,22 @@ test "the example's totals and table, sorted by distance" {
   expect tab.texts(css(".birds .dot"))[..4] == ["14", "10", "1", "2"]
 }
 
+test "unidentified birds count as birds, and not as a species" {
+  tab = start_count()
+  hear(tab, wren, 90.0, 0.0)
+  tab.click("Other species")
+  tab.type("Name or code", "unidentified bird")
+  tab.press("enter")
+  for y in [-127.0, 127.0] { hear(tab, "Unidentified Bird", 0.0, y) }
+  end_early(tab)
+  expect totals(tab) == "3 1 3 0"
+
+  for button in ["Open bird 1", "Delete bird"] { tab.click(button) }
+  expect totals(tab) == "2 0 2 0" and tab.texts(css(".chart .total"))[0] == "2"
+  tab.click("All stops")
+  expect tab.texts(css("tbody tr")) == ["Unidentified Bird Aves sp. 1 2 0"]
+}
+
 test "a silent stop says so" {
   tab = start_count()
   end_early(tab)
