@@ -57,11 +57,9 @@ pub view Results(stop: Stop, on.inspect: Int) {
 }
 
 view Totals(sightings: Sightings) {
-  firsts = sightings.count.first_calls()
-
   <dl class="totals">
-    <div><dt>"Distinct birds"</dt><dd>"{firsts.size}"</dd></div>
-    <div><dt>"Species"</dt><dd>"{Set.of(firsts.map(call => call.species)).size}"</dd></div>
+    <div><dt>"Distinct birds"</dt><dd>"{sightings.count.first_calls().size}"</dd></div>
+    <div><dt>"Species"</dt><dd>"{sightings.species_counted().size}"</dd></div>
     <div><dt>"Calls"</dt><dd>"{sightings.count.calls.size}"</dd></div>
     <div><dt>"Flew over"</dt><dd>{sightings.birds_overhead().with_commas()}</dd></div>
   </dl>

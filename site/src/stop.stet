@@ -19,6 +19,17 @@ pub data Sightings { count: Count = Count(), flyovers: List<Flyover> = [] }
 
 pub fn Sightings.birds_overhead(self) -> Int { @flyovers.sum(flyover => flyover.size) }
 
+// The species of the birds that were counted.
+pub fn Sightings.species_counted(self) -> Set<Text> {
+  // A bird that wasn't identified may be of any of them, so it adds none.
+  claim every name: Text {
+    result.has(name)
+      == (name != "Unidentified Bird" and any _, call in @count.calls { call.species == name })
+  }
+
+  Set.of(@count.first_calls().map(call => call.species))
+}
+
 pub fn Sightings.as_of(self, second: Int) -> Sightings {
   claim result.count == @count.as_of(second)
   claim result.flyovers == @flyovers.filter(flyover => flyover.second <= second)
@@ -94,7 +105,8 @@ pub fn Stop.settle_absence(edit self, did_listen_to_all: Bool) {
   @timer = if did_listen_to_all { :ended(count_seconds) } else { :incomplete }
 }
 
-// Ends a count whose time ran out while the page was away. If the surveyor gave up on it, it ends at her last record.
+// Ends a count whose time ran out while the page was away. If the surveyor gave up on it, it ends
+// at her last record.
 pub fn Stop.settle_lapse(edit self, did_listen_to_end: Bool) {
   claim @timer is :ended(seconds) and (seconds == 600) == did_listen_to_end
   claim identical(self, Stop { ..old self, timer: @timer })

@@ -43,3 +43,12 @@ test "a count that was given up on ends at its last call or flyover, and gets no
   stop.settle_lapse(true)
   expect stop.verdict() is :estimated(_)
 }
+
+test "every name on the checklist counts as a species, unless it stands for an unknown one" {
+  for listed in species.search("", []) {
+    var sightings = Sightings {}
+    sightings.count.hear(listed.name, 0, Spot { bearing: 0, meters: 10 })
+    is_unknown = listed.scientific_name.ends_with(" sp.")
+    expect sightings.species_counted().size == if is_unknown { 0 } else { 1 }
+  }
+}
