@@ -8,6 +8,9 @@ pub data Species { name: Text, scientific_name: Text = "" }
 const checklist_text: Str = embed "checklist.txt"
 const checklist: List<Species> = checklist_text.lines().map(line => read_species(line))
 
+// The checklist has this for a bird whose species isn't known.
+pub const unidentified = "Unidentified Bird"
+
 // A first stop has these at hand.
 pub const common: List<Text> = [
   "White-breasted Wood-Wren", "Chestnut-backed Antbird", "Keel-billed Toucan", "Great Tinamou",

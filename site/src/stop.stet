@@ -27,7 +27,7 @@ pub fn Sightings.species_counted(self) -> Set<Text> {
       == (name != "Unidentified Bird" and any _, call in @count.calls { call.species == name })
   }
 
-  Set.of(@count.first_calls().map(call => call.species))
+  Set.of(@count.first_calls().map(call => call.species).filter(it => it != species.unidentified))
 }
 
 pub fn Sightings.as_of(self, second: Int) -> Sightings {
