@@ -1,5 +1,8 @@
 import test_tabs { css, role, wait }
-import ./helpers { bird_rows, end_early, hear, open_example, start_count, totals, toucan, wren }
+import ./helpers {
+  bird_rows, end_early, hear, hear_six_wrens, join_count, open_example, start_count, totals, toucan,
+  wren,
+}
 
 with test_tabs
 
@@ -46,6 +49,21 @@ test "unidentified birds count as birds, and not as a species" {
   expect totals(tab) == "2 0 2 0" and tab.texts(css(".chart .total"))[0] == "2"
   tab.click("All stops")
   expect tab.texts(css("tbody tr")) == ["Unidentified Bird Aves sp. 1 2 0"]
+}
+
+test "a short count's chart has a dash for each period that it never reached" {
+  set_time_limit(2m)
+  (later, shown, spoken) = each(
+    (69s, "0 6 – – –", "0, 6, not counted, not counted, not counted"),
+    (70s, "0 6 0 – –", "0, 6, 0, not counted, not counted"),
+  )
+
+  tab = join_count(170.2s)
+  hear_six_wrens(tab)
+  wait(later)
+  end_early(tab)
+  expect tab.texts(css(".chart .total")).join(" ") == shown
+  expect tab.name_of(css(".chart")) == "New birds in each two minutes: {spoken}"
 }
 
 test "a silent stop says so" {
