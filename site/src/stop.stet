@@ -76,6 +76,27 @@ pub fn Stop.verdict(self) -> Verdict {
   removal.judge(@sightings.count.new_by_period(), @timer.is_complete())
 }
 
+// The new birds in each period, or none for a period that the timer never reached.
+pub fn Stop.new_where_counted(self) -> List<Size?> {
+  spec new = @sightings.count.new_by_period()
+  claim result.size == 5
+
+  // Every bird shows, in its own period.
+  claim every period, birds in result { (birds else 0) == new[period] }
+
+  // A record shows that its period was reached, even if the device's clock was then set back.
+  claim every period, birds in result {
+    start = period * 120
+    (birds is none)
+      == (@timer is :ended(seconds)
+        and seconds < start
+        and (every _, call in @sightings.count.calls { call.second < start })
+        and (every flyover in @sightings.flyovers { flyover.second < start }))
+  }
+
+  @sightings.count.new_by_period().map(birds => some(birds))
+}
+
 // Whether the page has had no long absence from a running count.
 pub fn Stop.was_watched(self, watch: Watch, now: Moment) -> Bool {
   claim if @was_away or not watch.is_unbroken(@timer, now) { not result }

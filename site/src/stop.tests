@@ -52,3 +52,17 @@ test "every name on the checklist counts as a species, unless it stands for an u
     expect sightings.species_counted().size == if is_unknown { 0 } else { 1 }
   }
 }
+
+test "a silent count has a 0 for each period that it reached, and nothing for the others" {
+  for seconds in 0..=600 {
+    stop = Stop { ..next_stop([], Clock.now()), timer: :ended(seconds) }
+    for period, start in [0, 120, 240, 360, 480] {
+      expect stop.new_where_counted()[period] == if start <= seconds { some(0) } else { none }
+    }
+  }
+}
+
+test "a count that ended after its clock was set back still shows all of its birds" {
+  stop = Stop { ..example_stop(), timer: :ended(100) }
+  expect stop.new_where_counted() == [some(8), some(4), some(2), some(1), some(1)]
+}
