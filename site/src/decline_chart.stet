@@ -20,16 +20,17 @@ fn Scale.y(self, birds: F64) -> F64 { (baseline - birds * @bird).round_to(1) }
 pub view DeclineChart(stop: Stop, estimate: Estimate?) {
   live heard = birds_in(stop.sightings.count)
 
-  new = stop.sightings.count.new_by_period()
+  new = stop.new_where_counted()
+  spoken = new.map(birds => total_text(birds, "not counted")).join(", ")
   expected = expected_birds(estimate, @heard.size)
-  peak = max(F64(max(new.max() else 0, 5)), expected.first() else 0.0)
+  peak = max(F64(max(new.filter_map(birds => birds).max() else 0, 5)), expected.first() else 0.0)
   scale = Scale { column: width / F64(max(period_count, expected.size)), bird: tallest / peak }
 
   <svg
     class="chart"
     viewBox="0 0 {width} {baseline + 22.0}"
     role="img"
-    aria-label="New birds in each two minutes: {new.map(n => "{n}").join(", ")}"
+    aria-label="New birds in each two minutes: {spoken}"
   >
     if estimate is not none { <Foreseen expected={expected} scale={scale}/> }
     for period in 0..period_count {
@@ -58,9 +59,13 @@ pub view DeclineChart(stop: Stop, estimate: Estimate?) {
       />
     }
     for period, birds in new key period {
-      <text class="total" x={scale.x(period)} y={scale.y(F64(birds)) - 7.0}>"{birds}"</text>
+      <text class="total" x={scale.x(period)} y={scale.y(F64(birds else 0)) - 7.0}>{total_text(birds, "–")}</text>
     }
   </svg>
+}
+
+fn total_text(birds: Size?, if_not_counted: Str) -> Text {
+  if birds is some(total) { "{total}" } else { if_not_counted }
 }
 
 fn expected_birds(estimate: Estimate?, heard: Int) -> List<F64> {

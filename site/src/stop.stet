@@ -1,7 +1,7 @@
 // One stop of a survey: ten minutes at one point.
 import json { Json }
 import ./count { Count }
-import ./periods { Second, count_seconds }
+import ./periods { Second, count_seconds, period_seconds }
 import ./removal { Verdict }
 import ./species
 import ./spot { Bearing }
@@ -94,7 +94,10 @@ pub fn Stop.new_where_counted(self) -> List<Size?> {
         and (every flyover in @sightings.flyovers { flyover.second < start }))
   }
 
-  @sightings.count.new_by_period().map(birds => some(birds))
+  ended_at = if @timer is :ended(seconds) { seconds } else { count_seconds }
+  reached = max(ended_at, @sightings.last_second())
+  totals = @sightings.count.new_by_period()
+  List.filled_by(totals.size, it => if it * period_seconds <= reached { totals[it] } else { none })
 }
 
 // Whether the page has had no long absence from a running count.
