@@ -100,3 +100,13 @@ test "on paper there's all of the results and none of the controls" {
   expect tab.texts(css(".flyovers tbody tr:has(input)")).size == 2
   expect not tab.overflows_horizontally(css("html, .birds *:has(> table)"))
 }
+
+test "a long name is printed whole" {
+  name = "La Selva, Sendero Tres Ríos, 1,250 m marker by the second bridge, west bank, point 14"
+  tab = open_example()
+  tab.type("Stop name", name)
+  tab.resize(720, 1000)
+  tab.set_printing(true)
+  expect not tab.overflows_horizontally(css("html, h1, h1 *"))
+  expect tab.texts(css("h1")) == [name]
+}
