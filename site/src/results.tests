@@ -1,4 +1,6 @@
-import test_tabs { css, role, wait }
+import json
+import test_tabs { css, open_tab, role, wait }
+import ./example { example_stop }
 import ./helpers {
   bird_rows, end_early, hear, hear_six_wrens, join_count, open_example, start_count, totals, toucan,
   wren,
@@ -109,4 +111,26 @@ test "a long name is printed whole" {
   tab.set_printing(true)
   expect not tab.overflows_horizontally(css("html, h1, h1 *"))
   expect tab.texts(css("h1")) == [name]
+}
+
+test "nothing that can be typed is cut off on paper, however long it is" {
+  long = each("Sendero Tres Ríos ", "W").repeat(100)
+  var stop = Stop {
+    ..example_stop(),
+    name: long,
+    notes: "{long}\n".repeat(3) + "Rain.\n".repeat(80),
+  }
+
+  stop.sightings.flyovers[0].size = 1_000_000
+  tab = open_tab("/")
+  tab.store_file("stops/long", json.encode(stop).bytes)
+  tab.visit("/?stop=long")
+  tab.resize(720, 1000)
+  tab.set_printing(true)
+
+  // A field of one line can't be scrolled on paper, so what's in it has to be printed as text.
+  expect not tab.is_visible(css("input"))
+  expect tab.texts(css("h1")) == [long.trim()] and tab.has_text(css(".flyovers"), "1,000,000")
+  expect not tab.overflows_horizontally(css("html, h1, h1 *, textarea, .flyovers td"))
+  expect tab.bounding_box("Notes").height > 83.0 * 14.0
 }
