@@ -65,8 +65,12 @@ button.sun:hover { filter: brightness(1.07) }
   main table :is(th, td):not(:first-child) { padding-inline: 0.35rem }
 }
 
+/* A field of one line cuts off what doesn't fit, so on paper its text takes its place. */
+.paper-only { display: none }
+
 @media print {
   :root { --background: #fff }
   .sky { --foreground: #111; color-scheme: light; background: none }
+  .paper-only { display: inline }
   .screen-only { display: none !important }
 }

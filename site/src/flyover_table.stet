@@ -71,6 +71,7 @@ view FlockSizeField(row: Row) {
 
   // allow(form-timing): a size has no sign or point to lose, and typing "1,200" is tested.
   <input
+    class="screen-only"
     inputmode="numeric"
     style.width="4rem"
     style.text-align="end"
@@ -79,6 +80,7 @@ view FlockSizeField(row: Row) {
     on.input={resize(value)}
     on.blur={@has_undo_step = false}
   />
+  <span class="paper-only">{row.size.with_commas()}</span>
 }
 
 view RemoveButton(row: Row) {

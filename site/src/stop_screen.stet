@@ -37,7 +37,7 @@ pub view StopScreen(stop: Stop) {
       <a class="button ghost icon screen-only" href="?" aria-label="All stops">
         <Icon name={icons.arrow_left}/>
       </a>
-      <h1><NameField name={stop.name}/></h1>
+      <h1><NameField name={stop.name}/><span class="paper-only">{stop.name}</span></h1>
       if stop.timer.has_ended() {
         <button class="primary screen-only" on.click={survey.add_stop()}>"New stop"</button>
       } else {
@@ -66,6 +66,7 @@ view NameField(name: Text) {
   }
 
   <input
+    class="screen-only"
     aria-label="Stop name"
     data-tip="Rename this stop"
     value={@draft else name}
