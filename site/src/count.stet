@@ -295,6 +295,16 @@ pub fn Count.identify(edit self, bird: Int, species: Str) {
       and call == Call { ..after, species: call.species, is_confirmed: call.is_confirmed }
   }
 
+  // It never answers a question for the surveyor.
+  claim every id, call in @calls {
+    if call.is_confirmed { (old @calls)[id].is_confirmed }
+  }
+
+  // It leaves alone the answers about every bird that isn't then of the new species.
+  claim every id, call in @calls {
+    if call.species != species { call == (old @calls)[id] }
+  }
+
   claim @overlaps == old @overlaps and @calls.size == old @calls.size
 
   reopened = @reopened_by(bird, species)
