@@ -149,6 +149,11 @@ pub fn Count.mark_at_once(edit self, a: Int, b: Int) {
 
 // The calls of `bird` that aren't yet marked against `rival`.
 fn Count.free_calls(self, bird: Int, rival: Int) -> List<Int> {
+  claim every id in result { @calls.has(id) and is_free(self, @calls[id], bird, rival) }
+  claim every id, call in @calls {
+    if is_free(self, call, bird, rival) { result.has(id) }
+  }
+
   @calls_of(bird).filter(id => {
     not @overlaps.any(it => {
       (it.one == id and @bird_of(it.other) == rival)
@@ -317,10 +322,15 @@ pub fn Count.identify(edit self, bird: Int, species: Str) {
 // The birds to ask about again if `bird` becomes one of `species`, which are itself and the later
 // ones that could then be it. When they were taken to be new, that wasn't a choice.
 fn Count.reopened_by(self, bird: Int, species: Str) -> List<Int> {
+  claim every id in result {
+    @calls.get(id) is some(call) and (call.bird == bird or call.species == species)
+  }
+
   first = @calls.get(bird) else return []
   if not first.is_first() or first.species == species { return [] }
   later = @first_calls().filter(it => (it.second, it.id) > (first.second, first.id))
   rivals = later.filter(it => it.species == species and not @sang_at_once(bird, it.id))
+  prove every rival in rivals { @calls.get(rival.id) == rival and rival.species == species }
   [bird] + rivals.map(it => it.id).filter(other => @are_near(bird, other))
 }
 

@@ -59,7 +59,9 @@ pub view DeclineChart(stop: Stop, estimate: Estimate?) {
       />
     }
     for period, birds in new key period {
-      <text class="total" x={scale.x(period)} y={scale.y(F64(birds else 0)) - 7.0}>{total_text(birds, "–")}</text>
+      <text class="total" x={scale.x(period)} y={scale.y(F64(birds else 0)) - 7.0}>
+        {total_text(birds, "–")}
+      </text>
     }
   </svg>
 }

@@ -14,8 +14,8 @@ pub fn start_count() -> BrowserTab {
   tab
 }
 
-// Opens a count that has been running for `so_far` with the page open, which spares a test the wait.
-// It's saved as the file "stops/late".
+// Opens a count that has been running for `so_far` with the page open, which spares a test the
+// wait. It's saved as the file "stops/late".
 pub fn join_count(so_far: Duration) -> BrowserTab {
   tab = open_tab("/")
   zero = Clock.now() - so_far
