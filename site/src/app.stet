@@ -4,8 +4,8 @@ import widgets/toasts
 import widgets/tooltips
 import ./field_aids { BrowserDevice, Device, KeepAwake }
 import ./home { Home }
+import ./notebook
 import ./stop_screen { StopScreen }
-import ./survey
 
 // There's no signal in the forest, so the page opens without one after its first visit.
 const config = site.Config { offline: site.Offline {} }
@@ -13,16 +13,16 @@ const config = site.Config { offline: site.Offline {} }
 with Device = BrowserDevice {}
 
 // A morning's fieldwork can't be done again, so no stop is deleted without asking.
-claim before survey.remove_stop(_) { dialog.confirm returned true }
+claim before notebook.remove_stop(_) { dialog.confirm returned true }
 
 view Page() {
-  if survey.open is some(stop) {
-    <StopScreen key={survey.open_id} stop={stop}/>
-  } else if not survey.is_loading {
+  if notebook.open is some(stop) {
+    <StopScreen key={notebook.open_id} stop={stop}/>
+  } else if not notebook.is_loading {
     <Home/>
   }
   <dialog.ConfirmDialog/>
   <toasts.ToastList/>
   <tooltips.Tooltips/>
-  <KeepAwake is_wanted={survey.is_counting}/>
+  <KeepAwake is_wanted={notebook.is_counting}/>
 }

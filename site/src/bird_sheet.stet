@@ -3,11 +3,11 @@ import icons { Icon }
 import widgets/dialog
 import ./birds { Bird, birds_in }
 import ./count { Call, Count }
+import ./notebook
 import ./periods { clock_text, minutes_of }
 import ./question_card { PairButtons }
 import ./species_search { SpeciesSearch }
 import ./stop { Stop }
-import ./survey
 import ./undo_buttons { UndoButtons }
 
 // The sheet is for whichever bird made `call`, so it follows that bird through a merge.
@@ -16,8 +16,8 @@ pub view BirdSheet(stop: Stop, call: Int, on.close) {
   live heard = birds_in(stop.sightings.count)
 
   fn identify(bird: Int, name: Text) {
-    survey.change(it => it.keep_at_hand(name))
-    survey.revise(it => it.count.identify(bird, name))
+    notebook.change(it => it.keep_at_hand(name))
+    notebook.revise(it => it.count.identify(bird, name))
   }
 
   count = stop.sightings.count
@@ -54,7 +54,7 @@ pub view BirdSheet(stop: Stop, call: Int, on.close) {
       <button on.click={@is_searching = true}>"Change species"</button>
       <button
         class="danger ghost"
-        on.click={survey.revise_once(event, it => it.count.remove_bird(bird.id))}
+        on.click={notebook.revise_once(event, it => it.count.remove_bird(bird.id))}
       >
         "Delete bird"
       </button>
@@ -77,14 +77,14 @@ view CallRow(call: Call, is_marked: Bool) {
       if is_marked { <small class="muted">"Heard over another bird"</small> }
       <button
         aria-label="Split off the call at {time}"
-        on.click={survey.revise_once(event, it => it.count.split(call.id))}
+        on.click={notebook.revise_once(event, it => it.count.split(call.id))}
       >
         "Split off"
       </button>
       if not is_marked {
         <button
           aria-label="Remove the call at {time}"
-          on.click={survey.revise_once(event, it => it.count.remove_call(call.id))}
+          on.click={notebook.revise_once(event, it => it.count.remove_call(call.id))}
         >
           "Remove"
         </button>
@@ -117,7 +117,7 @@ view MarkAgain(count: Count, bird: Bird, other: Bird) {
   <button
     class="again"
     aria-label="{label} with {other.number}"
-    on.click={survey.revise_once(event, it => it.count.mark_at_once(bird.id, other.id))}
+    on.click={notebook.revise_once(event, it => it.count.mark_at_once(bird.id, other.id))}
   >
     {label}
   </button>

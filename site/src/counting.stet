@@ -4,13 +4,13 @@ import widgets/toasts
 import ./birds { Bird, birds_in }
 import ./flyover_table { FlyoverTable }
 import ./keys { KeyHelp }
+import ./notebook
 import ./pad { Pad }
 import ./periods { clock_text }
 import ./question_card { QuestionCard }
 import ./species_picker { SpeciesPicker }
 import ./spot { Spot, compass_point }
 import ./stop { Flyover, Stop }
-import ./survey
 import ./timer_bar { StartPrompt }
 import ./undo_buttons { UndoButtons }
 import ./unsaved_warning { UnsavedWarning }
@@ -24,12 +24,12 @@ pub view Counting(stop: Stop, on.inspect: Int) {
     second = stop.timer.second(Clock.now()) else return
     species = copy (@picked else return toasts.show("Pick a species first, and then tap its call."))
     if @is_flyover {
-      survey.revise(it => it.flyovers.push(Flyover { species, second, heading: spot.bearing }))
+      notebook.revise(it => it.flyovers.push(Flyover { species, second, heading: spot.bearing }))
 
       // This is for one tap only, since a switch that's left on would turn calls into flyovers.
       @is_flyover = false
     } else {
-      survey.revise(it => it.count.hear(species, second, spot))
+      notebook.revise(it => it.count.hear(species, second, spot))
     }
   }
 

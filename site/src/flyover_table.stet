@@ -2,10 +2,10 @@
 import fields
 import icons { Icon }
 import extra/data_table { column }
+import ./notebook
 import ./periods { clock_text }
 import ./spot { compass_point }
 import ./stop { FlockSize, Sightings }
-import ./survey
 import ./tables { one_page }
 
 pub data Row { index: Int, species: Text, size: FlockSize, heading: Text, time: Text }
@@ -62,9 +62,9 @@ view FlockSizeField(row: Row) {
 
   fn resize(size: FlockSize) {
     if @has_undo_step {
-      survey.change(stop => stop.sightings.flyovers[row.index].size = size)
+      notebook.change(stop => stop.sightings.flyovers[row.index].size = size)
     } else if size != row.size {
-      survey.revise(it => it.flyovers[row.index].size = size)
+      notebook.revise(it => it.flyovers[row.index].size = size)
       @has_undo_step = true
     }
   }
@@ -87,7 +87,7 @@ view RemoveButton(row: Row) {
   <button
     class="ghost icon screen-only"
     aria-label="Remove flyover {row.index + 1}"
-    on.click={survey.revise_once(event, it => _ = it.flyovers.remove(row.index))}
+    on.click={notebook.revise_once(event, it => _ = it.flyovers.remove(row.index))}
   >
     <Icon name={icons.x}/>
   </button>

@@ -2,31 +2,31 @@
 import icons { Icon }
 import locale
 import widgets/dialog
+import ./all_species { AllSpecies }
 import ./diagram { Diagram }
 import ./example { example_stop }
 import ./missed
+import ./notebook
 import ./periods { clock_text }
 import ./stop { Stop }
-import ./survey
-import ./survey_totals { SurveyTotals }
 import ./unsaved_warning { UnsavedWarning }
 
 pub view Home() {
   <title>"Dawn Bird Point Count"</title>
   <main class="home">
-    <Welcome is_first_visit={survey.entries.is_empty()}/>
+    <Welcome is_first_visit={notebook.entries.is_empty()}/>
     <div class="content">
       <UnsavedWarning/>
-      if survey.open_id is not none {
+      if notebook.open_id is not none {
         <p class="alert warning">"That stop isn't saved in this browser."</p>
       }
-      if survey.unreadable_count > 0 {
+      if notebook.unreadable_count > 0 {
         <p class="alert warning">
-          "{survey.unreadable_count.with_noun("saved stop", "saved stops")} couldn't be read."
+          "{notebook.unreadable_count.with_noun("saved stop", "saved stops")} couldn't be read."
         </p>
       }
-      if survey.entries.is_empty() { <HowItWorks/> } else { <Stops/> }
-      <SurveyTotals stops={survey.stops}/>
+      if notebook.entries.is_empty() { <HowItWorks/> } else { <Stops/> }
+      <AllSpecies stops={notebook.stops}/>
     </div>
   </main>
 }
@@ -40,10 +40,10 @@ view Welcome(is_first_visit: Bool) {
           "Stand still for ten minutes and tap what you hear. Find out how many birds made all those calls, and how many went unnoticed."
         </p>
         <div class="row">
-          <button class="sun" on.click={survey.add_stop()}>
+          <button class="sun" on.click={notebook.add_stop()}>
             <Icon name={icons.plus}/>"New stop"
           </button>
-          <a class="button" href="?stop={survey.example_id}">"See an example"</a>
+          <a class="button" href="?stop={notebook.example_id}">"See an example"</a>
         </div>
       </div>
       if is_first_visit {
@@ -81,7 +81,7 @@ view Stops() {
   <section class="stack">
     <h2>"Your stops"</h2>
     <ul class="stops" tabindex="-1">
-      for entry in survey.entries.reversed() { <StopCard id={entry.id} stop={entry.stop}/> }
+      for entry in notebook.entries.reversed() { <StopCard id={entry.id} stop={entry.stop}/> }
     </ul>
   </section>
 }
@@ -108,9 +108,9 @@ view StopCard(id: Str, stop: Stop) {
 view Progress(stop: Stop) {
   live verdict = stop.verdict()
 
-  time = clock_text(stop.timer.elapsed(survey.now))
+  time = clock_text(stop.timer.elapsed(notebook.now))
 
-  match stop.timer.phase(survey.now) {
+  match stop.timer.phase(notebook.now) {
     :ready => <span class="badge">"Not started"</span>
     :listening => <span class="badge success">"Counting, {time}"</span>
     :paused => <span class="badge warning">"Paused at {time}"</span>
@@ -130,6 +130,6 @@ action ask_to_remove(id: Text, name: Text) {
 
   detail = "Its calls, flyovers and notes can't be brought back."
   if await dialog.confirm("Delete {name}?", detail, accept: "Delete", is_destructive: true) {
-    survey.remove_stop(id)
+    notebook.remove_stop(id)
   }
 }

@@ -1,17 +1,17 @@
 // The diagram as something to tap.
 import ./birds
 import ./diagram { Diagram }
+import ./notebook
 import ./plot { Point, half_width }
 import ./spot { Spot }
 import ./stop { Stop }
-import ./survey
 
 pub view Pad(stop: Stop, on.tap: Spot) {
   // Where the arrow keys have aimed. It's drawn only while they're in use.
   var aim = Spot { bearing: 0, meters: 25 }
   var is_aiming = false
   live in_question = birds.in_question(stop.sightings.count)
-  live elapsed = stop.timer.elapsed(survey.now)
+  live elapsed = stop.timer.elapsed(notebook.now)
   live just_heard = stop.sightings.count.calls.values().filter(call => @elapsed - call.second <= 2)
 
   fn press(event: KeyEvent) {

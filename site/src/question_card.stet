@@ -1,9 +1,9 @@
 // Asks whether a call came from a bird that's already been counted. It never blocks the pad, since
 // the birds won't wait for an answer.
 import ./birds { Bird, open_questions }
+import ./notebook
 import ./periods { clock_text }
 import ./stop { Stop }
-import ./survey
 
 pub view QuestionCard(stop: Stop) {
   live questions = open_questions(stop.sightings.count)
@@ -25,7 +25,7 @@ pub view QuestionCard(stop: Stop) {
         "Counts as new for now."
         if @questions.size > 1 { " {@questions.size - 1} more to answer." }
       </small>
-      <button on.click={survey.revise_once(event, it => it.count.confirm(bird.id))}>
+      <button on.click={notebook.revise_once(event, it => it.count.confirm(bird.id))}>
         "A different bird"
       </button>
     </footer>
@@ -48,13 +48,13 @@ pub view PairButtons(bird: Bird, other: Bird) {
   <button
     class="primary"
     aria-label="Same bird as {other.number}"
-    on.click={survey.revise_once(event, it => it.count.merge(bird.id, other.id))}
+    on.click={notebook.revise_once(event, it => it.count.merge(bird.id, other.id))}
   >
     "Same bird"
   </button>
   <button
     aria-label="Sang at once with {other.number}"
-    on.click={survey.revise_once(event, it => it.count.mark_at_once(bird.id, other.id))}
+    on.click={notebook.revise_once(event, it => it.count.mark_at_once(bird.id, other.id))}
   >
     "Sang at once"
   </button>

@@ -1,28 +1,28 @@
 // What a finished stop yields.
 import icons { Icon }
 import locale
+import ./all_species { DownloadButton }
 import ./bird_table { BirdTable }
 import ./decline_chart { DeclineChart }
 import ./field_aids { Device }
 import ./flyover_table { FlyoverTable }
 import ./missed { Method, Missed }
+import ./notebook
 import ./question_card { QuestionCard }
 import ./replay { Replay }
 import ./stop { Sightings, Stop }
-import ./survey
-import ./survey_totals { DownloadButton }
 import ./undo_buttons { UndoButtons }
 import ./unsaved_warning { UnsavedWarning }
 
 pub view Results(stop: Stop, on.inspect: Int) {
   live verdict = stop.verdict()
-  live seconds_listened = stop.timer.elapsed(survey.now)
+  live seconds_listened = stop.timer.elapsed(notebook.now)
 
   <div class="results">
     <UnsavedWarning/>
     <div class="row toolbar">
       <p class="muted">
-        if survey.open_id == survey.example_id {
+        if notebook.open_id == notebook.example_id {
           "This is a made-up example. Changes to it aren't saved."
         } else {
           {locale.date_time(stop.began, :long)}
@@ -71,7 +71,9 @@ view FullOrIncomplete(is_full: Bool) {
     <span class="muted">
       if is_full { "Didn't listen for all ten minutes?" } else { "Listened for all ten minutes?" }
     </span>
-    <button on.click={if event.click_count <= 1 { survey.change(it => it.set_full(not is_full)) }}>
+    <button
+      on.click={if event.click_count <= 1 { notebook.change(it => it.set_full(not is_full)) }}
+    >
       if is_full { "Call it incomplete" } else { "Make it a full count" }
     </button>
   </div>
@@ -86,7 +88,7 @@ view Notes(notes: Text) {
     <textarea
       aria-label="Notes"
       value={notes}
-      on.input={survey.change(it => it.notes = copy value)}
+      on.input={notebook.change(it => it.notes = copy value)}
     ></textarea>
   </section>
 }

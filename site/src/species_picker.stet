@@ -1,15 +1,15 @@
 // The species that the surveyor has at hand.
 import icons { Icon }
+import ./notebook
 import ./species
 import ./species_search { SpeciesSearch }
 import ./stop { Stop }
-import ./survey
 
 pub view SpeciesPicker(stop: Stop, edit picked: Text?) {
   var is_searching = false
 
   fn bring_to_hand(name: Text) {
-    survey.change(it => it.keep_at_hand(name))
+    notebook.change(it => it.keep_at_hand(name))
     @picked = name
     Window.scroll_into_view("picked-species")
   }

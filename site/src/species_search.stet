@@ -1,12 +1,12 @@
 // A dialog in which to find a species by typing.
 import widgets/combobox
 import widgets/dialog
+import ./notebook
 import ./species
-import ./survey
 
 pub view SpeciesSearch(on.pick: Text, on.close) {
   var typed = ""
-  live matches = species.search(@typed, survey.stops.flat_map(stop => stop.species))
+  live matches = species.search(@typed, notebook.stops.flat_map(stop => stop.species))
 
   <dialog.Dialog class="search" aria-label="Find a species" on.close={on.close()}>
     <div class="row">

@@ -1,4 +1,4 @@
-// One stop of a survey: ten minutes at one point.
+// One stop: ten minutes at one point.
 import json { Json }
 import ./count { Count }
 import ./periods { Second, count_seconds, period_seconds }

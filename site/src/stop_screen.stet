@@ -5,9 +5,9 @@ import widgets/shortcuts
 import ./bird_sheet { BirdSheet }
 import ./counting { Counting }
 import ./keys
+import ./notebook
 import ./results { Results }
 import ./stop { Stop }
-import ./survey
 import ./timer_bar { TimerBar }
 
 pub view StopScreen(stop: Stop) {
@@ -17,7 +17,7 @@ pub view StopScreen(stop: Stop) {
 
   fn press(event: KeyEvent) {
     // A lapsed count shows no birds, so nothing that a key did to them would be seen.
-    if stop.timer.phase(survey.now) == :lapsed { return }
+    if stop.timer.phase(notebook.now) == :lapsed { return }
 
     // A key that's held down mustn't answer every question that's waiting.
     if not event.repeat and @listener.press(event, keys.commands) is some(chosen) {
@@ -32,19 +32,19 @@ pub view StopScreen(stop: Stop) {
   }
 
   <title>"{stop.name} · Dawn Bird Point Count"</title>
-  <main class="stop-screen" inert={survey.has_just_ended} on.keydown={press(event)}>
+  <main class="stop-screen" inert={notebook.has_just_ended} on.keydown={press(event)}>
     <header>
       <a class="button ghost icon screen-only" href="?" aria-label="All stops">
         <Icon name={icons.arrow_left}/>
       </a>
       <h1><NameField name={stop.name}/><span class="paper-only">{stop.name}</span></h1>
       if stop.timer.has_ended() {
-        <button class="primary screen-only" on.click={survey.add_stop()}>"New stop"</button>
+        <button class="primary screen-only" on.click={notebook.add_stop()}>"New stop"</button>
       } else {
         <TimerBar timer={stop.timer}/>
       }
     </header>
-    match stop.timer.phase(survey.now) {
+    match stop.timer.phase(notebook.now) {
       :lapsed => <Lapsed/>
       :ended => <Results stop={stop} on.inspect={@inspected = value}/>
       else => <Counting stop={stop} on.inspect={@inspected = value}/>
@@ -62,7 +62,7 @@ view NameField(name: Text) {
   fn rename(typed: Text) {
     @draft = typed
     trimmed = unicode.trim(typed)
-    if not trimmed.is_empty() { survey.change(stop => stop.name = trimmed) }
+    if not trimmed.is_empty() { notebook.change(stop => stop.name = trimmed) }
   }
 
   <input
@@ -80,17 +80,17 @@ view Lapsed() {
 
   <section class="card stack lapsed">
     <h2>"Did you listen for all ten minutes?"</h2>
-    if survey.was_back_by_the_end {
+    if notebook.was_back_by_the_end {
       <p>"This page seems to have been closed or asleep for part of the count. {harm}"</p>
       <div class="row">
-        <button on.click={survey.settle_absence(true)}>"Yes, all ten minutes"</button>
-        <button on.click={survey.settle_absence(false)}>"No, I missed some"</button>
+        <button on.click={notebook.settle_absence(true)}>"Yes, all ten minutes"</button>
+        <button on.click={notebook.settle_absence(false)}>"No, I missed some"</button>
       </div>
     } else {
       <p>"The time ran out while this page was closed or asleep. {harm}"</p>
       <div class="row">
-        <button on.click={survey.settle_lapse(true)}>"Yes, to the end"</button>
-        <button on.click={survey.settle_lapse(false)}>"No, I stopped early"</button>
+        <button on.click={notebook.settle_lapse(true)}>"Yes, to the end"</button>
+        <button on.click={notebook.settle_lapse(false)}>"No, I stopped early"</button>
       </div>
     }
   </section>

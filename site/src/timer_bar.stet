@@ -1,13 +1,13 @@
 // The time so far, in its five periods, and the buttons that control it.
 import icons { Icon }
 import widgets/dialog
+import ./notebook
 import ./periods { clock_text, period_count, period_seconds }
-import ./survey
 import ./timer { Timer }
 
 pub view TimerBar(timer: Timer) {
-  elapsed = timer.elapsed(survey.now)
-  phase = timer.phase(survey.now)
+  elapsed = timer.elapsed(notebook.now)
+  phase = timer.phase(notebook.now)
 
   <div class="timer">
     <p role="timer"><strong>{clock_text(elapsed)}</strong>" of 10:00"</p>
@@ -24,7 +24,7 @@ pub view TimerBar(timer: Timer) {
       aria-label="Pause"
       data-tip="Pause"
       disabled={phase == :paused}
-      on.click={survey.pause()}
+      on.click={notebook.pause()}
     >
       <Icon name={icons.pause}/>
     </button>
@@ -40,7 +40,7 @@ fn ask_to_end() {
     accept: "End early",
     decline: "Keep counting",
   ) {
-    survey.end_early()
+    notebook.end_early()
   }
 }
 
@@ -52,7 +52,7 @@ pub view StartPrompt(timer: Timer) {
     } else {
       <p>"Paused. Calls aren't being counted."</p>
     }
-    <button class="sun" on.click={survey.run()}>
+    <button class="sun" on.click={notebook.run()}>
       <Icon name={icons.play}/>
       if timer == :ready { "Start the count" } else { "Resume" }
     </button>

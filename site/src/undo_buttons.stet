@@ -1,5 +1,5 @@
 import icons { Icon }
-import ./survey
+import ./notebook
 
 pub view UndoButtons(...div) {
   <div class="row" style.--gap="0.25rem" ...>
@@ -7,8 +7,8 @@ pub view UndoButtons(...div) {
       class="icon"
       aria-label="Undo"
       data-tip="Undo"
-      disabled={not survey.can_undo}
-      on.click={survey.step_back()}
+      disabled={not notebook.can_undo}
+      on.click={notebook.step_back()}
     >
       <Icon name={icons.undo_2}/>
     </button>
@@ -16,8 +16,8 @@ pub view UndoButtons(...div) {
       class="icon"
       aria-label="Redo"
       data-tip="Redo"
-      disabled={not survey.can_redo}
-      on.click={survey.step_forward()}
+      disabled={not notebook.can_redo}
+      on.click={notebook.step_forward()}
     >
       <Icon name={icons.redo_2}/>
     </button>

@@ -5,7 +5,7 @@ import ./report
 import ./stop { Stop }
 import ./tables { SpeciesName, one_page }
 
-pub view SurveyTotals(stops: [Stop]) {
+pub view AllSpecies(stops: [Stop]) {
   var query = one_page
   live finished = stops.filter(stop => stop.timer.has_ended())
   live rows = report.species_totals(@finished)
@@ -19,7 +19,7 @@ pub view SurveyTotals(stops: [Stop]) {
     data_table.table(@rows, row => row.species, @columns, @query, on.query: @query = value)
 
   if @finished.is_empty() { return }
-  <section class="survey-totals">
+  <section class="all-species">
     <div class="row">
       <hgroup>
         <h2>"All species"</h2>

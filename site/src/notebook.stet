@@ -1,4 +1,4 @@
-// The survey's stops, which are saved in the browser, and the one that's open.
+// All the stops, which are saved in the browser, and the one that's open.
 import page
 import router
 import storage
