@@ -14,8 +14,19 @@ const likelihood_margin = 1.92
 // How many birds were first heard in each period.
 pub type NewBirds = List<Size> where it.size == period_count
 
-// `most_missed` is none when the count is too weak to put any ceiling on it.
-pub data Estimate { share_missed: F64, missed: Int, fewest_missed: Int, most_missed: Int? }
+// Some birds were heard, so they weren't all missed.
+pub type Share = F64 where 0.0 <= it < 1.0
+
+// The interval is given both as shares and in whole birds. `most_share` and `most_missed` are none
+// when the count is too weak to put any ceiling on it.
+pub data Estimate {
+  share_missed: Share,
+  least_share: Share,
+  most_share: Share?,
+  missed: Int,
+  fewest_missed: Int,
+  most_missed: Int?,
+}
 
 pub type Verdict = estimated(Estimate) | cut_short | incomplete | too_few | not_declining
 
@@ -85,12 +96,15 @@ fn fit(new: NewBirds) -> Estimate {
   floor = log_likelihood(new, best) - likelihood_margin
   plausible = chances.filter(q => log_likelihood(new, q) >= floor)
   (lowest, highest) = (plausible[0], plausible[plausible.size - 1])
+  has_ceiling = highest != chances.last()
 
   Estimate {
     share_missed: best.powi(period_count),
+    least_share: lowest.powi(period_count),
+    most_share: if has_ceiling { highest.powi(period_count) } else { none },
     missed: birds_missed(new, best),
     fewest_missed: birds_missed(new, lowest),
-    most_missed: if highest == chances.last() { none } else { birds_missed(new, highest) },
+    most_missed: if has_ceiling { birds_missed(new, highest) } else { none },
   }
 }
 

@@ -1,0 +1,78 @@
+// The stops that the tests of surveys share.
+import ./helpers { toucan, wren }
+import ./periods { Second }
+import ./spot { Meters, Spot }
+import ./stop { Flyover, Stop, next_stop }
+import ./timer { Timer }
+
+pub const antbird = "Chestnut-backed Antbird"
+pub const motmot = "Rufous Motmot"
+
+// `new` has each species' new birds by period. They're 30 m away, and no question is left open.
+pub fn stop_with(name: Str, new: [(Text, List<Int>)], timer: Timer = :ended(600)) -> Stop {
+  var stop = Stop { ..next_stop([], Clock.now()), name, timer }
+  for (species, by_period) in new {
+    for period, birds in by_period {
+      for i in 0..birds { add_bird(edit stop, species, 120 * period + i % 120) }
+    }
+  }
+
+  stop
+}
+
+pub fn add_bird(
+  edit stop: Stop,
+  species: Str,
+  second: Second,
+  meters: Meters = 30,
+) -> ignorable Int {
+  bird = stop.sightings.count.hear(species, second, Spot { bearing: 90, meters })
+  stop.sightings.count.confirm(bird)
+  bird
+}
+
+// Three full counts, with nothing heard at the last.
+pub fn river_stops() -> List<Stop> {
+  [
+    stop_with("A", [(wren, [5, 2, 1, 0, 1]), (antbird, [1, 0, 1, 0, 1])]),
+    stop_with("B", [(wren, [3, 2, 1, 1, 0]), (antbird, [1, 2, 1, 2, 1]), (toucan, [2, 1])]),
+    stop_with("C", []),
+  ]
+}
+
+// Three stops that aren't full counts.
+pub fn unfinished_stops() -> List<Stop> {
+  [
+    stop_with("D", [(wren, [6])], timer: :ended(180)),
+    stop_with("E", [(wren, [2])], timer: :paused(65)),
+    stop_with("F", [], timer: :ready),
+  ]
+}
+
+// Five wrens, two of which call again from across a radius, and a flyover.
+pub fn wrens_near_and_far() -> Stop {
+  var stop = stop_with("A", [])
+  add_bird(edit stop, wren, 20, meters: 50)
+  add_bird(edit stop, wren, 40, meters: 100)
+  add_bird(edit stop, wren, 50, meters: 101)
+  calls: List<(Second, Meters, Meters)> = [(10, 25, 80), (30, 51, 10)]
+  for (second, first, later) in calls {
+    bird = add_bird(edit stop, wren, second, meters: first)
+    repeat = add_bird(edit stop, wren, 300, meters: later)
+    stop.sightings.count.merge(bird, repeat)
+  }
+
+  stop.sightings.flyovers = [Flyover { species: "Mealy Amazon", second: 60, heading: 0, size: 6 }]
+  stop
+}
+
+// Six full counts, each with one motmot and one unidentified bird.
+pub fn lone_motmots() -> List<Stop> {
+  seconds: List<Second> = [10, 60, 119, 120, 240, 360]
+  seconds.map(second => {
+    var stop = stop_with("At {second}", [])
+    add_bird(edit stop, motmot, second)
+    add_bird(edit stop, "Unidentified Bird", 5)
+    stop
+  })
+}
