@@ -15,6 +15,29 @@ h1, h2 { font-family: var(--font-heading); font-weight: 600; letter-spacing: 0 }
 h2 { font-size: 1.4rem }
 hgroup { margin-bottom: 0.6rem }
 
+/* A table reaches 10px past its box on each side, so the margin is never less than that. */
+.screen { max-width: 78rem; margin-inline: auto; padding: 0 clamp(10px, 2.5vw, 2rem) 2rem }
+
+/* The cards of stops and surveys. */
+.tiles { display: grid; grid-template-columns: repeat(auto-fill, minmax(min(20rem, 100%), 1fr)); gap: 1rem; margin: 0; padding: 0; list-style: none }
+.tile {
+  position: relative;
+  display: flex;
+  gap: 0.75rem;
+  padding: 0.6rem;
+  border: 1px solid var(--border);
+  border-radius: 18px;
+  background: var(--card);
+}
+.tile:hover { border-color: var(--primary) }
+.tile .about { display: grid; flex: 1; place-content: center start; justify-items: start; gap: 0.15rem }
+.tile .about:first-child { padding-inline: 0.5rem }
+.tile a { color: inherit; font-size: 1.1rem; font-weight: 600; text-decoration: none; overflow-wrap: anywhere }
+
+/* The link covers its card, apart from the button. */
+.tile a::after { content: ""; position: absolute; inset: 0 }
+.tile button { z-index: 1 }
+
 /* An element with a --hue gets that species' colors. */
 .tinted {
   --tint: oklch(0.82 0.135 var(--hue));

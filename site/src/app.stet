@@ -6,6 +6,7 @@ import ./field_aids { BrowserDevice, Device, KeepAwake }
 import ./home { Home }
 import ./notebook
 import ./stop_screen { StopScreen }
+import ./survey_screen { SurveyScreen }
 
 // There's no signal in the forest, so the page opens without one after its first visit.
 const config = site.Config { offline: site.Offline {} }
@@ -19,7 +20,11 @@ view Page() {
   if notebook.open is some(stop) {
     <StopScreen key={notebook.open_id} stop={stop}/>
   } else if not notebook.is_loading {
-    <Home/>
+    if notebook.open_survey is some(survey) {
+      <SurveyScreen key={survey.id} survey={survey}/>
+    } else {
+      <Home/>
+    }
   }
   <dialog.ConfirmDialog/>
   <toasts.ToastList/>

@@ -70,3 +70,10 @@ pub fn end_early(tab: BrowserTab) {
   tab.click("End")
   tab.click("End early")
 }
+
+// Makes a survey from the first screen, and leaves the tab on that survey's.
+pub fn make_survey(tab: BrowserTab, name: Str) {
+  tab.click("New survey")
+  tab.type("Name", name)
+  tab.click("Make survey")
+}

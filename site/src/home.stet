@@ -1,4 +1,4 @@
-// The first screen: what the page is for, and the stops so far.
+// The first screen: what the page is for, and the surveys and stops so far.
 import icons { Icon }
 import locale
 import widgets/dialog
@@ -9,23 +9,33 @@ import ./missed
 import ./notebook
 import ./periods { clock_text }
 import ./stop { Stop }
+import ./survey_list { SurveyList }
 import ./unsaved_warning { UnsavedWarning }
 
 pub view Home() {
+  live is_first_visit = notebook.entries.is_empty() and notebook.surveys.all.is_empty()
+
   <title>"Dawn Bird Point Count"</title>
   <main class="home">
-    <Welcome is_first_visit={notebook.entries.is_empty()}/>
+    <Welcome is_first_visit={@is_first_visit}/>
     <div class="content">
       <UnsavedWarning/>
       if notebook.open_id is not none {
         <p class="alert warning">"That stop isn't saved in this browser."</p>
+      } else if notebook.open_survey_id is not none {
+        <p class="alert warning">"That survey isn't saved in this browser."</p>
+      }
+      if notebook.are_surveys_unreadable {
+        <p class="alert warning">"Your saved surveys couldn't be read, so their stops are in none."</p>
       }
       if notebook.unreadable_count > 0 {
         <p class="alert warning">
           "{notebook.unreadable_count.with_noun("saved stop", "saved stops")} couldn't be read."
         </p>
       }
-      if notebook.entries.is_empty() { <HowItWorks/> } else { <Stops/> }
+      if @is_first_visit { <HowItWorks/> }
+      <SurveyList/>
+      if not notebook.entries.is_empty() { <Stops/> }
       <AllSpecies stops={notebook.stops}/>
     </div>
   </main>
@@ -80,14 +90,14 @@ view HowItWorks() {
 view Stops() {
   <section class="stack">
     <h2>"Your stops"</h2>
-    <ul class="stops" tabindex="-1">
+    <ul class="tiles" tabindex="-1">
       for entry in notebook.entries.reversed() { <StopCard id={entry.id} stop={entry.stop}/> }
     </ul>
   </section>
 }
 
 view StopCard(id: Str, stop: Stop) {
-  <li class="stop">
+  <li class="tile stop">
     <div class="sky dark thumbnail"><Diagram stop={stop} aria-hidden="true"/></div>
     <div class="about">
       <a href="?stop={id}">{stop.name}</a>

@@ -1,12 +1,14 @@
-// All the stops, which are saved in the browser, and the one that's open.
+// All the stops and surveys, which are saved in the browser, and the one that's open.
 import page
 import router
 import storage
 import extra/undo
 import widgets/toasts
+import ./density { Radius }
 import ./example { example_stop }
 import ./field_aids { Device }
 import ./stop { Sightings, Stop, next_stop }
+import ./surveys { Survey, Surveys }
 import ./timer { Endings, Watch }
 
 pub const example_id = "example"
@@ -19,6 +21,11 @@ live endings = storage.slot("endings", Endings {}, shows_notice: false, on.outsi
 
 // Every open tab renews this as it ticks, so it's kept apart from the stops too.
 live watch = storage.slot("watch", Watch {}, shows_notice: false)
+
+// So are these, so that nothing done to a survey can touch a bird. This area outlasts a crash.
+live saved_surveys = storage.slot("surveys", Surveys(), area: :unsent)
+
+pub live surveys = @saved_surveys.value
 
 fn with_ending(stop: Stop) -> Stop {
   Stop { ..stop, timer: @endings.value.applied_to(stop.timer) }
@@ -46,7 +53,8 @@ pub live is_counting = @stops.any(stop => stop.timer.phase(@now) == :listening)
 
 pub live is_loading = @saved.is_loading
 pub live unreadable_count = @saved.unreadable.size
-pub live has_failed_to_save = @saved.has_failed
+pub live are_surveys_unreadable = @saved_surveys.is_unreadable
+pub live has_failed_to_save = @saved.has_failed or @saved_surveys.has_failed
 
 pub live open_id = router.query("stop")
 
@@ -54,6 +62,10 @@ pub live open: Stop? = match @open_id {
   some(id) => if id == example_id { @sample } else { @saved.all.get(id).map(with_ending) }
   none => none
 }
+
+pub live open_survey_id = router.query("survey")
+
+pub live open_survey: Survey? = if @open_survey_id is some(id) { @surveys.all.get(id) } else { none }
 
 // Whether the open stop has lapsed for an absence that was over before its time ran out.
 pub live was_back_by_the_end = @open is some(stop) and @endings.value.came_after_absence(stop.timer)
@@ -138,8 +150,19 @@ pub fn add_stop() {
   router.push("?stop={id}")
 }
 
-// Saving any stop also saves all the others that are waiting.
+pub fn change_surveys(make_change: pure fn(edit Surveys)) { @saved_surveys.change(make_change) }
+
+pub fn add_survey(name: Str, radius: Radius) {
+  id = page.uuid()
+  change_surveys(it => it.add(Survey { id, name, radius }))
+  router.push("?survey={id}")
+}
+
 pub fn save_again() {
+  if @saved_surveys.has_failed { change_surveys(_ => {}) }
+  if not @saved.has_failed { return }
+
+  // Saving any stop also saves all the others that are waiting.
   latest = copy (@entries.last() else return)
   @saved.set(latest.id, latest.stop)
 }

@@ -1,12 +1,11 @@
 // The screen of one stop.
-import icons { Icon }
-import unicode
 import widgets/shortcuts
 import ./bird_sheet { BirdSheet }
 import ./counting { Counting }
 import ./keys
 import ./notebook
 import ./results { Results }
+import ./screen_header { ScreenHeader }
 import ./stop { Stop }
 import ./timer_bar { TimerBar }
 
@@ -31,19 +30,14 @@ pub view StopScreen(stop: Stop) {
     @inspected = none
   }
 
-  <title>"{stop.name} · Dawn Bird Point Count"</title>
-  <main class="stop-screen" inert={notebook.has_just_ended} on.keydown={press(event)}>
-    <header>
-      <a class="button ghost icon screen-only" href="?" aria-label="All stops">
-        <Icon name={icons.arrow_left}/>
-      </a>
-      <h1><NameField name={stop.name}/><span class="paper-only">{stop.name}</span></h1>
+  <main class="screen" inert={notebook.has_just_ended} on.keydown={press(event)}>
+    <ScreenHeader name={stop.name} name_label="Stop name" rename_tip="Rename this stop" on.rename={notebook.change(it => it.name = copy value)}>
       if stop.timer.has_ended() {
         <button class="primary screen-only" on.click={notebook.add_stop()}>"New stop"</button>
       } else {
         <TimerBar timer={stop.timer}/>
       }
-    </header>
+    </ScreenHeader>
     match stop.timer.phase(notebook.now) {
       :lapsed => <Lapsed/>
       :ended => <Results stop={stop} on.inspect={@inspected = value}/>
@@ -53,26 +47,6 @@ pub view StopScreen(stop: Stop) {
       <BirdSheet stop={stop} call={call} on.close={@inspected = none}/>
     }
   </main>
-}
-
-// The name is saved as it's typed, unless it's blank.
-view NameField(name: Text) {
-  var draft: Text? = none
-
-  fn rename(typed: Text) {
-    @draft = typed
-    trimmed = unicode.trim(typed)
-    if not trimmed.is_empty() { notebook.change(stop => stop.name = trimmed) }
-  }
-
-  <input
-    class="screen-only"
-    aria-label="Stop name"
-    data-tip="Rename this stop"
-    value={@draft else name}
-    on.input={rename(value)}
-    on.blur={@draft = none}
-  />
 }
 
 view Lapsed() {

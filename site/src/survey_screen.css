@@ -1,0 +1,1 @@
+.sections { display: grid; grid-template-columns: minmax(0, 1fr); gap: 2rem }
