@@ -18,6 +18,10 @@ hgroup { margin-bottom: 0.6rem }
 /* A table reaches 10px past its box on each side, so the margin is never less than that. */
 .screen { max-width: 78rem; margin-inline: auto; padding: 0 clamp(10px, 2.5vw, 2rem) 2rem }
 
+/* A label that's beside its field, and not above it. */
+label.beside { display: flex; align-items: center; gap: 0.5rem; width: fit-content; max-width: 100% }
+label.beside select { width: auto; min-width: 0; max-width: 16rem; text-overflow: ellipsis }
+
 /* The cards of stops and surveys. */
 .tiles { display: grid; grid-template-columns: repeat(auto-fill, minmax(min(20rem, 100%), 1fr)); gap: 1rem; margin: 0; padding: 0; list-style: none }
 .tile {
@@ -30,9 +34,9 @@ hgroup { margin-bottom: 0.6rem }
   background: var(--card);
 }
 .tile:hover { border-color: var(--primary) }
-.tile .about { display: grid; flex: 1; place-content: center start; justify-items: start; gap: 0.15rem }
+.tile .about { display: grid; flex: 1; place-content: center start; justify-items: start; gap: 0.15rem; overflow-wrap: anywhere }
 .tile .about:first-child { padding-inline: 0.5rem }
-.tile a { color: inherit; font-size: 1.1rem; font-weight: 600; text-decoration: none; overflow-wrap: anywhere }
+.tile a { color: inherit; font-size: 1.1rem; font-weight: 600; text-decoration: none }
 
 /* The link covers its card, apart from the button. */
 .tile a::after { content: ""; position: absolute; inset: 0 }

@@ -11,6 +11,7 @@ import ./question_card { QuestionCard }
 import ./species_picker { SpeciesPicker }
 import ./spot { Spot, compass_point }
 import ./stop { Flyover, Stop }
+import ./survey_picker { SurveyPicker }
 import ./timer_bar { StartPrompt }
 import ./undo_buttons { UndoButtons }
 import ./unsaved_warning { UnsavedWarning }
@@ -56,6 +57,7 @@ pub view Counting(stop: Stop, on.inspect: Int) {
       <p class="latest" role="status">{describe_latest(@heard, stop.sightings.flyovers)}</p>
       <Tally stop={stop} heard={@heard} on.inspect={on.inspect(value)}/>
       if not stop.sightings.flyovers.is_empty() { <FlyoverTable sightings={stop.sightings}/> }
+      <SurveyPicker/>
       <KeyHelp/>
     </div>
   </div>

@@ -19,6 +19,3 @@ header.sky { border-radius: 0 }
 .steps :global(svg) { width: 1.75rem; height: 1.75rem; color: var(--primary-text) }
 .steps p { margin: 0; color: var(--muted-foreground) }
 .steps h2 { margin: 0 }
-
-.thumbnail { flex: 0 0 7rem; align-self: center; border-radius: 12px }
-.thumbnail :global(text) { display: none }

@@ -1,14 +1,10 @@
 // The first screen: what the page is for, and the surveys and stops so far.
 import icons { Icon }
-import locale
-import widgets/dialog
 import ./all_species { AllSpecies }
 import ./diagram { Diagram }
 import ./example { example_stop }
-import ./missed
 import ./notebook
-import ./periods { clock_text }
-import ./stop { Stop }
+import ./stop_card { StopCard }
 import ./survey_list { SurveyList }
 import ./unsaved_warning { UnsavedWarning }
 
@@ -35,7 +31,7 @@ pub view Home() {
       }
       if @is_first_visit { <HowItWorks/> }
       <SurveyList/>
-      if not notebook.entries.is_empty() { <Stops/> }
+      <Stops/>
       <AllSpecies stops={notebook.stops}/>
     </div>
   </main>
@@ -50,7 +46,7 @@ view Welcome(is_first_visit: Bool) {
           "Stand still for ten minutes and tap what you hear. Find out how many birds made all those calls, and how many went unnoticed."
         </p>
         <div class="row">
-          <button class="sun" on.click={notebook.add_stop()}>
+          <button class="sun" on.click={notebook.add_stop(none)}>
             <Icon name={icons.plus}/>"New stop"
           </button>
           <a class="button" href="?stop={notebook.example_id}">"See an example"</a>
@@ -87,59 +83,23 @@ view HowItWorks() {
   </ol>
 }
 
+// A count that's under way is listed even if it's in a survey, so that it isn't forgotten.
 view Stops() {
+  live listed = notebook.entries.filter(entry => {
+    notebook.surveys.id_for(entry.id) is none or entry.stop.timer is :running(_) | :paused(_)
+  })
+
+  if @listed.is_empty() { return }
   <section class="stack">
     <h2>"Your stops"</h2>
     <ul class="tiles" tabindex="-1">
-      for entry in notebook.entries.reversed() { <StopCard id={entry.id} stop={entry.stop}/> }
+      for entry in @listed.reversed() {
+        <StopCard id={entry.id} stop={entry.stop}>
+          if notebook.surveys.survey_of(entry.id) is some(survey) {
+            <small class="muted note">"In {survey.name}"</small>
+          }
+        </StopCard>
+      }
     </ul>
   </section>
-}
-
-view StopCard(id: Str, stop: Stop) {
-  <li class="tile stop">
-    <div class="sky dark thumbnail"><Diagram stop={stop} aria-hidden="true"/></div>
-    <div class="about">
-      <a href="?stop={id}">{stop.name}</a>
-      <small class="muted">{locale.date_time(stop.began)}</small>
-      <span>{stop.sightings.count.first_calls().size.with_noun("bird", "birds")}</span>
-      <Progress stop={stop}/>
-    </div>
-    <button
-      class="ghost icon"
-      aria-label="Delete {stop.name}"
-      on.click={ask_to_remove(id, stop.name)}
-    >
-      <Icon name={icons.trash_2}/>
-    </button>
-  </li>
-}
-
-view Progress(stop: Stop) {
-  live verdict = stop.verdict()
-
-  time = clock_text(stop.timer.elapsed(notebook.now))
-
-  match stop.timer.phase(notebook.now) {
-    :ready => <span class="badge">"Not started"</span>
-    :listening => <span class="badge success">"Counting, {time}"</span>
-    :paused => <span class="badge warning">"Paused at {time}"</span>
-    :lapsed => <span class="badge warning">"Time ran out"</span>
-    :ended => if @verdict is :estimated(estimate) {
-      <span class="badge">{missed.headline(estimate)}</span>
-    } else if stop.timer == :incomplete {
-      <span class="badge">"Incomplete"</span>
-    } else if not stop.timer.is_complete() {
-      <span class="badge">"Ended at {time}"</span>
-    }
-  }
-}
-
-action ask_to_remove(id: Text, name: Text) {
-  skip if running
-
-  detail = "Its calls, flyovers and notes can't be brought back."
-  if await dialog.confirm("Delete {name}?", detail, accept: "Delete", is_destructive: true) {
-    notebook.remove_stop(id)
-  }
 }

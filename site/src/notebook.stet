@@ -49,6 +49,11 @@ pub live entries =
 
 pub live stops = @entries.map(entry => entry.stop)
 
+// The stops of a survey, or those in none.
+pub fn entries_in(survey_id: Text?) -> List<Entry> {
+  @entries.filter(entry => @surveys.id_for(entry.id) == survey_id)
+}
+
 pub live is_counting = @stops.any(stop => stop.timer.phase(@now) == :listening)
 
 pub live is_loading = @saved.is_loading
@@ -66,6 +71,8 @@ pub live open: Stop? = match @open_id {
 pub live open_survey_id = router.query("survey")
 
 pub live open_survey: Survey? = if @open_survey_id is some(id) { @surveys.all.get(id) } else { none }
+
+pub live survey_of_open_stop: Survey? = if @open_id is some(id) { @surveys.survey_of(id) } else { none }
 
 // Whether the open stop has lapsed for an absence that was over before its time ran out.
 pub live was_back_by_the_end = @open is some(stop) and @endings.value.came_after_absence(stop.timer)
@@ -144,9 +151,10 @@ pub fn step_forward() {
   if @history.redo(edit sightings) { change(stop => stop.sightings = copy sightings) }
 }
 
-pub fn add_stop() {
+pub fn add_stop(survey_id: Text?) {
   id = page.uuid()
   @saved.set(id, next_stop(@stops, Clock.now()))
+  if survey_id is not none { change_surveys(it => it.move(id, survey_id)) }
   router.push("?stop={id}")
 }
 
@@ -167,7 +175,10 @@ pub fn save_again() {
   @saved.set(latest.id, latest.stop)
 }
 
-pub fn remove_stop(id: Str) { @saved.remove(id) }
+pub fn remove_stop(id: Str) {
+  @saved.remove(id)
+  if @surveys.id_for(id) is not none { change_surveys(it => it.move(id, none)) }
+}
 
 // Starts or resumes the open stop. Nobody can listen at two points at once, so any other is paused.
 pub fn run() {

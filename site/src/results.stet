@@ -11,6 +11,7 @@ import ./notebook
 import ./question_card { QuestionCard }
 import ./replay { Replay }
 import ./stop { Sightings, Stop }
+import ./survey_picker { SurveyPicker }
 import ./undo_buttons { UndoButtons }
 import ./unsaved_warning { UnsavedWarning }
 
@@ -28,6 +29,7 @@ pub view Results(stop: Stop, on.inspect: Int) {
           {locale.date_time(stop.began, :long)}
         }
       </p>
+      <SurveyPicker/>
       <div class="row screen-only">
         <UndoButtons/>
         <DownloadButton stops={[stop]} name={stop.name}/>

@@ -1,11 +1,14 @@
 // The top of a stop's or a survey's screen: the way back, its name, and then its own controls.
 import icons { Icon }
 import unicode
+import ./surveys { Survey }
 
+// The way back leads to `parent`, or else to the first screen.
 pub view ScreenHeader(
   name: Text,
   name_label: Str,
   rename_tip: Str,
+  parent: Survey? = none,
   on.rename: Text,
   children: view(),
 ) {
@@ -20,9 +23,11 @@ pub view ScreenHeader(
 
   <title>"{name} · Dawn Bird Point Count"</title>
   <header>
-    <a class="button ghost icon screen-only" href="?" aria-label="All stops">
-      <Icon name={icons.arrow_left}/>
-    </a>
+    if parent is some(survey) {
+      <BackLink href="?survey={survey.id}" aria-label="Back to {survey.name}"/>
+    } else {
+      <BackLink href="?" aria-label="All stops"/>
+    }
     <h1>
       <input
         class="screen-only"
@@ -36,4 +41,8 @@ pub view ScreenHeader(
     </h1>
     children()
   </header>
+}
+
+view BackLink(...a) {
+  <a class="button ghost icon screen-only" ...><Icon name={icons.arrow_left}/></a>
 }

@@ -7,6 +7,7 @@ import ./notebook
 import ./results { Results }
 import ./screen_header { ScreenHeader }
 import ./stop { Stop }
+import ./survey_picker { SurveyPicker }
 import ./timer_bar { TimerBar }
 
 pub view StopScreen(stop: Stop) {
@@ -31,9 +32,10 @@ pub view StopScreen(stop: Stop) {
   }
 
   <main class="screen" inert={notebook.has_just_ended} on.keydown={press(event)}>
-    <ScreenHeader name={stop.name} name_label="Stop name" rename_tip="Rename this stop" on.rename={notebook.change(it => it.name = copy value)}>
+    <ScreenHeader name={stop.name} name_label="Stop name" rename_tip="Rename this stop"
+      parent={notebook.survey_of_open_stop} on.rename={notebook.change(it => it.name = copy value)}>
       if stop.timer.has_ended() {
-        <button class="primary screen-only" on.click={notebook.add_stop()}>"New stop"</button>
+        <button class="primary screen-only" on.click={notebook.add_stop(notebook.survey_of_open_stop?.id)}>"New stop"</button>
       } else {
         <TimerBar timer={stop.timer}/>
       }
@@ -67,5 +69,6 @@ view Lapsed() {
         <button on.click={notebook.settle_lapse(false)}>"No, I stopped early"</button>
       </div>
     }
+    <SurveyPicker/>
   </section>
 }

@@ -1,5 +1,7 @@
 // The stops that the tests of surveys share.
-import ./helpers { toucan, wren }
+import json
+import test_tabs { BrowserTab, open_tab }
+import ./helpers { make_survey, toucan, wren }
 import ./periods { Second }
 import ./spot { Meters, Spot }
 import ./stop { Flyover, Stop, next_stop }
@@ -75,4 +77,29 @@ pub fn lone_motmots() -> List<Stop> {
     add_bird(edit stop, "Unidentified Bird", 5)
     stop
   })
+}
+
+// Opens the first screen with these stops saved, in this order, each under its name.
+pub fn open_with(stops: [Stop]) -> BrowserTab {
+  tab = open_tab("/")
+  for i, stop in stops {
+    saved = Stop { ..stop, began: stop.began - 1h + 1s * i }
+    tab.store_file("stops/{stop.name}", json.encode(saved).bytes)
+  }
+
+  tab.reload()
+  tab
+}
+
+pub fn add_to_survey(tab: BrowserTab, names: [Text]) {
+  for name in names { tab.click("Add {name}") }
+  tab.click("Add {names.size.with_noun("stop", "stops")}")
+}
+
+// Opens the screen of a new survey, "River", that has these stops.
+pub fn open_survey(stops: [Stop]) -> BrowserTab {
+  tab = open_with(stops)
+  make_survey(tab, "River")
+  add_to_survey(tab, stops.map(stop => stop.name))
+  tab
 }

@@ -30,10 +30,12 @@ pub view SurveyList() {
 }
 
 view SurveyCard(survey: Survey) {
+  live stops = notebook.entries_in(survey.id).size
+
   <li class="tile survey">
     <div class="about">
       <a href="?survey={survey.id}">{survey.name}</a>
-      <span class="muted">"Within {survey.radius} m"</span>
+      <span class="muted">"{@stops.with_noun("stop", "stops")}, within {survey.radius} m"</span>
     </div>
     <button class="ghost icon" aria-label="Delete {survey.name}" on.click={ask_to_remove(survey)}>
       <Icon name={icons.trash_2}/>

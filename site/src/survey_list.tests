@@ -19,7 +19,7 @@ test "a survey needs a name, and has a radius of 50 m unless she picks another" 
   tab.type("Radius", "100 m")
   tab.click("Make survey")
   tab.back()
-  expect surveys_listed(tab) == ["Ridge Within 100 m", "River Within 50 m"]
+  expect surveys_listed(tab) == ["Ridge 0 stops, within 100 m", "River 0 stops, within 50 m"]
 }
 
 test "its name and radius can be changed, and a blank name isn't saved" {

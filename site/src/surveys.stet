@@ -1,4 +1,4 @@
-// The surveys that the surveyor has made. They hold no birds, and are saved apart from the stops.
+// The surveys, and which stops are in each. They hold no birds, and are saved apart from the stops.
 import json { Json }
 import ./density { Radius }
 
@@ -6,13 +6,20 @@ pub const usual_radius = 50
 
 pub data Survey { key id: Text, name: Text, radius: Radius }
 
-// `all` is oldest first.
-pub type Surveys { pub readonly all: Map<Text, Survey> = Map() }
+// `all` is oldest first. `members` goes from a stop's id to its survey's, so no stop is in two.
+pub type Surveys { pub readonly all: Map<Text, Survey> = Map(), members: Map<Text, Text> = Map() }
   claim every id, survey in @all { survey.id == id }
+  // No stop is hidden in a survey that isn't listed.
+  claim every _, id in @members { @all.has(id) }
 
 pub Surveys is Json
 
 pub fn Surveys.new() -> Surveys { Surveys {} }
+
+// The id of the survey that a stop is in.
+pub fn Surveys.id_for(self, stop: Str) -> Text? { @members.get(stop) }
+
+pub fn Surveys.survey_of(self, stop: Str) -> Survey? { @all[try @id_for(stop)] }
 
 pub fn Surveys.add(edit self, survey: Survey) { @all[survey.id] = survey }
 
@@ -24,4 +31,15 @@ pub fn Surveys.set_radius(edit self, id: Str, radius: Radius) {
   if edit @all.get(id) is some(survey) { survey.radius = radius }
 }
 
-pub fn Surveys.remove(edit self, id: Str) { @all.retain((other, _) => other != id) }
+pub fn Surveys.remove(edit self, id: Str) {
+  @members.retain((_, survey) => survey != id)
+  @all.retain((other, _) => other != id)
+}
+
+// Puts a stop in a survey, or in none. It stays where it is if that survey has been deleted.
+pub fn Surveys.move(edit self, stop: Str, to: Text?) {
+  match to {
+    some(id) => if @all.has(id) { @members[stop] = id }
+    none => _ = @members.swap_remove(stop)
+  }
+}
