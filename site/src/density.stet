@@ -21,6 +21,15 @@ pub fn Finding.density(self) -> Density? {
   if self is :estimated(density) { density } else { none }
 }
 
+pub fn Finding.why_none(self) -> Text {
+  match self {
+    :estimated(_) => ""
+    :too_few => "Too few birds"
+    :not_declining => "Not declining"
+    :unidentified => "Not a species"
+  }
+}
+
 // `stops` are those where it was heard within the radius, and `heard` is in birds per hectare.
 pub data SpeciesFigures {
   species: Text,

@@ -15,9 +15,11 @@ pub view Missed(verdict: Verdict, seconds_listened: Int) {
   </hgroup>
 }
 
-pub fn headline(estimate: Estimate) -> Text {
-  percent = estimate.share_missed * 100.0
-  if percent < 1.0 { "Under 1% missed" } else { "About {percent.to_fixed(0)}% missed" }
+pub fn headline(estimate: Estimate) -> Text { "{share_text(estimate.share_missed)} missed" }
+
+pub fn share_text(share: F64) -> Text {
+  percent = share * 100.0
+  if percent < 1.0 { "Under 1%" } else { "About {percent.to_fixed(0)}%" }
 }
 
 fn explain(verdict: Verdict, seconds_listened: Int) -> Text {

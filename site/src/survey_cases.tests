@@ -51,6 +51,15 @@ pub fn unfinished_stops() -> List<Stop> {
   ]
 }
 
+pub fn every_state() -> List<Stop> {
+  unfinished_stops() + [
+    stop_with("Full", []),
+    stop_with("Incomplete", [], timer: :incomplete),
+    stop_with("Lapsed", [], timer: :running(Clock.now() - 1h)),
+    stop_with("Running", [], timer: :running(Clock.now())),
+  ]
+}
+
 // Five wrens, two of which call again from across a radius, and a flyover.
 pub fn wrens_near_and_far() -> Stop {
   var stop = stop_with("A", [])

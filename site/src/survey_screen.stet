@@ -1,14 +1,22 @@
-// The screen of one survey.
+// The screen of one survey: its figures, and the stops that they do and don't come from.
 import ./add_stops { AddStops }
-import ./notebook
+import ./birds { open_questions }
+import ./density { Figures }
+import ./density_table { DensityTable }
+import ./notebook { Entry }
 import ./radius_field { RadiusField }
 import ./screen_header { ScreenHeader }
 import ./stop_card { StopCard }
 import ./surveys { Survey }
+import ./timer { Timer }
 import ./unsaved_warning { UnsavedWarning }
 
 pub view SurveyScreen(survey: Survey) {
   live entries = notebook.entries_in(survey.id)
+  live figures = density.figures_for(@entries.map(entry => entry.stop), survey.radius)
+  live used = @entries.filter(entry => entry.stop.timer.is_complete())
+  live left_out = @entries.filter(entry => not entry.stop.timer.is_complete())
+  live flagged = @used.filter(entry => not open_questions(entry.stop.sightings.count).is_empty())
 
   <main class="screen">
     <ScreenHeader
@@ -17,7 +25,9 @@ pub view SurveyScreen(survey: Survey) {
       rename_tip="Rename this survey"
       on.rename={notebook.change_surveys(it => it.rename(survey.id, value))}
     >
-      <button class="primary screen-only" on.click={notebook.add_stop(survey.id)}>"New stop"</button>
+      <button class="primary screen-only" on.click={notebook.add_stop(survey.id)}>
+        "New stop"
+      </button>
     </ScreenHeader>
     <div class="sections">
       <UnsavedWarning/>
@@ -28,10 +38,75 @@ pub view SurveyScreen(survey: Survey) {
           on.choose={notebook.change_surveys(it => it.set_radius(survey.id, value))}
         />
       </div>
-      <ul class="tiles" tabindex="-1">
-        for entry in @entries { <StopCard id={entry.id} stop={entry.stop}/> }
-      </ul>
+      <Effort survey={survey} stops={@entries.size} figures={@figures}/>
+      if not @flagged.is_empty() {
+        <p class="alert warning flag">
+          "There are unanswered questions at {@flagged.map(entry => entry.stop.name).join(", ")}. Until they're answered, those calls count as new birds."
+        </p>
+      }
+      if @figures is some(figures) { <DensityTable species={figures.rows}/> }
+      <FullCounts entries={@used} flagged={Set.of(@flagged.map(entry => entry.id))}/>
+      <LeftOut entries={@left_out}/>
       <AddStops survey_id={survey.id}/>
     </div>
   </main>
+}
+
+view Effort(survey: Survey, stops: Int, figures: Figures?) {
+  <dl class="stats">
+    <div><dt>"Radius"</dt><dd>"{survey.radius} m"</dd></div>
+    <div><dt>"Stops used"</dt><dd>"{figures?.full_counts else 0} of {stops}"</dd></div>
+    if figures is some(found) {
+      <div><dt>"Area"</dt><dd>"{found.hectares.to_fixed(2)} ha"</dd></div>
+    }
+  </dl>
+  if figures is none {
+    <p class="empty">"This survey has no full counts, so there are no figures."</p>
+  }
+}
+
+view FullCounts(entries: [Entry], flagged: Set<Text>) {
+  if entries.is_empty() { return }
+  <section class="used">
+    <hgroup>
+      <h2>"Full counts"</h2>
+      <p>"Each adds one circle to the area, even if nothing was heard."</p>
+    </hgroup>
+    <ul class="tiles" tabindex="-1">
+      for entry in entries {
+        <StopCard id={entry.id} stop={entry.stop}>
+          if flagged.has(entry.id) { <span class="badge warning">"Unanswered questions"</span> }
+        </StopCard>
+      }
+    </ul>
+  </section>
+}
+
+view LeftOut(entries: [Entry]) {
+  if entries.is_empty() { return }
+  <section class="left-out">
+    <hgroup>
+      <h2>"Left out"</h2>
+      <p>"A survey uses only counts that were listened to for all ten minutes."</p>
+    </hgroup>
+    <ul class="tiles" tabindex="-1">
+      for entry in entries {
+        <StopCard id={entry.id} stop={entry.stop}>
+          <small class="note">
+            "Left out, since {why_left_out(entry.stop.timer, notebook.now)}."
+          </small>
+        </StopCard>
+      }
+    </ul>
+  </section>
+}
+
+fn why_left_out(timer: Timer, now: Moment) -> Str {
+  match timer.phase(now) {
+    :ready => "it hasn't started"
+    :listening => "it's still running"
+    :paused => "it's paused"
+    :lapsed => "it's waiting for your answer"
+    :ended => if timer == :incomplete { "it's incomplete" } else { "it ended early" }
+  }
 }

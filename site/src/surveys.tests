@@ -1,9 +1,8 @@
 // Which survey a stop is in, and what each screen then lists.
 import test_tabs { BrowserTab, css, open_tab, role, wait }
 import ./helpers { end_early, hear, make_survey, totals, wren }
-import ./stop { Stop }
 import ./survey_cases {
-  add_to_survey, open_survey, open_with, river_stops, stop_with, unfinished_stops,
+  add_to_survey, every_state, open_survey, open_with, river_stops, stop_with,
 }
 
 with test_tabs
@@ -12,15 +11,6 @@ fn stops_listed(tab: BrowserTab) -> List<Text> { tab.texts(css(".stop a")) }
 
 fn saved_stops(tab: BrowserTab, names: [Text]) -> List<Text> {
   names.map(name => tab.stored_file("stops/{name}")?.text() else panic("a stop isn't saved"))
-}
-
-fn every_state() -> List<Stop> {
-  unfinished_stops() + [
-    stop_with("Full", []),
-    stop_with("Incomplete", [], timer: :incomplete),
-    stop_with("Lapsed", [], timer: :running(Clock.now() - 1h)),
-    stop_with("Running", [], timer: :running(Clock.now())),
-  ]
 }
 
 test "only the stops that are ticked are added, and the others are still offered" {
