@@ -39,7 +39,7 @@ test "a page that was closed from 0:30 to 8:30 carries on, and asks at 10:00" {
   rows = download_rows(tab)
   expect rows.size == 7 and rows.count(row => row.contains(",bird,")) == 6
   expect rows[0].cut_text(",stop,").1
-    == if did_listen { ",,,,,,,,,,600,0," } else { ",,,,,,,,,,,," }
+    == if did_listen { ",,,,,,,,,,600,0,," } else { ",,,,,,,,,,,,," }
   tab.click("All stops")
   expect tab.texts(css(".stop .badge"))
     == [if did_listen { "Under 1% missed" } else { "Incomplete" }]

@@ -1,14 +1,14 @@
-// The species of all the finished stops, and the button that downloads stops.
-import icons { Icon }
+// The species of all the finished stops, whatever survey they're in.
 import extra/data_table { column }
+import ./downloads { DownloadButton }
+import ./notebook { Entry }
 import ./report
-import ./stop { Stop }
 import ./tables { SpeciesName, one_page }
 
-pub view AllSpecies(stops: [Stop]) {
+pub view AllSpecies(entries: [Entry]) {
   var query = one_page
-  live finished = stops.filter(stop => stop.timer.has_ended())
-  live rows = report.species_totals(@finished)
+  live finished = entries.filter(entry => entry.stop.timer.has_ended())
+  live rows = report.species_totals(@finished.map(entry => entry.stop))
   live columns = [
     column("species", "Species", cell_class: "wrap"),
     column("stops", "Stops"),
@@ -27,7 +27,7 @@ pub view AllSpecies(stops: [Stop]) {
           "From {@finished.size.with_noun("finished stop", "finished stops")}. They're kept only in this browser, so download a copy."
         </p>
       </hgroup>
-      <DownloadButton stops={@finished} name="Point counts" class="end"/>
+      <DownloadButton entries={@finished} name="Point counts" class="end"/>
     </div>
     <data_table.Table table={@table} label="All species" empty="No birds were heard." cards={false}>
       view cell(row, field) {
@@ -39,12 +39,4 @@ pub view AllSpecies(stops: [Stop]) {
       }
     </data_table.Table>
   </section>
-}
-
-pub view DownloadButton(stops: [Stop], name: Str, ...button) {
-  <button on.click={download(stops, name)} ...><Icon name={icons.download}/>"Download CSV"</button>
-}
-
-fn download(stops: [Stop], name: Str) {
-  Files.download(Files.from_bytes("{name}.csv", "text/csv", report.spreadsheet(stops).bytes))
 }

@@ -17,8 +17,8 @@ with Device = BrowserDevice {}
 claim before notebook.remove_stop(_) { dialog.confirm returned true }
 
 view Page() {
-  if notebook.open is some(stop) {
-    <StopScreen key={notebook.open_id} stop={stop}/>
+  if notebook.open_id is some(id) and notebook.open is some(stop) {
+    <StopScreen key={id} id={id} stop={stop}/>
   } else if not notebook.is_loading {
     if notebook.open_survey is some(survey) {
       <SurveyScreen key={survey.id} survey={survey}/>

@@ -1,5 +1,6 @@
 import test_tabs { css, open_tab, wait }
 import ./helpers { birds_drawn, end_early, hear, join_count, open_example, start_count, wren }
+import ./survey_cases { open_survey, river_stops }
 
 shared type FakeDevice {
   is_screen_kept_on: Bool = false,
@@ -109,8 +110,8 @@ test "it doesn't buzz for a count that was ended early, paused or left to lapse"
   expect Device.buzzes == 0 and not Device.is_screen_kept_on
 }
 
-test "the Print button prints" {
-  tab = open_example()
+test "the Print button prints a stop or a survey" {
+  tab = if each(true, false) { open_example() } else { open_survey(river_stops()) }
   expect Device.printouts == 0
   tab.click("Print")
   expect Device.printouts == 1

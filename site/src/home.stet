@@ -32,7 +32,7 @@ pub view Home() {
       if @is_first_visit { <HowItWorks/> }
       <SurveyList/>
       <Stops/>
-      <AllSpecies stops={notebook.stops}/>
+      <AllSpecies entries={notebook.entries}/>
     </div>
   </main>
 }

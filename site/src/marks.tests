@@ -94,7 +94,7 @@ test "two wrens that sing together again can be marked again, from either sheet"
   expect sheet(tab, 2, "calls")[1] == "5:02 40 m E Heard over another bird Split off"
   expect sheet(tab, bird, "others") == ["Bird {other} {apart}"]
   expect marks_listed(tab) == [("0:10", "Bird 2"), ("0:12", "Bird 1")]
-  expect download_rows(tab)[1].ends_with(",25,false,2,2,,,")
+  expect download_rows(tab)[1].ends_with(",25,false,2,2,,,,")
 
   split_off(tab, 1, "5:00")
   expect sheet(tab, 3, "others") == ["Bird 1 0 m off Same bird Sang at once", "Bird 2 {apart}"]
@@ -131,10 +131,10 @@ test "the example's two wrens of 3:08 stay two when that call is split off" {
   tab.click("Download CSV")
   lines = tab.downloads()[0].text().replace("\"", "").lines()
   expect lines.filter_map(line => line.cut_text("{wren},").1) == [
-    "1,1,1,6,48,18,false,3,,,,",
-    "11,1,2,188,52,33,false,1,12,,,",
-    "12,1,2,188,62,55,false,2,11,,,",
-    "14,1,3,262,205,40,false,1,,,,",
+    "1,1,1,6,48,18,false,3,,,,,",
+    "11,1,2,188,52,33,false,1,12,,,,",
+    "12,1,2,188,62,55,false,2,11,,,,",
+    "14,1,3,262,205,40,false,1,,,,,",
   ]
 }
 

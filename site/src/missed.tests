@@ -85,7 +85,7 @@ test "a count that's called incomplete keeps its birds, and has no estimate unti
   expect totals(tab) == "16 8 32 8" and bird_rows(tab) == birds
   expect tab.texts(css(".chart .total")) == ["8", "4", "2", "1", "1"]
   expect tab.count(css(".curve, .unheard")) == 0
-  expect rows[0].ends_with(",600,0.047,")
+  expect rows[0].ends_with(",600,0.047,,")
   expect download_rows(tab) == [rows[0].replace(",600,0.047,", ",,,")] + rows[1..]
 
   tab.set_printing(true)

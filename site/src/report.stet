@@ -1,9 +1,11 @@
-// What's reported across stops: totals for each species, and a spreadsheet.
+// What's reported across stops: totals for each species, and the spreadsheets.
 import csv
 import fields
 import ./birds { birds_in }
+import ./density { Figures, SpeciesFigures }
 import ./periods { period_of }
 import ./stop { Flyover, Stop }
+import ./surveys { Survey }
 
 pub data SpeciesTotal { species: Text, stops: Int = 0, birds: Int = 0, flew_over: Int = 0 }
 pub SpeciesTotal is fields.Fields
@@ -135,14 +137,20 @@ data Record {
   seconds_listened: Int? = none,
   share_missed: F64? = none,
   notes: Text = "",
+  survey: Text,
 }
 
 Record is csv.Csv
 
-pub fn spreadsheet(stops: [Stop]) -> Text {
+// Each stop comes with the name of its survey, which is empty if it's in none.
+pub fn spreadsheet(stops: [(Stop, Text)]) -> Text {
+  csv_text(stops.flat_map(((stop, survey)) => records_of(stop, survey)))
+}
+
+fn csv_text<T: csv.Csv>(records: [T]) -> Text {
   var writer = csv.Writer.for_people(',')
-  writer.write_header<Record>()
-  for record in stops.flat_map(records_of) {
+  writer.write_header<T>()
+  for record in records {
     writer.write_record(record) catch _ { panic("a record fits its own header") }
   }
 
@@ -151,9 +159,10 @@ pub fn spreadsheet(stops: [Stop]) -> Text {
 }
 
 // A stop has a row of its own, so that one where nothing was heard still shows.
-fn records_of(stop: Stop) -> List<Record> {
+fn records_of(stop: Stop, survey: Str) -> List<Record> {
   spec heard = birds_in(stop.sightings.count)
   claim result.size == 1 + heard.size + stop.sightings.flyovers.size
+  claim every row in result { row.survey == survey }
 
   // The stop's row has a share missed just when there's an estimate, and no other row has one.
   claim result[0].record == "stop" and result[0].individuals is none
@@ -180,7 +189,7 @@ fn records_of(stop: Stop) -> List<Record> {
     row.record == "flyover" and row.species == flyover.species and row.individuals == flyover.size
   }
 
-  shared = Record { stop: stop.name, began: stop.began, record: "stop" }
+  shared = Record { stop: stop.name, began: stop.began, record: "stop", survey }
   summary = Record {
     ..shared,
     seconds_listened: if stop.timer is :ended(seconds) { seconds } else { none },
@@ -214,4 +223,60 @@ fn records_of(stop: Stop) -> List<Record> {
   })
 
   [summary] + birds + flyovers
+}
+
+type Figure = Decimal(4)
+
+fn four_decimals(value: F64) -> Figure {
+  Figure.read(value.to_fixed(4)) else panic("no density is that large")
+}
+
+// One row of a survey's table.
+data DensityRecord {
+  survey: Text,
+  radius_m: Int,
+  full_counts: Int,
+  species: Text,
+  stops: Int,
+  birds: Int,
+  new_in_period_1: Int,
+  new_in_period_2: Int,
+  new_in_period_3: Int,
+  new_in_period_4: Int,
+  new_in_period_5: Int,
+  heard_per_ha: Figure,
+  share_missed: Figure?,
+  estimated_per_ha: Figure?,
+  lowest_per_ha: Figure?,
+  highest_per_ha: Figure?,
+  why_no_estimate: Text,
+}
+
+DensityRecord is csv.Csv
+
+pub fn density_spreadsheet(survey: Survey, figures: Figures) -> Text {
+  csv_text(figures.rows.map(row => density_record(survey, figures.full_counts, row)))
+}
+
+fn density_record(survey: Survey, full_counts: Int, row: SpeciesFigures) -> DensityRecord {
+  estimate = row.finding.density()
+  DensityRecord {
+    survey: survey.name,
+    radius_m: survey.radius,
+    full_counts,
+    species: row.species,
+    stops: row.stops,
+    birds: row.birds,
+    new_in_period_1: row.new[0],
+    new_in_period_2: row.new[1],
+    new_in_period_3: row.new[2],
+    new_in_period_4: row.new[3],
+    new_in_period_5: row.new[4],
+    heard_per_ha: four_decimals(row.heard),
+    share_missed: estimate.map(it => four_decimals(it.share_missed)),
+    estimated_per_ha: estimate.map(it => four_decimals(it.best)),
+    lowest_per_ha: estimate.map(it => four_decimals(it.lowest)),
+    highest_per_ha: (estimate?.highest).map(four_decimals),
+    why_no_estimate: row.finding.why_none(),
+  }
 }

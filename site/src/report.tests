@@ -44,13 +44,14 @@ test "the commonest species comes first, and those that tie are in order of name
 }
 
 test "the spreadsheet has a row for the stop, each bird and each flyover" {
-  lines = spreadsheet([small_stop()]).replace("\"", "").lines()
+  lines = spreadsheet([(small_stop(), "River")]).replace("\"", "").lines()
   expect lines.map(line => line.replace("Stop 1,1970-01-01T00:00:00.000Z,", ""))[1..] == [
-    "stop,,,,,,,,,,,300,,'=rain, wind",
-    "bird,Great Tinamou,1,1,1,10,40,30,false,2,2,,,",
-    "bird,Great Tinamou,2,1,3,250,200,,true,1,1,,,",
-    "flyover,Rufous Motmot,,4,2,130,90,,,,,,,",
+    "stop,,,,,,,,,,,300,,'=rain, wind,River",
+    "bird,Great Tinamou,1,1,1,10,40,30,false,2,2,,,,River",
+    "bird,Great Tinamou,2,1,3,250,200,,true,1,1,,,,River",
+    "flyover,Rufous Motmot,,4,2,130,90,,,,,,,,River",
   ]
 }
 
-expect csv.decode<Record>(spreadsheet([example_stop()]), ',')[0].share_missed == 0.047
+expect [0.047, 0.00004, 12.0].map(it => "{four_decimals(it)}") == ["0.0470", "0.0000", "12.0000"]
+expect csv.decode<Record>(spreadsheet([(example_stop(), "")]), ',')[0].share_missed == 0.047

@@ -1,13 +1,13 @@
 // What a finished stop yields.
 import icons { Icon }
 import locale
-import ./all_species { DownloadButton }
 import ./bird_table { BirdTable }
 import ./decline_chart { DeclineChart }
+import ./downloads { DownloadButton }
 import ./field_aids { Device }
 import ./flyover_table { FlyoverTable }
 import ./missed { Method, Missed }
-import ./notebook
+import ./notebook { Entry }
 import ./question_card { QuestionCard }
 import ./replay { Replay }
 import ./stop { Sightings, Stop }
@@ -15,7 +15,7 @@ import ./survey_picker { SurveyPicker }
 import ./undo_buttons { UndoButtons }
 import ./unsaved_warning { UnsavedWarning }
 
-pub view Results(stop: Stop, on.inspect: Int) {
+pub view Results(id: Text, stop: Stop, on.inspect: Int) {
   live verdict = stop.verdict()
   live seconds_listened = stop.timer.elapsed(notebook.now)
 
@@ -32,7 +32,7 @@ pub view Results(stop: Stop, on.inspect: Int) {
       <SurveyPicker/>
       <div class="row screen-only">
         <UndoButtons/>
-        <DownloadButton stops={[stop]} name={stop.name}/>
+        <DownloadButton entries={[Entry { id, stop }]} name={stop.name}/>
         <button on.click={Device.print()}><Icon name={icons.printer}/>"Print"</button>
       </div>
     </div>

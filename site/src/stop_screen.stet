@@ -10,7 +10,7 @@ import ./stop { Stop }
 import ./survey_picker { SurveyPicker }
 import ./timer_bar { TimerBar }
 
-pub view StopScreen(stop: Stop) {
+pub view StopScreen(id: Text, stop: Stop) {
   // A call of the bird whose sheet is open.
   var inspected: Int? = none
   var listener = shortcuts.Listener()
@@ -42,7 +42,7 @@ pub view StopScreen(stop: Stop) {
     </ScreenHeader>
     match stop.timer.phase(notebook.now) {
       :lapsed => <Lapsed/>
-      :ended => <Results stop={stop} on.inspect={@inspected = value}/>
+      :ended => <Results id={id} stop={stop} on.inspect={@inspected = value}/>
       else => <Counting stop={stop} on.inspect={@inspected = value}/>
     }
     if @inspected is some(call) {

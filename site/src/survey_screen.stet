@@ -1,8 +1,11 @@
 // The screen of one survey: its figures, and the stops that they do and don't come from.
+import icons { Icon }
 import ./add_stops { AddStops }
 import ./birds { open_questions }
 import ./density { Figures }
 import ./density_table { DensityTable }
+import ./downloads { DownloadButton, DownloadTableButton }
+import ./field_aids { Device }
 import ./notebook { Entry }
 import ./radius_field { RadiusField }
 import ./screen_header { ScreenHeader }
@@ -31,13 +34,7 @@ pub view SurveyScreen(survey: Survey) {
     </ScreenHeader>
     <div class="sections">
       <UnsavedWarning/>
-      <div class="row toolbar screen-only">
-        <RadiusField
-          class="beside"
-          radius={survey.radius}
-          on.choose={notebook.change_surveys(it => it.set_radius(survey.id, value))}
-        />
-      </div>
+      <Toolbar survey={survey} entries={@entries} figures={@figures}/>
       <Effort survey={survey} stops={@entries.size} figures={@figures}/>
       if not @flagged.is_empty() {
         <p class="alert warning flag">
@@ -50,6 +47,25 @@ pub view SurveyScreen(survey: Survey) {
       <AddStops survey_id={survey.id}/>
     </div>
   </main>
+}
+
+view Toolbar(survey: Survey, entries: [Entry], figures: Figures?) {
+  live finished = entries.filter(entry => entry.stop.timer.has_ended())
+
+  <div class="row screen-only">
+    <RadiusField
+      class="beside"
+      radius={survey.radius}
+      on.choose={notebook.change_surveys(it => it.set_radius(survey.id, value))}
+    />
+    <div class="row end">
+      if figures is some(found) { <DownloadTableButton survey={survey} figures={found}/> }
+      if not @finished.is_empty() {
+        <DownloadButton entries={@finished} name="{survey.name} stops" label="Download stops"/>
+      }
+      <button on.click={Device.print()}><Icon name={icons.printer}/>"Print"</button>
+    </div>
+  </div>
 }
 
 view Effort(survey: Survey, stops: Int, figures: Figures?) {
