@@ -11,7 +11,10 @@ pub view AddStops(survey_id: Text) {
 
   fn add_chosen() {
     (stops, to) = (@chosen, survey_id)
-    notebook.change_surveys(it => { for stop in stops { it.move(stop, to) } })
+    notebook.change_surveys(it => {
+      for stop in stops { it.move(stop, to) }
+    })
+
     @ticked.clear()
   }
 
@@ -29,9 +32,13 @@ pub view AddStops(survey_id: Text) {
               type="checkbox"
               aria-label="Add {entry.stop.name}"
               checked={@ticked.has(entry.id)}
-              on.change={if checked { @ticked.add(entry.id) } else { @ticked.swap_remove(entry.id) }}
+              on.change={
+                if checked { @ticked.add(entry.id) } else { @ticked.swap_remove(entry.id) }
+              }
             />
-            <span>"{entry.stop.name} "<small class="muted">{locale.date_time(entry.stop.began)}</small></span>
+            <span>
+              "{entry.stop.name} "<small class="muted">{locale.date_time(entry.stop.began)}</small>
+            </span>
           </label>
         </li>
       }

@@ -52,7 +52,9 @@ pub view DensityTable(species: [SpeciesFigures]) {
   <section class="densities">
     <hgroup>
       <h2>"Birds per hectare"</h2>
-      <p>"A bird counts if its first call was within the radius, or on it. Flyovers never count."</p>
+      <p>
+        "A bird counts if its first call was within the radius, or on it. Flyovers never count."
+      </p>
     </hgroup>
     <data_table.Table
       table={@table}

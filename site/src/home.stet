@@ -22,7 +22,9 @@ pub view Home() {
         <p class="alert warning">"That survey isn't saved in this browser."</p>
       }
       if notebook.are_surveys_unreadable {
-        <p class="alert warning">"Your saved surveys couldn't be read, so their stops are in none."</p>
+        <p class="alert warning">
+          "Your saved surveys couldn't be read, so their stops are in none."
+        </p>
       }
       if notebook.unreadable_count > 0 {
         <p class="alert warning">

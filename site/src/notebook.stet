@@ -70,9 +70,17 @@ pub live open: Stop? = match @open_id {
 
 pub live open_survey_id = router.query("survey")
 
-pub live open_survey: Survey? = if @open_survey_id is some(id) { @surveys.all.get(id) } else { none }
+pub live open_survey: Survey? = if @open_survey_id is some(id) {
+  @surveys.all.get(id)
+} else {
+  none
+}
 
-pub live survey_of_open_stop: Survey? = if @open_id is some(id) { @surveys.survey_of(id) } else { none }
+pub live survey_of_open_stop: Survey? = if @open_id is some(id) {
+  @surveys.survey_of(id)
+} else {
+  none
+}
 
 // Whether the open stop has lapsed for an absence that was over before its time ran out.
 pub live was_back_by_the_end = @open is some(stop) and @endings.value.came_after_absence(stop.timer)
@@ -167,7 +175,10 @@ pub fn add_survey(name: Str, radius: Radius) {
 }
 
 pub fn save_again() {
-  if @saved_surveys.has_failed { change_surveys(_ => {}) }
+  if @saved_surveys.has_failed {
+    change_surveys(_ => {})
+  }
+
   if not @saved.has_failed { return }
 
   // Saving any stop also saves all the others that are waiting.

@@ -32,10 +32,20 @@ pub view StopScreen(id: Text, stop: Stop) {
   }
 
   <main class="screen" inert={notebook.has_just_ended} on.keydown={press(event)}>
-    <ScreenHeader name={stop.name} name_label="Stop name" rename_tip="Rename this stop"
-      parent={notebook.survey_of_open_stop} on.rename={notebook.change(it => it.name = copy value)}>
+    <ScreenHeader
+      name={stop.name}
+      name_label="Stop name"
+      rename_tip="Rename this stop"
+      parent={notebook.survey_of_open_stop}
+      on.rename={notebook.change(it => it.name = copy value)}
+    >
       if stop.timer.has_ended() {
-        <button class="primary screen-only" on.click={notebook.add_stop(notebook.survey_of_open_stop?.id)}>"New stop"</button>
+        <button
+          class="primary screen-only"
+          on.click={notebook.add_stop(notebook.survey_of_open_stop?.id)}
+        >
+          "New stop"
+        </button>
       } else {
         <TimerBar timer={stop.timer}/>
       }

@@ -3,6 +3,7 @@ import ./notebook
 // Moves the open stop to another survey, or to none.
 pub view SurveyPicker() {
   id = notebook.open_id else return
+
   if id == notebook.example_id or notebook.surveys.all.is_empty() { return }
 
   <label class="beside screen-only">

@@ -1,9 +1,7 @@
 // Which survey a stop is in, and what each screen then lists.
 import test_tabs { BrowserTab, css, open_tab, role, wait }
 import ./helpers { end_early, hear, make_survey, totals, wren }
-import ./survey_cases {
-  add_to_survey, every_state, open_survey, open_with, river_stops, stop_with,
-}
+import ./survey_cases { add_to_survey, every_state, open_survey, open_with, river_stops, stop_with }
 
 with test_tabs
 
