@@ -92,6 +92,21 @@ button.sun:hover { filter: brightness(1.07) }
   main table :is(th, td):not(:first-child) { padding-inline: 0.35rem }
 }
 
+/* On a tablet, eight columns leave no room to spare. */
+@media screen and (48rem < width <= 60rem) {
+  main .compact-cards :is(th, td):not(:first-child) { padding-inline: 0.35rem }
+  main .compact-cards .wide-only { display: none }
+}
+
+/* Up to this width a table's rows become cards, with a line for each figure. These have them side
+   by side instead, each under its heading, in columns that the table's own sheet sets. */
+@media screen and (max-width: 48rem) {
+  main .compact-cards tbody tr { display: grid; gap: 0.25rem 0.6rem }
+  main .compact-cards tbody tr::before, main .compact-cards tbody tr::after { display: none }
+  main .compact-cards tbody tr td { padding-inline: 0; overflow-wrap: anywhere }
+  main .compact-cards td::before { display: block; float: none; width: auto; margin: 0; padding: 0; font-size: 0.75rem }
+}
+
 /* A field of one line cuts off what doesn't fit, so on paper its text takes its place. */
 .paper-only { display: none }
 
@@ -100,4 +115,7 @@ button.sun:hover { filter: brightness(1.07) }
   .sky { --foreground: #111; color-scheme: light; background: none }
   .paper-only { display: inline }
   .screen-only { display: none !important }
+
+  /* A sort arrow takes up room even when it doesn't show, and would push its heading aside. */
+  main th svg { display: none }
 }

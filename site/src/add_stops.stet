@@ -19,7 +19,7 @@ pub view AddStops(survey_id: Text) {
   }
 
   if @offered.is_empty() { return }
-  <section class="stack screen-only add-stops">
+  <section class="screen-only">
     <hgroup>
       <h2>"Add stops"</h2>
       <p>"These are in no survey. Tick those that belong in this one."</p>

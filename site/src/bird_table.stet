@@ -40,7 +40,7 @@ pub view BirdTable(stop: Stop, on.inspect: Int) {
   live rows = birds_in(stop.sightings.count).map(row_of)
   live columns = [
     column("number", "Bird"),
-    column("species", "Species"),
+    column("species", "Species", cell_class: "wrap card-top"),
     column("period", "Period"),
     column("second", "First heard"),
     column("meters", "Distance"),
@@ -61,9 +61,9 @@ pub view BirdTable(stop: Stop, on.inspect: Int) {
     </hgroup>
     <data_table.Table
       table={@table}
+      class="compact-cards"
       label="Distinct birds"
       empty="No birds were heard."
-      cards={false}
     >
       view cell(row, field) {
         match field {

@@ -58,6 +58,7 @@ pub view DensityTable(species: [SpeciesFigures]) {
     </hgroup>
     <data_table.Table
       table={@table}
+      class="compact-cards"
       label="Birds per hectare"
       empty="No birds were heard within the radius."
     >
@@ -69,7 +70,7 @@ pub view DensityTable(species: [SpeciesFigures]) {
         }
       }
     </data_table.Table>
-    <p class="muted">
+    <p class="muted caveat">
       "A species gets an estimate if it has at least {fewest_birds} birds, and its new birds in each two minutes are declining. The range covers only birds missed at these stops, and not differences between places or misjudged distances."
     </p>
   </section>
