@@ -1,5 +1,6 @@
 import test_tabs { css, open_tab, role, wait }
 import ./helpers { end_early, hear, join_count, open_example, start_count, wren }
+import ./survey_cases { open_survey, river_stops, unfinished_stops }
 
 with test_tabs
 
@@ -23,6 +24,11 @@ test "nothing that's pressed at random breaks a count or its results" {
   set_time_limit(3m)
   tab = if each(true, false) { start_count() } else { open_example() }
   tab.run_random_steps(60)
+}
+
+test "nothing that's pressed at random breaks a survey" {
+  set_time_limit(3m)
+  open_survey(river_stops() + unfinished_stops()).run_random_steps(60)
 }
 
 test "a button that's only an icon has a tooltip" {

@@ -54,6 +54,10 @@ pub fn entries_in(survey_id: Text?) -> List<Entry> {
   @entries.filter(entry => @surveys.id_for(entry.id) == survey_id)
 }
 
+pub fn unreadable_in(survey_id: Text) -> Int {
+  @saved.unreadable.count(id => @surveys.id_for(id) == survey_id)
+}
+
 pub live is_counting = @stops.any(stop => stop.timer.phase(@now) == :listening)
 
 pub live is_loading = @saved.is_loading

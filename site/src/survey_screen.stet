@@ -19,6 +19,7 @@ pub view SurveyScreen(survey: Survey) {
   live figures = density.figures_for(@entries.map(entry => entry.stop), survey.radius)
   live used = @entries.filter(entry => entry.stop.timer.is_complete())
   live left_out = @entries.filter(entry => not entry.stop.timer.is_complete())
+  live unreadable = notebook.unreadable_in(survey.id)
   live flagged = @used.filter(entry => not open_questions(entry.stop.sightings.count).is_empty())
 
   <main class="screen">
@@ -35,7 +36,12 @@ pub view SurveyScreen(survey: Survey) {
     <div class="sections">
       <UnsavedWarning/>
       <Toolbar survey={survey} entries={@entries} figures={@figures}/>
-      <Effort survey={survey} stops={@entries.size} figures={@figures}/>
+      <Effort survey={survey} stops={@entries.size + @unreadable} figures={@figures}/>
+      if @unreadable > 0 {
+        <p class="alert warning">
+          "This leaves out {@unreadable.with_noun("saved stop", "saved stops")} that couldn't be read."
+        </p>
+      }
       if not @flagged.is_empty() {
         <p class="alert warning flag">
           "There are unanswered questions at {@flagged.map(entry => entry.stop.name).join(", ")}. Until they're answered, those calls count as new birds."

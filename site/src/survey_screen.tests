@@ -75,6 +75,14 @@ test "each stop that's left out says why, and a silent one is used" {
   ]
 }
 
+test "a survey says so if one of its own stops can't be read" {
+  tab = open_survey(river_stops())
+  for name in ["C", "another"] { tab.store_file("stops/{name}", "nonsense".bytes) }
+  tab.reload()
+  expect effort(tab) == ["50 m", "2 of 3", "1.57 ha"]
+  expect tab.is_visible("This leaves out 1 saved stop that couldn't be read.")
+}
+
 test "a count is used as soon as its ten minutes are up" {
   set_time_limit(2m)
   tab = join_count(597s)
