@@ -10,6 +10,8 @@ pub view AddStops(survey_id: Text) {
   live chosen = @offered.map(entry => entry.id).filter(id => @ticked.has(id))
 
   fn add_chosen() {
+    claim never uses Storage.set_file
+
     (stops, to) = (@chosen, survey_id)
     notebook.change_surveys(it => {
       for stop in stops { it.move(stop, to) }

@@ -7,6 +7,7 @@ import ./home { Home }
 import ./notebook
 import ./stop_screen { StopScreen }
 import ./survey_screen { SurveyScreen }
+import ./surveys
 
 // There's no signal in the forest, so the page opens without one after its first visit.
 const config = site.Config { offline: site.Offline {} }
@@ -15,6 +16,9 @@ with Device = BrowserDevice {}
 
 // A morning's fieldwork can't be done again, so no stop is deleted without asking.
 claim before notebook.remove_stop(_) { dialog.confirm returned true }
+
+// Nor is a survey.
+claim before surveys.Surveys.remove(_, _) { dialog.confirm returned true }
 
 view Page() {
   if notebook.open_id is some(id) and notebook.open is some(stop) {

@@ -170,9 +170,16 @@ pub fn add_stop(survey_id: Text?) {
   router.push("?stop={id}")
 }
 
-pub fn change_surveys(make_change: pure fn(edit Surveys)) { @saved_surveys.change(make_change) }
+pub fn change_surveys(make_change: pure fn(edit Surveys)) {
+  // Stops are saved as files, so this can't change or lose a bird.
+  claim never uses Storage.set_file
+
+  @saved_surveys.change(make_change)
+}
 
 pub fn add_survey(name: Str, radius: Radius) {
+  claim never uses Storage.set_file
+
   id = page.uuid()
   change_surveys(it => it.add(Survey { id, name, radius }))
   router.push("?survey={id}")

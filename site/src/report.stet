@@ -259,6 +259,15 @@ pub fn density_spreadsheet(survey: Survey, figures: Figures) -> Text {
 }
 
 fn density_record(survey: Survey, full_counts: Int, row: SpeciesFigures) -> DensityRecord {
+  // What isn't given is left empty, and never passes for a figure.
+  spec is_estimated = row.finding is :estimated(_)
+  claim every cell in [result.share_missed, result.estimated_per_ha, result.lowest_per_ha] {
+    (cell is not none) == is_estimated
+  }
+
+  claim (result.highest_per_ha is not none)
+    == (row.finding is :estimated(density) and density.highest is not none)
+
   estimate = row.finding.density()
   DensityRecord {
     survey: survey.name,

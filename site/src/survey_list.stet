@@ -64,6 +64,8 @@ view NewSurvey(on.close) {
 action ask_to_remove(survey: Survey) {
   skip if running
 
+  claim never uses Storage.set_file
+
   detail = "Its stops are kept, with all their birds, and will be in no survey."
   if await dialog.confirm("Delete {survey.name}?", detail, accept: "Delete", is_destructive: true) {
     notebook.change_surveys(it => it.remove(survey.id))

@@ -18,5 +18,7 @@ pub view SurveyPicker() {
 }
 
 fn move(stop: Str, choice: Text) {
+  claim never uses Storage.set_file
+
   notebook.change_surveys(it => it.move(stop, if choice.is_empty() { none } else { choice }))
 }
