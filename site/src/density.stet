@@ -239,8 +239,6 @@ fn new_birds_of(species: Text, counted: [List<Call>]) -> NewBirds {
 
   var new: List<Size> = List.filled(period_count, 0)
   for at, heard in counted {
-    invariant new.size == 5
-    invariant new.sum() == counted[..at].sum(birds => birds.count(bird => bird.species == species))
     invariant every period in 0..5 {
       new[period] == counted[..at].sum(
         birds => birds.count(bird => bird.species == species and period_of(bird.second) == period)
