@@ -1,54 +1,58 @@
 // The stops that are in no survey, to tick and add to one.
+import fields
 import locale
+import extra/data_table { column }
 import ./notebook
+import ./tables { one_page }
+
+pub data Row { id: Text, name: Text, began: Moment }
+pub Row is fields.Fields
 
 pub view AddStops(survey_id: Text) {
-  var ticked = Set<Text>()
-  live offered = notebook.entries_in(none)
+  var query = one_page
+  live rows =
+    notebook.entries_in(none).map(it => Row { id: it.id, name: it.stop.name, began: it.stop.began })
+  live columns = [column("name", "Stop", cell_class: "wrap"), column("began", "Began")]
+  live table = data_table.table(
+    @rows,
+    row => row.id,
+    @columns,
+    @query,
+    selectable: true,
+    on.query: @query = value,
+  )
 
-  // Another tab may have moved or deleted a stop since it was ticked.
-  live chosen = @offered.map(entry => entry.id).filter(id => @ticked.has(id))
+  // This leaves out a stop that another tab has moved or deleted since it was ticked.
+  live chosen = @table.selected_rows().map(row => row.id)
 
   fn add_chosen() {
-    claim never uses Storage.set_file
-
-    (stops, to) = (@chosen, survey_id)
-    notebook.change_surveys(it => {
-      for stop in stops { it.move(stop, to) }
-    })
-
-    @ticked.clear()
+    move_all(@chosen, survey_id)
+    @table.clear_selection()
   }
 
-  if @offered.is_empty() { return }
-  <section class="screen-only">
-    <hgroup>
-      <h2>"Add stops"</h2>
-      <p>"These are in no survey. Tick those that belong in this one."</p>
-    </hgroup>
-    <ul>
-      for entry in @offered {
-        <li>
-          <label>
-            <input
-              type="checkbox"
-              aria-label="Add {entry.stop.name}"
-              checked={@ticked.has(entry.id)}
-              on.change={
-                if checked { @ticked.add(entry.id) } else { @ticked.swap_remove(entry.id) }
-              }
-            />
-            <span>
-              "{entry.stop.name} "<small class="muted">{locale.date_time(entry.stop.began)}</small>
-            </span>
-          </label>
-        </li>
-      }
-    </ul>
+  if @rows.is_empty() { return }
+  <section class="screen-only add-stops">
     <div class="row">
-      <button disabled={@chosen.is_empty()} on.click={add_chosen()}>
+      <hgroup>
+        <h2>"Add stops"</h2>
+        <p>"These are in no survey. Tick those that belong in this one."</p>
+      </hgroup>
+      <button class="end" disabled={@chosen.is_empty()} on.click={add_chosen()}>
         "Add {@chosen.size.with_noun("stop", "stops")}"
       </button>
     </div>
+    <data_table.Table table={@table} label="Stops in no survey" cards={false}>
+      view cell(row, field) {
+        if field == "name" { {row.name} } else { {locale.date_time(row.began)} }
+      }
+    </data_table.Table>
   </section>
+}
+
+fn move_all(stops: [Text], survey_id: Text) {
+  claim never uses Storage.set_file
+
+  notebook.change_surveys(it => {
+    for stop in stops { it.move(stop, survey_id) }
+  })
 }

@@ -101,7 +101,7 @@ pub fn open_with(stops: [Stop]) -> BrowserTab {
 }
 
 pub fn add_to_survey(tab: BrowserTab, names: [Text]) {
-  for name in names { tab.click("Add {name}") }
+  for name in names { tab.click("Select {name}") }
   tab.click("Add {names.size.with_noun("stop", "stops")}")
 }
 
@@ -109,6 +109,7 @@ pub fn add_to_survey(tab: BrowserTab, names: [Text]) {
 pub fn open_survey(stops: [Stop]) -> BrowserTab {
   tab = open_with(stops)
   make_survey(tab, "River")
-  add_to_survey(tab, stops.map(stop => stop.name))
+  tab.click("Select all rows shown")
+  tab.click("Add {stops.size.with_noun("stop", "stops")}")
   tab
 }

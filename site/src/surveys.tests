@@ -15,11 +15,11 @@ test "only the stops that are ticked are added, and the others are still offered
   tab = open_with(river_stops())
   make_survey(tab, "River")
   expect stops_listed(tab) == [] and tab.is_disabled("Add 0 stops")
-  for _ in 0..2 { tab.click("Add B") }
+  for _ in 0..2 { tab.click("Select B") }
   add_to_survey(tab, ["A", "C"])
   tab.reload()
   expect stops_listed(tab) == ["A", "C"]
-  expect tab.count(role(:checkbox)) == 1 and not tab.is_checked("Add B")
+  expect tab.count(css(".add-stops tbody tr")) == 1 and not tab.is_checked("Select B")
   tab.click("All stops")
   expect stops_listed(tab) == ["B"]
   expect tab.texts(css(".survey .about")) == ["River 2 stops, within 50 m"]
@@ -98,7 +98,7 @@ test "two tabs' changes to the surveys are both kept" {
   other = open_tab("/")
   make_survey(tab, "River")
   make_survey(other, "Ridge")
-  for name in ["A", "B"] { tab.click("Add {name}") }
+  for name in ["A", "B"] { tab.click("Select {name}") }
   add_to_survey(other, ["B", "C"])
   tab.click("Add 1 stop")
   for one in [tab, other] { one.reload() }
