@@ -339,6 +339,40 @@ fn Count.are_near(self, a: Int, b: Int) -> Bool {
   @calls_of(a).any(one => others.any(other => @calls[one].spot.is_near(@calls[other].spot)))
 }
 
+// Gives a call another time. Its bird then dates from whichever of its calls is the earliest.
+pub fn Count.retime(edit self, id: Int, second: Second) {
+  claim if (old @calls).get(id) is none or (old @calls)[id].second == second {
+    identical(self, old self)
+  }
+
+  // No other call's time changes, and no call's species or place.
+  claim every other, call in old @calls {
+    @calls.get(other) is some(after)
+      and after.second == (if other == id { second } else { call.second })
+      and after.species == call.species
+      and after.spot == call.spot
+  }
+
+  // No call or mark is added or lost, and each bird has just the calls that it had.
+  claim @overlaps == old @overlaps and @calls.size == old @calls.size
+  claim every _, one in old @calls {
+    every _, other in old @calls {
+      (@calls[one.id].bird == @calls[other.id].bird) == (one.bird == other.bird)
+    }
+  }
+
+  moved = copy (@calls.get(id) else return)
+  if moved.second == second { return }
+  first = @calls_of(moved.bird)
+      .min_by(it => (if it == id { second } else { @calls[it].second }, it))
+    else panic("a bird has at least one call")
+
+  @calls[id].second = second
+  for _, edit call in @calls {
+    if call.bird == moved.bird { call.bird = first }
+  }
+}
+
 // The count without the calls that came after `second`.
 pub fn Count.as_of(self, second: Int) -> Count {
   // It has every call up to then, with the same bird, and no others.

@@ -127,6 +127,32 @@ test "removing a bird takes its calls and its marks, and no others" {
   expect count.calls.keys() == [1, 2] and count.overlaps == [Overlap { one: 1, other: 2 }]
 }
 
+test "a bird dates from its earliest call once a time is corrected, and the first tapped of a tie" {
+  (id, second, first, new) = each(
+    (0, 115, 0, [1, 0, 0, 0, 0]),
+    (0, 400, 0, [0, 0, 0, 1, 0]),
+    (0, 599, 1, [0, 0, 0, 1, 0]),
+    (1, 130, 0, [0, 1, 0, 0, 0]),
+    (1, 0, 1, [1, 0, 0, 0, 0]),
+  )
+
+  var count = wrens([130, 400])
+  count.merge(0, 1)
+  count.retime(id, second)
+  expect count.calls[id].second == second and count.new_by_period() == new
+  expect count.calls.values().map(call => call.bird) == [first, first]
+  expect json.try_decode<Count>(json.encode(count)) == count
+}
+
+test "a marked call keeps its mark at its new time" {
+  var count = wrens([10, 11, 200])
+  count.mark_at_once(0, 1)
+  count.merge(0, 2)
+  count.retime(0, 300)
+  expect count.overlaps == [Overlap { one: 0, other: 1 }] and count.sang_at_once(2, 1)
+  expect not count.can_merge(2, 1)
+}
+
 type Pick = Int where 0 <= it < 6
 type Step = merge(Pick, Pick) | mark(Pick, Pick) | split(Pick)
 
