@@ -91,3 +91,37 @@ test "a change of species asks about each pair that it brings together, and reop
     expect count.calls[other.id] == other.first
   }
 }
+
+// Three wrens, at 0:10, 0:20 and 0:30. The middle one is near both of the others.
+fn wrens_in_a_row() -> Count {
+  var count = Count()
+  count.hear("Wren", 10, Spot { bearing: 0, meters: 10 })
+  count.hear("Wren", 20, Spot { bearing: 0, meters: 30 })
+  count.hear("Wren", 30, Spot { bearing: 0, meters: 55 })
+  count
+}
+
+test "correcting times closes no open question, and opens none once all are answered" (
+  moves: List<(u8, Second)>,
+) {
+  var count = wrens_in_a_row()
+  answered: List<Int> = each([], [1], [2], [1, 2])
+  for bird in answered { count.confirm(bird) }
+  open = pairs_asked(count)
+  expect open.size == 2 - answered.size
+
+  for (call, second) in moves {
+    count.retime(Int(call) % 3, second)
+    after = pairs_asked(count)
+    expect open.all(pair => after.has(pair)) and after.is_empty() == open.is_empty()
+  }
+}
+
+test "an open question is asked of whichever bird is now the later, and an answered one isn't" {
+  var count = wrens_in_a_row()
+  count.confirm(2)
+  count.retime(0, 25)
+  expect open_questions(count).map(it => it.bird.id) == [0] and pairs_asked(count) == [[0, 1]]
+  count.retime(2, 5)
+  expect open_questions(count).map(it => it.bird.id) == [0] and pairs_asked(count) == [[0, 1]]
+}

@@ -16,6 +16,8 @@ pub data Call {
 
 pub fn Call.is_first(self) -> Bool { @bird == @id }
 
+fn Call.precedes(self, other: Call) -> Bool { (@second, @id) < (other.second, other.id) }
+
 // A mark on two calls that were heard at once. It goes with them through merges and splits.
 pub data Overlap { one: Int, other: Int }
 
@@ -367,11 +369,33 @@ pub fn Count.retime(edit self, id: Int, second: Second) {
       .min_by(it => (if it == id { second } else { @calls[it].second }, it))
     else panic("a bird has at least one call")
 
+  before = copy self
   @calls[id].second = second
   for _, edit call in @calls {
     if call.bird == moved.bird { call.bird = first }
   }
+
+  answered = Set.of(@first_calls().filter(it => @is_answered(it, before)).map(it => it.id))
+  for other, edit call in @calls {
+    if call.is_first() { call.is_confirmed = answered.has(other) }
+  }
 }
+
+// Whether a bird needs no question, now that a time has changed since `before`. An answer is kept
+// on the later of two birds, so it has to change hands when they change places.
+fn Count.is_answered(self, bird: Call, before: Count) -> Bool {
+  was = before.first_call_of(bird.id)
+  earlier = @first_calls().filter(it => it.precedes(bird)).map(it => before.first_call_of(it.id))
+  overtakers = earlier.filter(it => was.precedes(it) and before.could_be_one(was.id, it.id))
+  if overtakers.is_empty() { return was.is_confirmed }
+  if overtakers.any(it => not it.is_confirmed) { return false }
+  was.is_confirmed or not earlier.any(it => it.precedes(was) and before.could_be_one(was.id, it.id))
+}
+
+// The first call of the bird that made `call`.
+fn Count.first_call_of(self, call: Int) -> Call { @calls[@calls[call].bird] }
+
+fn Count.could_be_one(self, a: Int, b: Int) -> Bool { @can_merge(a, b) and @are_near(a, b) }
 
 // The count without the calls that came after `second`.
 pub fn Count.as_of(self, second: Int) -> Count {

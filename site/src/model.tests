@@ -21,6 +21,7 @@ type Step =
   | remove_call(Pick)
   | remove_bird(Pick)
   | identify(Pick, Species)
+  | retime(Pick, Second)
 
 type Steps = List<Step> where it.size <= 40
 
@@ -92,6 +93,36 @@ fn Model.identify(edit self, first: Tap, species: Species) {
   }
 }
 
+// The groups that could be one bird, each pair with its later one first.
+fn Model.pairs(self) -> List<(Int, Int)> {
+  firsts = @firsts()
+  var pairs = List<(Int, Int)>()
+  for index, later in firsts {
+    for earlier in firsts[..index].filter(it => @could_be_one(later, it)) {
+      pairs.push((later.group, earlier.group))
+    }
+  }
+
+  pairs
+}
+
+// A bird is then asked about just if it's the later of two whose question was open. One that
+// follows no neighbor keeps the answer that it had.
+fn Model.retime(edit self, id: Int, second: Second) {
+  confirmed = @firsts().filter(tap => tap.is_confirmed).map(tap => tap.group)
+  open = @pairs().filter(pair => not confirmed.has(pair.0))
+  for edit tap in @taps {
+    if tap.id == id { tap.second = second }
+  }
+
+  pairs = @pairs()
+  for edit tap in @taps {
+    ours = pairs.filter(pair => pair.0 == tap.group)
+    is_open = ours.any(pair => open.has(pair) or open.has((pair.1, pair.0)))
+    tap.is_confirmed = if ours.is_empty() { confirmed.has(tap.group) } else { not is_open }
+  }
+}
+
 fn Model.keep_marks_of_calls_left(edit self) {
   ids = @taps.map(tap => tap.id)
   @marks.retain(mark => ids.has(mark.one) and ids.has(mark.other))
@@ -153,6 +184,11 @@ fn take_step(edit count: Count, edit model: Model, step: Step) {
       count.identify(first.id, species.name)
       model.identify(first, species)
     }
+    :retime(pick, second) => {
+      call = model.pick(pick)
+      count.retime(call.id, second)
+      model.retime(call.id, second)
+    }
   }
 }
 
@@ -202,7 +238,11 @@ fn expect_same_totals(count: Count, model: Model) {
 
 // Calls that are crowded round the end of a period often tie.
 fn crowded(step: Step) -> Step {
-  if step is :hear(species, second) { :hear(species, 118 + second % 4) } else { step }
+  match step {
+    :hear(species, second) => :hear(species, 118 + second % 4)
+    :retime(pick, second) => :retime(pick, 118 + second % 4)
+    else => step
+  }
 }
 
 test "a count, its questions, its totals and its replay agree with a plain model" (
