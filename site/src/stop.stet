@@ -153,6 +153,44 @@ pub fn Stop.set_full(edit self, is_full: Bool) {
   }
 }
 
+// Whether a timer has got as far as `second`.
+spec fn has_reached(timer: Timer, second: Int, now: Moment) -> Bool {
+  match timer {
+    :ready => second <= 0
+    :running(zero) => second <= 0 or second * 1000 <= (now - zero).ms()
+    :paused(at) => second <= at
+    :ended(at) => second <= at
+    :incomplete => second <= 600
+  }
+}
+
+// Corrects the time of a call. Returns false, and changes nothing, if that time isn't allowed.
+pub fn Stop.correct_time(edit self, id: Int, second: Int, now: Moment) -> Bool {
+  spec before = old @sightings.count
+  claim result == (before.calls.has(id) and 0 <= second <= 599 and has_reached(@timer, second, now))
+  claim if result { @sightings.count.calls[id].second == second } else { identical(self, old self) }
+
+  // No call is given a time that the timer hasn't reached, and no other call's time changes.
+  claim every other, call in before.calls {
+    @sightings.count.calls.get(other) is some(it)
+      and (it.second == call.second or (other == id and has_reached(@timer, it.second, now)))
+      and it.species == call.species
+      and it.spot == call.spot
+  }
+
+  // It adds and loses no call, and leaves the timer and the flyovers alone.
+  claim @sightings.count.calls.size == before.calls.size
+  claim @sightings.flyovers == old @sightings.flyovers
+  claim identical(self, Stop { ..old self, sightings: @sightings })
+
+  if not (@sightings.count.calls.has(id) and 0 <= second <= @timer.last_reached(now)) {
+    return false
+  }
+
+  @sightings.count.retime(id, second)
+  true
+}
+
 pub fn Stop.keep_at_hand(edit self, name: Str) {
   if not @species.has(name) { @species.push(name) }
 }

@@ -66,3 +66,26 @@ test "a count that ended after its clock was set back still shows all of its bir
   stop = Stop { ..example_stop(), timer: :ended(100) }
   expect stop.new_where_counted() == [some(8), some(4), some(2), some(1), some(1)]
 }
+
+test "a call can be given any time from 0:00 to the last that the timer has reached" {
+  now = Clock.now()
+  (timer, last) = each(
+    (Timer.running(now - 180.9s), 180),
+    (Timer.running(now - 1h), 599),
+    (Timer.paused(180), 180),
+    (Timer.ended(210), 210),
+    (Timer.ended(600), 599),
+    (Timer.incomplete, 599),
+  )
+
+  var stop = Stop { ..next_stop([], now), timer }
+  call = stop.sightings.count.hear("Wren", 130, Spot { bearing: 0, meters: 10 })
+  before = copy stop
+  for second in [-1, last + 1] { expect not stop.correct_time(call, second, now) }
+  expect not stop.correct_time(call + 1, 0, now) and stop == before
+
+  for second in [0, last] {
+    expect stop.correct_time(call, second, now)
+    expect stop.sightings.count.calls[call].second == second and stop.timer == timer
+  }
+}

@@ -49,6 +49,9 @@ pub fn Timer.second(self, now: Moment) -> Second? {
   if self is :running(_) { Second.of(@elapsed(now)) } else { none }
 }
 
+// The latest time that a call can be corrected to.
+pub fn Timer.last_reached(self, now: Moment) -> Second { min(@elapsed(now), count_seconds - 1) }
+
 pub fn Timer.has_ended(self) -> Bool { self is :ended(_) | :incomplete }
 
 pub fn Timer.is_complete(self) -> Bool { self == :ended(count_seconds) }
