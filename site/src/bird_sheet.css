@@ -10,7 +10,7 @@ li > span { flex: 1 }
 li > span small { display: block }
 li:has(> .again) { flex-wrap: wrap; padding-block: 0.4rem }
 .again { flex-basis: 100% }
-.calls strong { margin-inline-end: 0.4rem }
-.calls span { white-space: nowrap }
-.calls small { text-align: end }
+.calls span { display: flex; align-items: center; gap: 0.4rem; padding-block: 0.2rem; font-size: 0.875rem; line-height: 1.15 }
+.calls small { flex: 0 1 min-content; min-width: 4.75rem; text-align: end }
+.calls button { flex: none; gap: 0.25rem; padding-inline: 0.45rem; font-size: 0.875rem }
 .row:not(.end) { margin-top: 1rem }

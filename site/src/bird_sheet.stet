@@ -1,5 +1,6 @@
 // One bird's calls, and the ways to correct it.
 import icons { Icon }
+import page { Window }
 import widgets/dialog
 import ./birds { Bird, birds_in }
 import ./count { Call, Count }
@@ -8,16 +9,25 @@ import ./periods { clock_text, minutes_of }
 import ./question_card { PairButtons }
 import ./species_search { SpeciesSearch }
 import ./stop { Stop }
+import ./time_form { TimeForm }
 import ./undo_buttons { UndoButtons }
 
 // The sheet is for whichever bird made `call`, so it follows that bird through a merge.
 pub view BirdSheet(stop: Stop, call: Int, on.close) {
   var is_searching = false
+
+  // The call whose time is being corrected.
+  var retiming: Int? = none
   live heard = birds_in(stop.sightings.count)
 
   fn identify(bird: Int, name: Text) {
     notebook.change(it => it.keep_at_hand(name))
     notebook.revise(it => it.count.identify(bird, name))
+  }
+
+  fn close_form(id: Int) {
+    @retiming = none
+    Window.focus("time-{id}")
   }
 
   count = stop.sightings.count
@@ -42,7 +52,11 @@ pub view BirdSheet(stop: Stop, call: Int, on.close) {
     <h3>"Its calls"</h3>
     <ul class="calls" tabindex="-1">
       for one in bird.calls key one.id {
-        <CallRow call={one} is_marked={count.is_marked(one.id)}/>
+        if @retiming == one.id {
+          <li><TimeForm call={one} timer={stop.timer} on.close={close_form(one.id)}/></li>
+        } else {
+          <CallRow call={one} is_marked={count.is_marked(one.id)} on.retime={@retiming = one.id}/>
+        }
       }
     </ul>
     others = @heard.filter(it => it.id != bird.id and it.first.species == bird.first.species)
@@ -66,11 +80,20 @@ pub view BirdSheet(stop: Stop, call: Int, on.close) {
   }
 }
 
-view CallRow(call: Call, is_marked: Bool) {
+view CallRow(call: Call, is_marked: Bool, on.retime) {
   time = clock_text(call.second)
 
   <li>
-    <span><strong>{time}</strong>" {call.spot.text()}"</span>
+    <span>
+      <button
+        id="time-{call.id}"
+        aria-label="Change the time of the call at {time}"
+        on.click={if event.click_count <= 1 { on.retime() }}
+      >
+        <strong>{time}</strong><Icon name={icons.pencil}/>
+      </button>
+      " {call.spot.text()}"
+    </span>
     if call.is_first() {
       <small class="muted">"First heard"</small>
     } else {

@@ -153,6 +153,14 @@ pub fn revise_once(click: PointerEvent, make_change: fn(edit Sightings)) {
   if click.click_count <= 1 { revise(make_change) }
 }
 
+// Returns false if the call can't be given that time.
+pub fn correct_time(call: Int, second: Int) -> Bool {
+  var stop = copy (@open else return false)
+  if not stop.correct_time(call, second, Clock.now()) { return false }
+  revise(it => it = copy stop.sightings)
+  true
+}
+
 pub fn step_back() {
   var sightings = copy (@open else return).sightings
   if @history.undo(edit sightings) { change(stop => stop.sightings = copy sightings) }
