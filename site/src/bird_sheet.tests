@@ -75,3 +75,12 @@ test "a call that's split off and given another species is asked about among tha
   tab.click("Close")
   expect tab.texts(css(".question h2, .evidence strong")) == ["3 Same {toucan}?", "Bird 1"]
 }
+
+test "a sheet goes back to its own bird when a merge is taken back" {
+  set_time_limit(2m)
+  tab = open_example()
+  tab.click("Open bird 13")
+  tab.click("Same bird as 11")
+  tab.click(css("dialog [aria-label='{each("Undo", "Split off the call at 4:22")}']"))
+  expect tab.texts(css(".calls span")) == ["4:22 40 m SW"]
+}

@@ -13,6 +13,14 @@ import ./timer_bar { TimerBar }
 pub view StopScreen(id: Text, stop: Stop) {
   // A call of the bird whose sheet is open.
   var inspected: Int? = none
+  live inspected_bird = if @inspected is some(call) {
+    stop.sightings.count.bird_of(call)
+  } else {
+    none
+  }
+
+  live bird_total = stop.sightings.count.first_calls().size
+  var last_bird_total = 0
   var listener = shortcuts.Listener()
 
   fn press(event: KeyEvent) {
@@ -29,6 +37,14 @@ pub view StopScreen(id: Text, stop: Stop) {
     run while @inspected is some(call) and not stop.sightings.count.calls.has(call)
 
     @inspected = none
+  }
+
+  // If the bird has another first call, but none was merged or split, a time has changed. The sheet
+  // goes by the new one, so that it stays with the bird if the old one is split off or removed.
+  task follow_first_call {
+    restart on @inspected_bird, @bird_total
+
+    if replace(edit @last_bird_total, @bird_total) == @bird_total { @inspected = @inspected_bird }
   }
 
   <main class="screen" inert={notebook.has_just_ended} on.keydown={press(event)}>

@@ -201,3 +201,20 @@ test "the sheet fits a phone, with its longest rows and with a refusal" {
     tab.click("Close")
   }
 }
+
+test "the sheet stays with its bird if the call that was its first is then split off or removed" {
+  set_time_limit(2m)
+  tab = open_example()
+  tab.click("Open bird 8")
+  retime(tab, "1:49", "6:00")
+  expect sheet(tab)
+    == ["13 Slaty-tailed Trogon Counted in minutes 4–6", "4:50 34 m E", "6:00 44 m E"]
+
+  verb = each("Split off", "Remove")
+  tab.click("{verb} the call at 6:00")
+  expect calls(tab) == ["4:50 34 m E"]
+
+  for _ in 0..2 { press(tab, "Undo") }
+  tab.click("{verb} the call at 4:50")
+  expect calls(tab) == ["1:49 44 m E"]
+}
