@@ -14,6 +14,11 @@ pub fn Bird.period(self) -> Period {
 
 pub fn Bird.last_call(self) -> Call { @calls[@calls.size - 1] }
 
+// This is its last call too, unless a time has been corrected.
+pub fn Bird.last_tapped(self) -> Call {
+  @calls.max_by(call => call.id) else panic("a bird has at least one call")
+}
+
 // The shortest distance between a call of each.
 pub fn Bird.meters_to(self, other: Bird) -> Int {
   gaps = @calls.flat_map(ours => other.calls.map(theirs => ours.spot.meters_to(theirs.spot)))

@@ -69,9 +69,9 @@ fn describe_latest(heard: [Bird], flyovers: [Flyover]) -> Text {
     return "Flyover: {last.species}, heading {heading}, at {clock_text(last.second)}."
   }
 
-  bird = heard.max_by(it => it.last_call().id)
+  bird = heard.max_by(it => it.last_tapped().id)
     else return "Pick a species, and then tap where it's calling from. You're at the center."
-  call = bird.last_call()
+  call = bird.last_tapped()
   which = if call.is_first() { "Bird {bird.number}" } else { "Bird {bird.number} again" }
   "{which}: {call.species}, {call.spot.text()}, at {clock_text(call.second)}."
 }

@@ -1,7 +1,8 @@
 // Correcting the time of a call, from its bird's sheet.
 import test_tabs { BrowserTab, css, open_blank_tab, open_tab, role, wait }
 import ./helpers {
-  download_rows, end_early, hear, join_count, make_survey, open_example, time_shown, totals, wren,
+  download_rows, end_early, hear, join_count, latest, make_survey, open_example, time_shown, totals,
+  toucan, wren,
 }
 import ./survey_cases { add_to_survey, motmot }
 
@@ -217,4 +218,15 @@ test "the sheet stays with its bird if the call that was its first is then split
   for _ in 0..2 { press(tab, "Undo") }
   tab.click("{verb} the call at 4:50")
   expect calls(tab) == ["1:49 44 m E"]
+}
+
+test "the line under the pad keeps to the last call tapped, at its new time" {
+  set_time_limit(2m)
+  tab = join_count(130s)
+  for species in [wren, toucan, wren] { hear(tab, species, 90.0, 0.0) }
+  for button in ["Same bird as 1", "Pause", "Open bird 1"] { tab.click(button) }
+  tab.click(css(".calls li:last-child span button"))
+  tab.type("New time for the call at 2:10", "155")
+  for button in ["Set time", "Close"] { tab.click(button) }
+  expect latest(tab) == "Bird 1: {wren}, 25 m E, at 1:55."
 }
