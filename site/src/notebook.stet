@@ -7,6 +7,7 @@ import widgets/toasts
 import ./density { Radius }
 import ./example { example_stop }
 import ./field_aids { Device }
+import ./periods { Second }
 import ./stop { Sightings, Stop, next_stop }
 import ./surveys { Survey, Surveys }
 import ./timer { Endings, Watch }
@@ -38,6 +39,9 @@ var sample = example_stop()
 var history = undo.History<Sightings>.new()
 pub live can_undo = @history.can_undo()
 pub live can_redo = @history.can_redo()
+
+// The latest time that undoing or redoing a correction could give to a call.
+var latest_corrected: Second = 0
 
 pub var now = Clock.now()
 
@@ -93,6 +97,7 @@ task forget_history {
   restart on @open_id
 
   @history.clear()
+  @latest_corrected = 0
 }
 
 task keep_time {
@@ -156,7 +161,9 @@ pub fn revise_once(click: PointerEvent, make_change: fn(edit Sightings)) {
 // Returns false if the call can't be given that time.
 pub fn correct_time(call: Int, second: Int) -> Bool {
   var stop = copy (@open else return false)
+  was = (stop.sightings.count.calls.get(call) else return false).second
   if not stop.correct_time(call, second, Clock.now()) { return false }
+  @latest_corrected = max(@latest_corrected, max(was, second))
   revise(it => it = copy stop.sightings)
   true
 }
@@ -234,7 +241,7 @@ pub fn pause() { change(stop => stop.pause(@watch.value, Clock.now())) }
 pub fn end_early() { change(stop => stop.timer.end_early(Clock.now())) }
 
 pub fn settle_lapse(did_listen_to_end: Bool) {
-  change(stop => stop.settle_lapse(did_listen_to_end))
+  change(stop => stop.settle_lapse(did_listen_to_end, no_sooner_than: @latest_corrected))
 }
 
 pub fn settle_absence(did_listen_to_all: Bool) {

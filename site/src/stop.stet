@@ -131,11 +131,12 @@ pub fn Stop.settle_absence(edit self, did_listen_to_all: Bool) {
 
 // Ends a count whose time ran out while the page was away. If the surveyor gave up on it, it ends
 // at her last record.
-pub fn Stop.settle_lapse(edit self, did_listen_to_end: Bool) {
+pub fn Stop.settle_lapse(edit self, did_listen_to_end: Bool, no_sooner_than: Second = 0) {
   claim @timer is :ended(seconds) and (seconds == 600) == did_listen_to_end
   claim identical(self, Stop { ..old self, timer: @timer })
 
-  @timer = :ended(if did_listen_to_end { count_seconds } else { @sightings.last_second() })
+  last_record = max(@sightings.last_second(), no_sooner_than)
+  @timer = :ended(if did_listen_to_end { count_seconds } else { last_record })
 }
 
 // Calls a count full or incomplete. One that ended early, or hasn't ended, is left as it is.

@@ -230,3 +230,20 @@ test "the line under the pad keeps to the last call tapped, at its new time" {
   for button in ["Set time", "Close"] { tab.click(button) }
   expect latest(tab) == "Bird 1: {wren}, 25 m E, at 1:55."
 }
+
+test "a count that's ended at her last record reaches any time that Undo can bring back" {
+  set_time_limit(2m)
+  tab = join_count(595s)
+  hear(tab, wren, 90.0, 0.0)
+  tab.click("Open bird 1")
+  retime(tab, "9:55", "1:55")
+  tab.click("Close")
+  wait(10s)
+
+  // With no note of the end, it's as if the page had slept through it.
+  tab.store(:local, "endings", none)
+  wait(1s)
+  for button in ["No, I stopped early", "Undo", "Open bird 1"] { tab.click(button) }
+  expect calls(tab) == ["9:55 25 m E"]
+  expect tab.has_text(css(".missed"), "This count ended at 9:55")
+}
