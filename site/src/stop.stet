@@ -133,6 +133,9 @@ pub fn Stop.settle_absence(edit self, did_listen_to_all: Bool) {
 // at her last record.
 pub fn Stop.settle_lapse(edit self, did_listen_to_end: Bool, no_sooner_than: Second = 0) {
   claim @timer is :ended(seconds) and (seconds == 600) == did_listen_to_end
+  claim @timer is :ended(seconds)
+    and no_sooner_than <= seconds
+    and every _, call in @sightings.count.calls { call.second <= seconds }
   claim identical(self, Stop { ..old self, timer: @timer })
 
   last_record = max(@sightings.last_second(), no_sooner_than)
@@ -179,8 +182,17 @@ pub fn Stop.correct_time(edit self, id: Int, second: Int, now: Moment) -> Bool {
       and it.spot == call.spot
   }
 
-  // It adds and loses no call, and leaves the timer and the flyovers alone.
+  // It adds and loses no call or bird, since calls share a bird just if they did before.
   claim @sightings.count.calls.size == before.calls.size
+  claim every _, one in before.calls {
+    every _, other in before.calls {
+      (@sightings.count.bird_of(one.id) == @sightings.count.bird_of(other.id))
+        == (one.bird == other.bird)
+    }
+  }
+
+  // It leaves the marks, the flyovers and the timer alone.
+  claim @sightings.count.overlaps == before.overlaps
   claim @sightings.flyovers == old @sightings.flyovers
   claim identical(self, Stop { ..old self, sightings: @sightings })
 
