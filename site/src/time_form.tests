@@ -247,3 +247,21 @@ test "a count that's ended at her last record reaches any time that Undo can bri
   expect calls(tab) == ["9:55 25 m E"]
   expect tab.has_text(css(".missed"), "This count ended at 9:55")
 }
+
+test "what's typed outlasts another tab's call and the end of the count, and both are kept" {
+  set_time_limit(2m)
+  tab = join_count(590s)
+  hear(tab, wren, 90.0, 0.0)
+  tab.click("Open bird 1")
+  begin(tab, "9:50", "959")
+  tab.click("Set time")
+  expect refusal(tab) == ["Enter a time from 0:00 to 9:50."]
+
+  other = open_tab(tab.address())
+  hear(other, toucan, 0.0, 90.0)
+  wait(12s)
+  tab.click("Set time")
+  wait(1s)
+  expect sheet(tab) == ["2 {wren} Counted in minutes 8–10", "9:59 25 m E"]
+  expect other.texts(css(`.birds td[data-label="First heard"]`)) == ["9:50", "9:59"]
+}
