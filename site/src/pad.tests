@@ -1,6 +1,9 @@
 // Where a tap on the pad goes in.
+import json
+import random
 import test_tabs { BrowserTab, css, open_blank_tab, role, wait }
-import ./helpers { latest, make_survey, wren }
+import ./helpers { birds_drawn, latest, make_survey, tap_pad, wren }
+import ./stop { Sightings }
 
 with test_tabs
 
@@ -37,12 +40,73 @@ test "a touch beside a marker stays on its own side of a survey's radius" {
 
   wait(602s)
   tab.click("Back to River")
-  expect tab.texts(css(".densities tbody tr"))
-    == ["{wren} Henicorhina leucosticta 1 1 1, 0, 0, 0, 0 1.27 Too few birds"]
+  expect tab.texts(css(".densities tbody tr")) == ["{wren} 1 1 1, 0, 0, 0, 0 1.27 Too few birds"]
 
   start(tab)
   touch(tab, east(60))
   wait(1s)
   touch(tab, east(42))
   expect latest(tab) == "Bird 2: {wren}, 42 m E, at 0:01."
+}
+
+fn tap(tab: BrowserTab, at: Point, by_finger: Bool) {
+  if by_finger { touch(tab, at) } else { tap_pad(tab, at.x, at.y) }
+}
+
+fn saved_sightings(tab: BrowserTab) -> Sightings {
+  wait(1s)
+  id = Text(tab.address().cut('=').1 else panic("no stop is open"))
+  file = tab.stored_file("stops/{id}") else panic("the stop isn't saved")
+  json.decode<Stop>(file.text()).sightings
+}
+
+test "each call and flyover goes in where it was put, by finger or mouse, as the pad fills" {
+  set_time_limit(3m)
+  seed = each(1, 2)
+  by_finger = each(true, false)
+  tab = open_phone()
+  start(tab)
+  var rng = random.new(seed), calls = List<Spot>(), headings = List<Int>()
+
+  // Every fifth is a flyover, and every eighth is near the rim, where the pad's buttons are.
+  for i in 0..40 {
+    meters = if i % 8 == 7 { 105 } else { 10 + rng.below(81) }
+    spot = Spot { bearing: rng.below(360), meters }
+    if i % 5 == 4 {
+      tab.click("Flyover")
+      headings.push(spot.bearing)
+    } else {
+      calls.push(spot)
+    }
+
+    tap(tab, plot.point_of(spot), by_finger)
+    wait(1s)
+  }
+
+  saved = saved_sightings(tab)
+  expect saved.count.calls.values().map(call => call.spot) == calls
+  expect saved.flyovers.map(flyover => flyover.heading) == headings
+}
+
+test "a quick double tap is one record, on bare ground, on a marker or as a flyover" {
+  set_time_limit(3m)
+  by_finger = each(true, false)
+  tab = open_phone()
+  start(tab)
+  at = east(30)
+  again = Point { x: at.x, y: if by_finger { 12.0 } else { 2.0 } }
+  for (is_flyover, birds) in [(false, 1), (false, 2), (true, 2)] {
+    if is_flyover { tab.click("Flyover") }
+    tap(tab, at, by_finger)
+    wait(300ms)
+    tap(tab, again, by_finger)
+    expect birds_drawn(tab) == birds
+    wait(300ms)
+  }
+
+  expect saved_sightings(tab).flyovers.size == 1
+
+  // Quick taps in two places are two calls.
+  for meters in [50, 90] { tap(tab, east(meters), by_finger) }
+  expect birds_drawn(tab) == 4
 }
