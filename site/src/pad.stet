@@ -10,6 +10,10 @@ pub view Pad(stop: Stop, on.tap: Spot) {
   // Where the arrow keys have aimed. It's drawn only while they're in use.
   var aim = Spot { bearing: 0, meters: 25 }
   var is_aiming = false
+
+  // Where a finger came down, or a mouse was let go. The click that follows is only near there.
+  var contact: PointerEvent? = none
+  var last_tap: PointerEvent? = none
   live in_question = birds.in_question(stop.sightings.count)
   live elapsed = stop.timer.elapsed(notebook.now)
   live just_heard = stop.sightings.count.calls.values().filter(call => @elapsed - call.second <= 2)
@@ -30,7 +34,15 @@ pub view Pad(stop: Stop, on.tap: Spot) {
 
   fn click(event: PointerEvent) {
     @is_aiming = false
-    if spot_under(event) is some(spot) { on.tap(spot) }
+    tap = @contact.take() else event
+    if @last_tap is some(first) and is_double_tap(first, tap) { return }
+    @last_tap = tap
+    if spot_under(tap) is some(spot) { on.tap(spot) }
+  }
+
+  fn leave() {
+    @is_aiming = false
+    @last_tap = none
   }
 
   // This hears a click and not a press, so a finger that scrolls the page records nothing.
@@ -43,9 +55,11 @@ pub view Pad(stop: Stop, on.tap: Spot) {
     aria-valuetext={@aim.text()}
     aria-label="Tap pad"
     tabindex="0"
+    on.pointerdown={@contact = event}
+    on.pointerup={if not event.touch { @contact = event }}
     on.click={click(event)}
     on.keydown={press(event)}
-    on.blur={@is_aiming = false}
+    on.blur={leave()}
   >
     <Diagram stop={stop} sounding={@just_heard} circled={@in_question} aria-hidden="true">
       if @is_aiming {
@@ -58,6 +72,13 @@ pub view Pad(stop: Stop, on.tap: Spot) {
   <p class="readout">
     if @is_aiming { {@aim.text()} }
   </p>
+}
+
+// A finger seldom lands twice on the same pixels, so it gets more room than a mouse.
+fn is_double_tap(first: PointerEvent, second: PointerEvent) -> Bool {
+  pixels_apart = (second.x - first.x).hypot(second.y - first.y)
+  second.time_stamp - first.time_stamp < 500.0
+    and pixels_apart <= if second.touch { 20.0 } else { 5.0 }
 }
 
 fn spot_under(event: PointerEvent) -> Spot? {
