@@ -1,6 +1,7 @@
 import json
-import test_tabs { css, open_tab, wait }
+import test_tabs { BrowserTab, css, open_tab, wait }
 import ./helpers { birds_drawn, hear, join_count, latest, start_count, wren }
+import ./plot
 import ./spot { Spot }
 import ./stop { Stop, next_stop }
 import ./timer { Timer }
@@ -104,4 +105,68 @@ test "in every phase, a key changes the birds just when their question is showin
   wait(1s)
   is_changed = tab.stored_file("stops/two")?.text() != json.encode(stop)
   expect is_changed == shows_question
+}
+
+// Types at five keys a second, wherever the focus is.
+fn type_on(tab: BrowserTab, text: Str) {
+  for key in text.chars {
+    tab.press(if key == ' ' { "space" } else { "{key}" })
+    wait(200ms)
+  }
+}
+
+// The birds, the marks and the open questions of the stop that's showing.
+fn findings(tab: BrowserTab) -> (Int, Int, Int) {
+  waiting = tab.texts(css(".question footer small")).sum(note => {
+    1 + (note.words().list().filter_map(word => word.to_int()).first() else 0)
+  })
+
+  (birds_drawn(tab), tab.count(css(".diagram .at-once")), waiting)
+}
+
+fn hear_wrens(tab: BrowserTab, meters: [Int]) {
+  for distance in meters { hear(tab, wren, plot.radius_of(distance), 0.0) }
+}
+
+test "a name that's being typed as the time runs out is kept whole, and merges no birds" {
+  set_time_limit(2m)
+  tab = join_count(598s)
+  hear_wrens(tab, [25, 27])
+  tab.type("Stop name", "La")
+  wait(2.3s)
+  type_on(tab, "s Cruces trail")
+  for _ in 0..2 {
+    expect tab.value("Stop name") == "Las Cruces trail" and findings(tab) == (2, 0, 1)
+    tab.reload()
+  }
+}
+
+test "a note is kept whole while another stop's time runs out" {
+  set_time_limit(2m)
+  note = "Light rain, then howler monkeys across the stream and a loud cicada"
+  tab = join_count(595s)
+  var stop = Stop { ..next_stop([], Clock.now()), timer: :ended(600) }
+  for meters in [25, 27, 29] {
+    stop.sightings.count.hear(wren, 0, Spot { bearing: 90, meters })
+  }
+
+  tab.store_file("stops/done", json.encode(stop).bytes)
+  tab.visit("/?stop=done")
+  tab.click("Notes")
+  type_on(tab, note)
+  tab.reload()
+  expect tab.value("Notes") == note and findings(tab) == (3, 0, 2)
+}
+
+test "typing on after the search has gone changes no bird, until a click" {
+  set_time_limit(2m)
+  tab = join_count(599s)
+  hear_wrens(tab, [25, 27, 29])
+  tab.click("Other species")
+  type_on(tab, "slaty-backed nightingale-thrush")
+  expect findings(tab) == (3, 0, 2)
+
+  tab.click(css(".totals"))
+  tab.press("d")
+  expect findings(tab) == (3, 0, 1)
 }
