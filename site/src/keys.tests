@@ -170,3 +170,84 @@ test "typing on after the search has gone changes no bird, until a click" {
   tab.press("d")
   expect findings(tab) == (3, 0, 1)
 }
+
+fn saved_count(tab: BrowserTab) -> Count {
+  wait(100ms)
+  file = tab.stored_file("stops/late") else panic("the stop isn't saved")
+  json.decode<Stop>(file.text()).sightings.count
+}
+
+// The fields of a running count: the buttons that lead to each, its label, and whether it stays.
+const fields: List<(List<Text>, Text, Bool)> = [
+  ([], "Stop name", true),
+  (["Open bird 1", "Change species"], "Name or code", true),
+  (["Open bird 1", "Change the time of the call at 9:58"], "New time for the call at 9:58", true),
+  (["Other species"], "Name or code", false),
+  ([], "Birds in flyover 1", false),
+]
+
+test "a field that outlasts the count keeps every key, and keys for one that's gone change no bird" {
+  set_time_limit(3m)
+  (buttons, field, stays) = fields[each(0..fields.size)]
+  tab = join_count(598s)
+  tab.click("Flyover")
+  hear_wrens(tab, [90, 25, 27, 29])
+  for button in buttons + [field] { tab.click(button) }
+  before = saved_count(tab)
+  typed = tab.value(field)
+
+  // Without its watch, the page asks whether she listened, and shows no results.
+  if each(false, true) { tab.store(:local, "watch", none) }
+
+  // She begins just after 10:00, and goes on after a long thought.
+  for pause in [2.2s, 5s] {
+    wait(pause)
+    type_on(tab, "sad ")
+    if not stays {
+      for key in ["enter", "escape", "ctrl+z"] { tab.press(key) }
+    }
+  }
+
+  expect saved_count(tab) == before
+  if stays {
+    expect tab.is_focused(field) and tab.value(field) == typed + "sad sad "
+  }
+}
+
+test "the shortcuts come back with a click, a touch or Tab, and never go if no field did" {
+  set_time_limit(3m)
+  tab = join_count(598s)
+  hear_wrens(tab, [25, 27, 29])
+  way = each("click", "touch", "tab", "closed the search", "left the name", "on the pad")
+  if way == "left the name" {
+    for target in ["Stop name", css(".latest")] { tab.click(target) }
+  } else if way != "on the pad" {
+    tab.click("Other species")
+  }
+
+  if way == "closed the search" { tab.press("escape") }
+  wait(5s)
+  match way {
+    "click" => tab.click(css(".totals"))
+    "touch" => tab.tap(css(".totals"))
+    "tab" => tab.press("tab")
+    else => {}
+  }
+
+  tab.press("d")
+  expect findings(tab) == (3, 0, 1)
+}
+
+test "the results ignore a tap that was meant for the pad" {
+  set_time_limit(2m)
+  tab = join_count(599s)
+  hear_wrens(tab, [25])
+  for (pause, sheets) in [(1.3s, 0), (1.5s, 1)] {
+    wait(pause)
+    (screen, marker) = (tab.bounding_box(css("html")), tab.bounding_box(css(".marker .body")))
+    tab.point_at(css("html"), marker.x - screen.x + 5.0, marker.y - screen.y + 5.0)
+    tab.pointer_down()
+    tab.pointer_up()
+    expect tab.count(css("dialog[open]")) == sheets
+  }
+}
