@@ -119,24 +119,27 @@ action tick() {
 
   // These are the stops as they were saved, so that the end is announced here even if another tab
   // has noted it first.
-  for _, stop in @saved.all {
+  for id, stop in @saved.all {
     if not stop.timer.has_just_run_out(last_look, moment) { continue }
     (timer, was_watched) = (stop.timer, stop.was_watched(@watch.value, moment))
     @endings.change(it => it.note(timer, was_watched))
-    announce_time_up()
+    announce_time_up(id)
   }
 }
 
-action announce_time_up() {
+var last_ended: Text? = none
+
+action announce_time_up(id: Text) {
   restart if running
 
+  @last_ended = id
   Device.buzz()
   toasts.show("Ten minutes are up.", kind: :success)
   await sleep(1.5s)
 }
 
 // The results take the pad's place with no warning, so for a moment they mustn't take its taps.
-pub live has_just_ended = announce_time_up.running
+pub live has_just_ended = announce_time_up.running and @last_ended == @open_id
 
 pub fn change(make_change: fn(edit Stop)) {
   id = @open_id else return

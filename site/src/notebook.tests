@@ -16,9 +16,9 @@ test "the timer waits through a pause, runs through a reload, and ends after ten
   wait(534.5s)
   expect time_shown(tab) == "9:59 of 10:00"
   wait(1s)
-  expect tab.is_visible("Ten minutes are up.") and tab.attribute(css("main"), "inert") is not none
+  expect tab.is_visible("Ten minutes are up.") and tab.count(css("[inert] .results")) == 1
   wait(2s)
-  expect tab.attribute(css("main"), "inert") is none
+  expect tab.count(css("main [inert]")) == 0
   expect time_shown(tab) == "" and tab.is_visible("New stop")
 }
 
@@ -154,5 +154,5 @@ test "the tab in use says that time is up, though another tab saw it first" {
   wait(100ms)
   tab = open_tab("/?stop=late")
   wait(3.6s)
-  expect tab.is_visible("Ten minutes are up.") and tab.attribute(css("main"), "inert") is not none
+  expect tab.is_visible("Ten minutes are up.") and tab.count(css("[inert] .results")) == 1
 }

@@ -1,4 +1,5 @@
 // The screen of one stop.
+import page { Window }
 import widgets/shortcuts
 import ./bird_sheet { BirdSheet }
 import ./counting { Counting }
@@ -23,7 +24,26 @@ pub view StopScreen(id: Text, stop: Stop) {
   var last_bird_total = 0
   var listener = shortcuts.Listener()
 
+  // Whether the keys are meant for a field. That outlasts one that goes when the time runs out,
+  // which leaves the focus on the screen itself, since she may type on without looking.
+  var is_typing = false
+
+  task notice_typing_end {
+    run while @is_typing
+
+    // A click counts as well as its press, since the focus moves between them.
+    loop {
+      await Window.wait_for(["pointerdown", "click"])
+      @is_typing = is_in_field()
+    }
+  }
+
   fn press(event: KeyEvent) {
+    if @is_typing and not event.in_text_field {
+      if event.key == "Tab" { @is_typing = false }
+      return
+    }
+
     // A lapsed count shows no birds, so nothing that a key did to them would be seen.
     if stop.timer.phase(notebook.now) == :lapsed { return }
 
@@ -47,7 +67,11 @@ pub view StopScreen(id: Text, stop: Stop) {
     if replace(edit @last_bird_total, @bird_total) == @bird_total { @inspected = @inspected_bird }
   }
 
-  <main class="screen" inert={notebook.has_just_ended} on.keydown={press(event)}>
+  <main
+    class="screen"
+    on.keydown={press(event)}
+    on.focusin={if not event.target_is_self { @is_typing = is_in_field() }}
+  >
     <ScreenHeader
       name={stop.name}
       name_label="Stop name"
@@ -58,6 +82,7 @@ pub view StopScreen(id: Text, stop: Stop) {
       if stop.timer.has_ended() {
         <button
           class="primary screen-only"
+          inert={notebook.has_just_ended}
           on.click={notebook.add_stop(notebook.survey_of_open_stop?.id)}
         >
           "New stop"
@@ -66,15 +91,22 @@ pub view StopScreen(id: Text, stop: Stop) {
         <TimerBar timer={stop.timer}/>
       }
     </ScreenHeader>
-    match stop.timer.phase(notebook.now) {
-      :lapsed => <Lapsed/>
-      :ended => <Results id={id} stop={stop} on.inspect={@inspected = value}/>
-      else => <Counting stop={stop} on.inspect={@inspected = value}/>
-    }
+    // What's inert loses the focus, so this holds only what's new when the time runs out.
+    <div inert={notebook.has_just_ended}>
+      match stop.timer.phase(notebook.now) {
+        :lapsed => <Lapsed/>
+        :ended => <Results id={id} stop={stop} on.inspect={@inspected = value}/>
+        else => <Counting stop={stop} on.inspect={@inspected = value}/>
+      }
+    </div>
     if @inspected is some(call) {
       <BirdSheet stop={stop} call={call} on.close={@inspected = none}/>
     }
   </main>
+}
+
+fn is_in_field() -> Bool {
+  not Window.find(":is(input:not([type=range]), textarea, select):focus", "").is_empty()
 }
 
 view Lapsed() {
