@@ -1,0 +1,56 @@
+// Counts that the surveyor ends early, by End or by her answer at 10:00.
+import test_tabs { BrowserTab, css, open_tab, wait }
+import ./helpers { download_rows, make_survey, tap_pad, time_shown, wren }
+import ./plot
+
+with test_tabs
+
+fn chart(tab: BrowserTab) -> Text { tab.texts(css(".chart .total")).join(" ") }
+
+fn outcome(tab: BrowserTab) -> Text { tab.texts(css(".missed, .lapsed h2")).join(", ") }
+
+fn ended_at(time: Str) -> Text {
+  "No estimate of missed birds This count ended at {time}, and an estimate takes all ten minutes."
+}
+
+// A count in a survey, with six wrens in its first second, whose End has been pressed at 4:00.
+fn press_end_at_four() -> BrowserTab {
+  tab = open_tab("/")
+  make_survey(tab, "River")
+  for button in ["New stop", "Start the count", wren] { tab.click(button) }
+  for bearing in 0..360 by 60 {
+    at = plot.toward(bearing, plot.radius_of(45))
+    tap_pad(tab, at.x, at.y)
+  }
+
+  wait(240s)
+  tab.click("End")
+  tab
+}
+
+test "End at 4:00 ends the count at 4:00, though it's confirmed at 7:00 or 10:30" {
+  set_time_limit(3m)
+  tab = press_end_at_four()
+  wait(each(390s, 180s))
+  tab.click("End early")
+  for _ in 0..2 {
+    expect outcome(tab) == ended_at("4:00") and chart(tab) == "6 0 0 – –"
+    expect download_rows(tab)[0].cut_text(",stop,").1 == ",,,,,,,,,,240,,,River"
+    tab.click("Back to River")
+    expect tab.is_visible("0 of 1")
+    tab.back()
+    tab.reload()
+  }
+}
+
+test "Keep counting, or no answer, is as if End had never been pressed" {
+  set_time_limit(3m)
+  tab = press_end_at_four()
+  wait(20.1s)
+  is_answered = each(true, false)
+  if is_answered { tab.click("Keep counting") }
+  expect time_shown(tab) == "4:20 of 10:00"
+  wait(342s)
+  if not is_answered { tab.reload() }
+  expect outcome(tab).starts_with("Under 1% missed") and chart(tab) == "6 0 0 0 0"
+}
