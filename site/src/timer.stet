@@ -86,7 +86,8 @@ pub fn Timer.pause(edit self, now: Moment) {
 }
 
 pub fn Timer.end_early(edit self, now: Moment) {
-  claim @is_complete() == old @is_complete()
+  // Whatever has happened to the timer since End was pressed, the count is a short one.
+  claim self is :ended(seconds) and seconds < 600
 
   if @elapsed(now) < count_seconds { self = :ended(@elapsed(now)) }
 }
