@@ -1,6 +1,6 @@
 // Counts that the surveyor ends early, by End or by her answer at 10:00.
 import test_tabs { BrowserTab, css, open_tab, wait }
-import ./helpers { download_rows, make_survey, tap_pad, time_shown, wren }
+import ./helpers { download_rows, hear, join_count, make_survey, tap_pad, time_shown, wren }
 import ./plot
 
 with test_tabs
@@ -40,6 +40,30 @@ test "End at 4:00 ends the count at 4:00, though it's confirmed at 7:00 or 10:30
     expect tab.is_visible("0 of 1")
     tab.back()
     tab.reload()
+  }
+}
+
+// With no note of the end, it's as if the page had slept through it.
+fn sleep_past_the_end(tab: BrowserTab, time: Duration) {
+  wait(time)
+  tab.store(:local, "endings", none)
+  wait(1s)
+  expect outcome(tab) == "Did you listen for all ten minutes?"
+}
+
+test "End early asks nothing more after a sleep, and keeps a call that another tab took meanwhile" {
+  set_time_limit(3m)
+  tab = join_count(580s)
+  other = open_tab(tab.address())
+  tab.click("End")
+  wait(5s)
+  is_heard = each(false, true)
+  if is_heard { hear(other, wren, 90.0, 0.0) }
+  sleep_past_the_end(tab, 20s)
+  tab.click("End early")
+  wait(1s)
+  for one in [tab, other] {
+    expect outcome(one) == ended_at(if is_heard { "9:45" } else { "9:40" })
   }
 }
 

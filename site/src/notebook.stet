@@ -241,7 +241,7 @@ pub fn run() {
 
 pub fn pause() { change(stop => stop.pause(@watch.value, Clock.now())) }
 
-pub fn end_early() { change(stop => stop.timer.end_early(Clock.now())) }
+pub fn end_early(pressed_at: Second) { change(stop => stop.end_early(pressed_at)) }
 
 pub fn settle_lapse(did_listen_to_end: Bool) {
   change(stop => stop.settle_lapse(did_listen_to_end, no_sooner_than: @latest_corrected))

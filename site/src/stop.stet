@@ -37,6 +37,12 @@ pub fn Sightings.as_of(self, second: Int) -> Sightings {
   Sightings { count: @count.as_of(second), flyovers: @flyovers.filter(it => it.second <= second) }
 }
 
+// Whether no call or flyover is later than `second`.
+spec fn Sightings.is_over_by(self, second: Int) -> Bool {
+  (every _, call in @count.calls { call.second <= second })
+    and every flyover in @flyovers { flyover.second <= second }
+}
+
 fn Sightings.last_second(self) -> Second {
   seconds = @count.calls.map((_, call) => call.second) + @flyovers.map(flyover => flyover.second)
   seconds.max() else 0
@@ -121,6 +127,20 @@ pub fn Stop.pause(edit self, watch: Watch, now: Moment) {
   @timer.pause(now)
 }
 
+// Ends the count at `second`, or at its last record if that's later.
+pub fn Stop.end_early(edit self, second: Second) {
+  // Whatever has happened to the timer meanwhile, the count is a short one, and has no estimate.
+  claim @timer is :ended(seconds) and seconds < 600
+  claim @verdict() == :cut_short
+  claim @timer is :ended(seconds)
+    and second <= seconds
+    and @sightings.is_over_by(seconds)
+    and (seconds == second or not @sightings.is_over_by(seconds - 1))
+  claim identical(self, Stop { ..old self, timer: @timer })
+
+  @timer = :ended(max(second, @sightings.last_second()))
+}
+
 // Ends a count that the page was back in time for, after a long absence.
 pub fn Stop.settle_absence(edit self, did_listen_to_all: Bool) {
   claim @timer == if did_listen_to_all { :ended(600) } else { :incomplete }
@@ -138,8 +158,7 @@ pub fn Stop.settle_lapse(edit self, did_listen_to_end: Bool, no_sooner_than: Sec
     and every _, call in @sightings.count.calls { call.second <= seconds }
   claim identical(self, Stop { ..old self, timer: @timer })
 
-  last_record = max(@sightings.last_second(), no_sooner_than)
-  @timer = :ended(if did_listen_to_end { count_seconds } else { last_record })
+  if did_listen_to_end { @timer = :ended(count_seconds) } else { @end_early(no_sooner_than) }
 }
 
 // Calls a count full or incomplete. One that ended early, or hasn't ended, is left as it is.

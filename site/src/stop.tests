@@ -89,3 +89,19 @@ test "a call can be given any time from 0:00 to the last that the timer has reac
     expect stop.sightings.count.calls[call].second == second and stop.timer == timer
   }
 }
+
+test "a count that ends early isn't full, and can't be run again" {
+  dawn = Clock.now()
+  var stop = Stop { ..example_stop(), timer: :running(dawn) }
+  stop.end_early(stop.timer.last_reached(dawn + each(599s, 600s, 1h)))
+  stop.timer.run(dawn + 1h)
+  expect stop.timer == :ended(599) and stop.verdict() == :cut_short
+}
+
+test "an early end is when End was pressed or at a later record, whatever the timer has done since" {
+  timer = each(Timer.running(Clock.now() - 1h), :paused(580), :ended(600), :incomplete)
+  (pressed_at, ended) = each((240, 560), (570, 570))
+  var stop = Stop { ..example_stop(), timer }
+  stop.end_early(pressed_at)
+  expect stop.timer == :ended(ended) and stop.verdict() == :cut_short
+}

@@ -49,7 +49,7 @@ pub fn Timer.second(self, now: Moment) -> Second? {
   if self is :running(_) { Second.of(@elapsed(now)) } else { none }
 }
 
-// The latest time that a call can be corrected to.
+// The latest time that a call can be corrected to, or that a count can be ended early at.
 pub fn Timer.last_reached(self, now: Moment) -> Second { min(@elapsed(now), count_seconds - 1) }
 
 pub fn Timer.has_ended(self) -> Bool { self is :ended(_) | :incomplete }
@@ -83,13 +83,6 @@ pub fn Timer.pause(edit self, now: Moment) {
   claim self == if old @phase(now) == :listening { :paused(old @elapsed(now)) } else { old self }
 
   if @second(now) is some(second) { self = :paused(second) }
-}
-
-pub fn Timer.end_early(edit self, now: Moment) {
-  // Whatever has happened to the timer since End was pressed, the count is a short one.
-  claim self is :ended(seconds) and seconds < 600
-
-  if @elapsed(now) < count_seconds { self = :ended(@elapsed(now)) }
 }
 
 // The timer that the page has kept looking at since it was last started or resumed. This is

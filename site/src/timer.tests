@@ -35,24 +35,9 @@ test "a hidden tab that ticks once a minute sees the end, and one that slept doe
   expect not timer.has_just_run_out(dawn + 529s, dawn + 620s)
 }
 
-test "a count that ends early isn't full, and can't be run again" {
-  dawn = Clock.now()
-  var timer = Timer.running(dawn)
-  timer.end_early(dawn + 599s)
-  timer.run(dawn + 1h)
-  expect timer == :ended(599) and not timer.is_complete()
-}
-
 test "a clock that's set back gives no negative time" {
   dawn = Clock.now()
   expect Timer.running(dawn).second(dawn - 1h) == 0
-}
-
-test "confirming an early end an hour later doesn't make the count complete" {
-  dawn = Clock.now()
-  var timer = Timer.running(dawn)
-  timer.end_early(dawn + 1h)
-  expect timer.phase(dawn + 1h) == :lapsed
 }
 
 test "an ending that a stale tab notes doesn't complete a count that was paused or ended early" {

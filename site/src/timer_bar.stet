@@ -2,7 +2,7 @@
 import icons { Icon }
 import widgets/dialog
 import ./notebook
-import ./periods { clock_text, period_count, period_seconds }
+import ./periods { Second, clock_text, period_count, period_seconds }
 import ./timer { Timer }
 
 pub view TimerBar(timer: Timer) {
@@ -28,11 +28,12 @@ pub view TimerBar(timer: Timer) {
     >
       <Icon name={icons.pause}/>
     </button>
-    <button on.click={await ask_to_end()}>"End"</button>
+    <button on.click={await ask_to_end(timer.last_reached(Clock.now()))}>"End"</button>
   }
 }
 
-fn ask_to_end() {
+// The timer runs on behind the question, and may even run out, in case she keeps counting.
+fn ask_to_end(pressed_at: Second) {
   detail = "Your birds are kept, but it takes all ten minutes to estimate how many were missed."
   if await dialog.confirm(
     "End this count early?",
@@ -40,7 +41,7 @@ fn ask_to_end() {
     accept: "End early",
     decline: "Keep counting",
   ) {
-    notebook.end_early()
+    notebook.end_early(pressed_at)
   }
 }
 
