@@ -1,6 +1,9 @@
 // Counts that the surveyor ends early, by End or by her answer at 10:00.
 import test_tabs { BrowserTab, css, open_tab, wait }
-import ./helpers { download_rows, hear, join_count, make_survey, tap_pad, time_shown, wren }
+import ./helpers {
+  download_rows, hear, join_count, make_survey, start_count, tap_pad, time_shown, totals, toucan,
+  wren,
+}
 import ./plot
 
 with test_tabs
@@ -77,4 +80,40 @@ test "Keep counting, or no answer, is as if End had never been pressed" {
   wait(342s)
   if not is_answered { tab.reload() }
   expect outcome(tab).starts_with("Under 1% missed") and chart(tab) == "6 0 0 0 0"
+}
+
+fn delete_bird(tab: BrowserTab, number: Int) {
+  for button in ["Open bird {number}", "Delete bird"] { tab.click(button) }
+}
+
+test "stopping early reaches a deleted bird or an undone flyover, which can be brought back" {
+  set_time_limit(3m)
+  is_flyover = each(false, true)
+  tab = start_count()
+  wait(10s)
+  hear(tab, wren, 90.0, 0.0)
+  wait(292s)
+  if is_flyover { tab.click("Flyover") }
+  hear(tab, wren, -150.0, 0.0)
+  if is_flyover { tab.click("Undo") } else { delete_bird(tab, 2) }
+  sleep_past_the_end(tab, 300s)
+  tab.click("No, I stopped early")
+  expect outcome(tab) == ended_at("5:02") and chart(tab) == "1 0 0 – –"
+
+  tab.click(if is_flyover { "Redo" } else { "Undo" })
+  expect totals(tab) == if is_flyover { "1 1 1 1" } else { "2 1 2 0" }
+  expect chart(tab) == if is_flyover { "1 0 0 – –" } else { "1 0 1 – –" }
+  expect download_rows(tab)[0].cut_text(",stop,").1 == ",,,,,,,,,,302,,,"
+}
+
+test "a bird that's brought back from 9:55 doesn't make a full count" {
+  set_time_limit(3m)
+  tab = join_count(100s)
+  hear(tab, toucan, 90.0, 0.0)
+  wait(495s)
+  hear(tab, wren, -150.0, 0.0)
+  delete_bird(tab, 2)
+  sleep_past_the_end(tab, 10s)
+  for button in ["No, I stopped early", "Undo"] { tab.click(button) }
+  expect outcome(tab) == ended_at("9:55") and chart(tab) == "1 0 0 0 1"
 }
