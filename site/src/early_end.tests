@@ -1,10 +1,14 @@
 // Counts that the surveyor ends early, by End or by her answer at 10:00.
+import json
+import random
 import test_tabs { BrowserTab, css, open_tab, wait }
 import ./helpers {
-  download_rows, hear, join_count, make_survey, start_count, tap_pad, time_shown, totals, toucan,
-  wren,
+  birds_drawn, download_rows, hear, join_count, make_survey, start_count, tap_pad, time_shown,
+  totals, toucan, wren,
 }
+import ./periods { clock_text }
 import ./plot
+import ./stop { Stop }
 
 with test_tabs
 
@@ -116,4 +120,68 @@ test "a bird that's brought back from 9:55 doesn't make a full count" {
   sleep_past_the_end(tab, 10s)
   for button in ["No, I stopped early", "Undo"] { tab.click(button) }
   expect outcome(tab) == ended_at("9:55") and chart(tab) == "1 0 0 0 1"
+}
+
+type Step = call | flyover | delete_bird | remove_flyover | correct_time | undo | redo
+
+fn click_if_offered(tab: BrowserTab, button: Str) -> ignorable Bool {
+  is_offered = tab.is_visible(button) and not tab.is_disabled(button)
+  if is_offered { tab.click(button) }
+  is_offered
+}
+
+// Those that change a record take the latest, since that's the one that the end depends on.
+fn take_step(tab: BrowserTab, step: Step) {
+  birds = birds_drawn(tab)
+  match step {
+    :call | :flyover => {
+      if step == :flyover { tab.click("Flyover") }
+      hear(tab, wren, 90.0, 0.0)
+    }
+    :delete_bird => if birds > 0 { delete_bird(tab, birds) }
+    :remove_flyover => click_if_offered(tab, "Remove flyover {tab.count(css(".diagram .flyover"))}")
+    :correct_time => if click_if_offered(tab, "Open bird {birds}") {
+      tab.click(css(".calls span button"))
+      tab.type(css("#new-time"), "5")
+      for button in ["Set time", "Close"] { tab.click(button) }
+    }
+    :undo => click_if_offered(tab, "Undo")
+    :redo => click_if_offered(tab, "Redo")
+  }
+}
+
+fn saved_seconds(tab: BrowserTab) -> List<Int> {
+  wait(100ms)
+  file = tab.stored_file("stops/late") else panic("the stop isn't saved")
+  sightings = json.decode<Stop>(file.text()).sightings
+  sightings.count.calls.values().map(it => Int(it.second))
+    + sightings.flyovers.map(it => Int(it.second))
+}
+
+test "stopping early ends at the latest record that Undo or Redo can reach, whatever was done" {
+  set_time_limit(3m)
+  var rng = random.new(each(0..8))
+  tab = join_count(580s)
+  for index in 0..8 {
+    // It opens with records, and closes with steps that can take them away.
+    choices = if index < 3 {
+      Step.all[..2]
+    } else if index < 6 {
+      Step.all[..]
+    } else {
+      Step.all[2..]
+    }
+
+    take_step(tab, choices[rng.below(choices.size)])
+    wait(2s)
+  }
+
+  sleep_past_the_end(tab, 6s)
+  tab.click("No, I stopped early")
+  var seconds = saved_seconds(tab)
+  for button in ["Undo", "Redo"] {
+    while click_if_offered(tab, button) { seconds.append(saved_seconds(tab)) }
+  }
+
+  expect outcome(tab) == ended_at(clock_text(seconds.max() else 0))
 }
