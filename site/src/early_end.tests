@@ -9,6 +9,7 @@ import ./helpers {
 import ./periods { clock_text }
 import ./plot
 import ./stop { Stop }
+import ./survey_cases { add_bird, open_with, stop_with }
 
 with test_tabs
 
@@ -184,4 +185,15 @@ test "stopping early ends at the latest record that Undo or Redo can reach, what
   }
 
   expect outcome(tab) == ended_at(clock_text(seconds.max() else 0))
+}
+
+test "End early reaches a bird that Undo can bring back, though the clock was set back since" {
+  set_time_limit(3m)
+  var stop = stop_with("A", [], timer: :running(Clock.now() - 60s))
+  add_bird(edit stop, wren, 302)
+  tab = open_with([stop])
+  tab.visit("/?stop=A")
+  delete_bird(tab, 1)
+  for button in ["End", "End early", "Undo"] { tab.click(button) }
+  expect outcome(tab) == ended_at("5:02") and chart(tab) == "0 0 1 – –"
 }

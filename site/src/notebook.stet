@@ -40,9 +40,6 @@ var history = undo.History<Sightings>.new()
 pub live can_undo = @history.can_undo()
 pub live can_redo = @history.can_redo()
 
-// The latest time that undoing or redoing a correction could give to a call.
-var latest_corrected: Second = 0
-
 pub var now = Clock.now()
 
 pub data Entry { key id: Text, stop: Stop }
@@ -97,7 +94,6 @@ task forget_history {
   restart on @open_id
 
   @history.clear()
-  @latest_corrected = 0
 }
 
 task keep_time {
@@ -164,9 +160,7 @@ pub fn revise_once(click: PointerEvent, make_change: fn(edit Sightings)) {
 // Returns false if the call can't be given that time.
 pub fn correct_time(call: Int, second: Int) -> Bool {
   var stop = copy (@open else return false)
-  was = (stop.sightings.count.calls.get(call) else return false).second
   if not stop.correct_time(call, second, Clock.now()) { return false }
-  @latest_corrected = max(@latest_corrected, max(was, second))
   revise(it => it = copy stop.sightings)
   true
 }
@@ -179,6 +173,15 @@ pub fn step_back() {
 pub fn step_forward() {
   var sightings = copy (@open else return).sightings
   if @history.redo(edit sightings) { change(stop => stop.sightings = copy sightings) }
+}
+
+// The time of the latest call or flyover that the open stop has, or that Undo or Redo could give it.
+fn latest_within_reach() -> Second {
+  var sightings = copy (@open else return 0).sightings, steps = copy @history
+  while steps.can_redo() { steps.redo(edit sightings) }
+  var latest = sightings.last_second()
+  while steps.undo(edit sightings) { latest = max(latest, sightings.last_second()) }
+  latest
 }
 
 pub fn add_stop(survey_id: Text?) {
@@ -241,10 +244,15 @@ pub fn run() {
 
 pub fn pause() { change(stop => stop.pause(@watch.value, Clock.now())) }
 
-pub fn end_early(pressed_at: Second) { change(stop => stop.end_early(pressed_at)) }
+pub fn end_early(pressed_at: Second) {
+  // Undo can reach a later record if the device's clock was set back.
+  second = max(pressed_at, latest_within_reach())
+  change(stop => stop.end_early(second))
+}
 
 pub fn settle_lapse(did_listen_to_end: Bool) {
-  change(stop => stop.settle_lapse(did_listen_to_end, no_sooner_than: @latest_corrected))
+  latest = latest_within_reach()
+  change(stop => stop.settle_lapse(did_listen_to_end, no_sooner_than: latest))
 }
 
 pub fn settle_absence(did_listen_to_all: Bool) {

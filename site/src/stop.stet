@@ -43,7 +43,9 @@ spec fn Sightings.is_over_by(self, second: Int) -> Bool {
     and every flyover in @flyovers { flyover.second <= second }
 }
 
-fn Sightings.last_second(self) -> Second {
+pub fn Sightings.last_second(self) -> Second {
+  claim @is_over_by(result)
+
   seconds = @count.calls.map((_, call) => call.second) + @flyovers.map(flyover => flyover.second)
   seconds.max() else 0
 }
@@ -153,9 +155,7 @@ pub fn Stop.settle_absence(edit self, did_listen_to_all: Bool) {
 // at her last record.
 pub fn Stop.settle_lapse(edit self, did_listen_to_end: Bool, no_sooner_than: Second = 0) {
   claim @timer is :ended(seconds) and (seconds == 600) == did_listen_to_end
-  claim @timer is :ended(seconds)
-    and no_sooner_than <= seconds
-    and every _, call in @sightings.count.calls { call.second <= seconds }
+  claim @timer is :ended(seconds) and no_sooner_than <= seconds and @sightings.is_over_by(seconds)
   claim identical(self, Stop { ..old self, timer: @timer })
 
   if did_listen_to_end { @timer = :ended(count_seconds) } else { @end_early(no_sooner_than) }
