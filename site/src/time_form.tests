@@ -4,6 +4,7 @@ import ./helpers {
   download_rows, end_early, hear, join_count, latest, make_survey, open_example, time_shown, totals,
   toucan, wren,
 }
+import ./plot
 import ./survey_cases { add_to_survey, motmot }
 
 with test_tabs
@@ -264,4 +265,32 @@ test "what's typed outlasts another tab's call and the end of the count, and bot
   wait(1s)
   expect sheet(tab) == ["2 {wren} Counted in minutes 8–10", "9:59 25 m E"]
   expect other.texts(css(`.birds td[data-label="First heard"]`)) == ["9:50", "9:59"]
+}
+
+// The bird that's asked about, its candidates, and whether more questions are waiting.
+fn question(tab: BrowserTab) -> List<Text> {
+  tab.texts(css(".question :is(.dot, strong, footer small)"))
+}
+
+test "correcting a time and correcting it back brings back no question that was answered" {
+  set_time_limit(2m)
+  tab = join_count(10s)
+  for meters in [25, 41, 60] {
+    hear(tab, wren, plot.radius_of(meters), 0.0)
+    if meters == 41 { tab.click("A different bird") }
+    wait(20s)
+  }
+
+  tab.click("Open bird 3")
+  retime(tab, "0:50", "0:20")
+  tab.click("Close")
+  expect question(tab) == ["3", "Bird 1", "Bird 2", "Counts as new for now."]
+
+  if each(false, true) { tab.reload() }
+  tab.click("Open bird 2")
+  retime(tab, "0:20", "0:40")
+  tab.click("Close")
+  expect question(tab) == ["3", "Bird 2", "Counts as new for now."]
+  tab.click("A different bird")
+  expect question(tab) == []
 }
