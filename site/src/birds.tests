@@ -1,3 +1,4 @@
+import json
 import ./periods { Second }
 import ./spot { Bearing, Spot }
 
@@ -124,4 +125,52 @@ test "an open question is asked of whichever bird is now the later, and an answe
   expect open_questions(count).map(it => it.bird.id) == [0] and pairs_asked(count) == [[0, 1]]
   count.retime(2, 5)
   expect open_questions(count).map(it => it.bird.id) == [0] and pairs_asked(count) == [[0, 1]]
+}
+
+// Seven calls from five birds, most of them wrens, with some questions answered.
+fn five_birds(heard: [Heard]) -> Count {
+  var count = Count()
+  for index, it in heard {
+    species = if index == 4 and not it.is_wren { "Toucan" } else { "Wren" }
+    id = count.hear(species, it.second, toward(it.bearing % 8 * 15))
+    if it.is_confirmed { count.confirm(id) }
+  }
+
+  for repeat in [5, 6] { count.merge(repeat - 5, repeat) }
+  count
+}
+
+// The birds that should be asked about, given a call of each bird in each pair that's open.
+fn later_of_each(count: Count, open: [List<Int>]) -> Set<Int> {
+  birds = birds_in(count)
+  Set.of(open.map(pair => {
+    later = birds.last_where(bird => bird.calls.any(call => pair.has(call.id)))
+    later?.id else panic("no bird was deleted")
+  }))
+}
+
+data Move { call: u8, second: Second, is_then_answered: Bool }
+
+test "however times are corrected, a pair is asked about just until she answers for it" (
+  heard: [Heard; 7],
+  moves: List<Move>,
+) {
+  first = five_birds(heard)
+  does_answer = each(false, true)
+  var count = copy first, open = pairs_asked(first)
+  for move in moves {
+    count.retime(Int(move.call) % 7, move.second)
+    count = json.decode<Count>(json.encode(count))
+    questions = open_questions(count)
+    expect Set.of(questions.map(it => it.bird.id)) == later_of_each(count, open)
+
+    if does_answer and move.is_then_answered and questions.first() is some(question) {
+      open.retain(pair => not later_of_each(count, [pair]).has(question.bird.id))
+      count.confirm(question.bird.id)
+    }
+  }
+
+  for id, call in first.calls { count.retime(id, call.second) }
+  expect Set.of(open_questions(count).map(it => it.bird.id)) == later_of_each(count, open)
+  if not does_answer { expect asked(count) == asked(first) }
 }

@@ -222,6 +222,11 @@ pub fn Count.merge(edit self, a: Int, b: Int) -> ignorable Bool {
   true
 }
 
+// Whether the surveyor has said that two birds are different, given the first call of each.
+pub fn Count.are_told_apart(self, one: Call, other: Call) -> Bool {
+  if one.precedes(other) { other.is_confirmed } else { one.is_confirmed }
+}
+
 // Notes that the surveyor takes this bird to be a new one.
 pub fn Count.confirm(edit self, bird: Int) {
   claim every id, call in old @calls {
@@ -360,6 +365,16 @@ pub fn Count.retime(edit self, id: Int, second: Second) {
   claim every _, one in old @calls {
     every _, other in old @calls {
       (@calls[one.id].bird == @calls[other.id].bird) == (one.bird == other.bird)
+    }
+  }
+
+  // It gives no answer about two birds of one species, and takes none back.
+  claim every _, one in old @calls {
+    every _, other in old @calls {
+      if one.species == other.species and one.bird != other.bird {
+        @are_told_apart(@first_call_of(one.id), @first_call_of(other.id))
+          == old @are_told_apart(@first_call_of(one.id), @first_call_of(other.id))
+      }
     }
   }
 
