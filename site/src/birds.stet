@@ -108,9 +108,9 @@ pub fn open_questions(count: Count) -> List<Question> {
   birds = birds_in(count)
   var questions = List<Question>()
   for index, bird in reverse birds {
-    if bird.first.is_confirmed { continue }
+    if birds[..index].all(it => count.are_told_apart(bird.first, it.first)) { continue }
     nearby = birds[..index].filter(it => count.can_merge(bird.id, it.id) and bird.is_near(it))
-    if nearby.is_empty() { continue }
+    if nearby.all(it => count.are_told_apart(bird.first, it.first)) { continue }
     questions.push(Question { bird, candidates: nearby.sorted_by(it => bird.meters_to(it)) })
   }
 

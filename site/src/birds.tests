@@ -174,3 +174,19 @@ test "however times are corrected, a pair is asked about just until she answers 
   expect Set.of(open_questions(count).map(it => it.bird.id)) == later_of_each(count, open)
   if not does_answer { expect asked(count) == asked(first) }
 }
+
+test "no answer to a question that changed hands brings back one that was answered" {
+  var count = wrens_in_a_row()
+  count.confirm(1)
+  count.retime(2, 15)
+  expect asked(count) == [(3, [1, 2])]
+  match each("same", "at once", "different") {
+    "same" => count.merge(1, 2)
+    "at once" => count.mark_at_once(1, 2)
+    else => count.confirm(1)
+  }
+
+  expect asked(count) == []
+  count.retime(2, 30)
+  expect asked(count) == []
+}

@@ -21,10 +21,14 @@ fn Call.precedes(self, other: Call) -> Bool { (@second, @id) < (other.second, ot
 // A mark on two calls that were heard at once. It goes with them through merges and splits.
 pub data Overlap { one: Int, other: Int }
 
+// A bird's `is_confirmed` answers for it and each earlier bird. Once a correction has made birds
+// change places, `exceptions` has the pairs for which it's the other way, with the later bird
+// first.
 pub type Count {
   pub readonly calls: Map<Int, Call> = Map(),
   pub readonly overlaps: List<Overlap> = [],
   next_id: Int = 0,
+  exceptions: Set<(Int, Int)> = Set(),
 }
   claim every id, call in @calls { call.id == id and id < @next_id }
   // Every call belongs to one bird of its own species, whose first call is no later than it.
@@ -215,16 +219,78 @@ pub fn Count.merge(edit self, a: Int, b: Int) -> ignorable Bool {
 
   if not @can_merge(a, b) { return false }
   (earlier, later) = if (@calls[a].second, a) < (@calls[b].second, b) { (a, b) } else { (b, a) }
+
+  // Her answers about the later bird stand, unless this goes against one of them.
+  (kept, joined) = (copy @calls[earlier], copy @calls[later])
+  var apart = @told_apart_from(kept)
+  if not @are_told_apart(kept, joined) { apart.append(@told_apart_from(joined)) }
   for _, edit call in @calls {
     if call.bird == later { call.bird = earlier }
   }
 
+  @set_answers(kept, apart)
   true
 }
 
 // Whether the surveyor has said that two birds are different, given the first call of each.
 pub fn Count.are_told_apart(self, one: Call, other: Call) -> Bool {
-  if one.precedes(other) { other.is_confirmed } else { one.is_confirmed }
+  is_confirmed = if one.precedes(other) { other.is_confirmed } else { one.is_confirmed }
+  is_confirmed != @exceptions.has(later_first(one, other))
+}
+
+fn later_first(one: Call, other: Call) -> (Int, Int) {
+  if one.precedes(other) { (other.id, one.id) } else { (one.id, other.id) }
+}
+
+// The first calls of the other birds of its species.
+fn Count.rivals_of(self, bird: Call) -> List<Call> {
+  claim every rival in result { @calls.get(rival.id) == rival and rival.id != bird.id }
+  claim every _, call in @calls {
+    if call.is_first() and call.species == bird.species and call.id != bird.id { result.has(call) }
+  }
+
+  @first_calls().filter(it => it.species == bird.species and it.id != bird.id)
+}
+
+fn Count.told_apart_from(self, bird: Call) -> List<Int> {
+  claim every id, call in @calls {
+    if call.is_first() and call.species == bird.species and id != bird.id {
+      result.has(id) == @are_told_apart(bird, call)
+    }
+  }
+
+  @rivals_of(bird).filter(it => @are_told_apart(bird, it)).map(it => it.id)
+}
+
+// Leaves a bird told apart from just these of its rivals.
+fn Count.set_answers(edit self, bird: Call, apart: [Int]) {
+  claim identical(self, Count { ..old self, exceptions: @exceptions })
+  claim every id, call in @calls {
+    if call.is_first() and call.species == bird.species and id != bird.id {
+      @are_told_apart(bird, call) == apart.has(id)
+    }
+  }
+
+  claim every pair: (Int, Int) {
+    if pair.0 != bird.id and pair.1 != bird.id {
+      @exceptions.has(pair) == (old @exceptions).has(pair)
+    }
+  }
+
+  @forget_exceptions(bird.id)
+  wrong = @rivals_of(bird).filter(it => @are_told_apart(bird, it) != apart.has(it.id))
+  pairs = wrong.map(it => later_first(bird, it))
+  prove every id, call in @calls {
+    if call.is_first() and call.species == bird.species and id != bird.id {
+      pairs.has(later_first(bird, call)) == wrong.has(call)
+    }
+  }
+
+  @exceptions.extend(pairs)
+}
+
+fn Count.forget_exceptions(edit self, bird: Int) {
+  @exceptions.retain(pair => pair.0 != bird and pair.1 != bird)
 }
 
 // Notes that the surveyor takes this bird to be a new one.
@@ -233,9 +299,19 @@ pub fn Count.confirm(edit self, bird: Int) {
     @calls.get(id) == if id == bird { Call { ..call, is_confirmed: true } } else { call }
   }
 
+  // It answers for this bird and each earlier one, and for no other pair.
+  claim every a, later in @calls {
+    every b, earlier in @calls {
+      if earlier.precedes(later) {
+        @are_told_apart(later, earlier) == (a == bird or old @are_told_apart(@calls[a], @calls[b]))
+      }
+    }
+  }
+
   claim @overlaps == old @overlaps and @calls.size == old @calls.size
 
   if edit @calls.get(bird) is some(call) { call.is_confirmed = true }
+  @exceptions.retain(pair => pair.0 != bird)
 }
 
 fn Count.is_repeat(self, id: Int) -> Bool {
@@ -263,6 +339,7 @@ pub fn Count.split(edit self, id: Int) {
 
   if @is_repeat(id) {
     @calls[id] = Call { ..@calls[id], bird: id, is_confirmed: true }
+    @forget_exceptions(id)
   }
 }
 
@@ -312,9 +389,25 @@ pub fn Count.identify(edit self, bird: Int, species: Str) {
     if call.is_confirmed { (old @calls)[id].is_confirmed }
   }
 
+  claim every a, one in @calls {
+    every b, other in @calls {
+      if a != bird and b != bird and @are_told_apart(one, other) {
+        old @are_told_apart(@calls[a], @calls[b])
+      }
+    }
+  }
+
   // It leaves alone the answers about every bird that isn't then of the new species.
   claim every id, call in @calls {
     if call.species != species { call == (old @calls)[id] }
+  }
+
+  claim every _, one in @calls {
+    every _, other in @calls {
+      if one.species != species and other.species != species {
+        @are_told_apart(one, other) == old @are_told_apart(one, other)
+      }
+    }
   }
 
   claim @overlaps == old @overlaps and @calls.size == old @calls.size
@@ -324,6 +417,19 @@ pub fn Count.identify(edit self, bird: Int, species: Str) {
     if call.bird == bird { call.species = species }
     if reopened.has(id) { call.is_confirmed = false }
   }
+
+  prove every id, call in old @calls {
+    @calls.get(id) == Call {
+      ..call,
+      species: if call.bird == bird { species } else { call.species },
+      is_confirmed: call.is_confirmed and not reopened.has(id),
+    }
+  }
+
+  prove every id, _ in @calls { (old @calls).has(id) }
+
+  // The bird's exceptions were with its old species, and a question that's asked again has none.
+  @exceptions.retain(pair => not (reopened.has(pair.0) or (pair.1 == bird and reopened.has(bird))))
 }
 
 // The birds to ask about again if `bird` becomes one of `species`, which are itself and the later
@@ -384,33 +490,38 @@ pub fn Count.retime(edit self, id: Int, second: Second) {
       .min_by(it => (if it == id { second } else { @calls[it].second }, it))
     else panic("a bird has at least one call")
 
-  before = copy self
+  was = copy @calls[moved.bird]
+  apart = @told_apart_from(was)
   @calls[id].second = second
   for _, edit call in @calls {
     if call.bird == moved.bird { call.bird = first }
   }
 
-  answered = Set.of(@first_calls().filter(it => @is_answered(it, before)).map(it => it.id))
-  for other, edit call in @calls {
-    if call.is_first() { call.is_confirmed = answered.has(other) }
+  @calls[first].is_confirmed = was.is_confirmed
+  prove @calls[first].species == was.species and @calls[first].is_first()
+  prove every other, call in old @calls {
+    if call.bird == was.id { @calls[other].bird == first } else { @calls.get(other) == call }
+  }
+
+  @set_answers(copy @calls[first], apart)
+  prove every _, call in old @calls {
+    if call.is_first() and call.id != was.id and call.species == was.species {
+      @are_told_apart(@calls[first], call) == old @are_told_apart(was, call)
+        and @are_told_apart(call, @calls[first]) == old @are_told_apart(call, was)
+    }
+  }
+
+  prove every _, one in old @calls {
+    every _, other in old @calls {
+      if one.bird != was.id and other.bird != was.id {
+        @are_told_apart(one, other) == old @are_told_apart(one, other)
+      }
+    }
   }
 }
 
-// Whether a bird needs no question, now that a time has changed since `before`. An answer is kept
-// on the later of two birds, so it has to change hands when they change places.
-fn Count.is_answered(self, bird: Call, before: Count) -> Bool {
-  was = before.first_call_of(bird.id)
-  earlier = @first_calls().filter(it => it.precedes(bird)).map(it => before.first_call_of(it.id))
-  overtakers = earlier.filter(it => was.precedes(it) and before.could_be_one(was.id, it.id))
-  if overtakers.is_empty() { return was.is_confirmed }
-  if overtakers.any(it => not it.is_confirmed) { return false }
-  was.is_confirmed or not earlier.any(it => it.precedes(was) and before.could_be_one(was.id, it.id))
-}
-
 // The first call of the bird that made `call`.
-fn Count.first_call_of(self, call: Int) -> Call { @calls[@calls[call].bird] }
-
-fn Count.could_be_one(self, a: Int, b: Int) -> Bool { @can_merge(a, b) and @are_near(a, b) }
+spec fn Count.first_call_of(self, call: Int) -> Call { @calls[@calls[call].bird] }
 
 // The count without the calls that came after `second`.
 pub fn Count.as_of(self, second: Int) -> Count {
@@ -433,7 +544,7 @@ pub fn Count.as_of(self, second: Int) -> Count {
   var calls = @calls
   calls.retain((_, call) => call.second <= second)
   overlaps = @overlaps.filter(it => calls.has(it.one) and calls.has(it.other))
-  Count { calls, overlaps, next_id: @next_id }
+  Count { calls, overlaps, next_id: @next_id, exceptions: @exceptions }
 }
 
 // The first call of each bird.

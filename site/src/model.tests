@@ -25,10 +25,18 @@ type Step =
 
 type Steps = List<Step> where it.size <= 40
 
-// Calls with the same `group` are one bird's. A group's number means nothing else.
+// Calls with the same `group` are one bird's. A group's number means nothing else. `is_confirmed`
+// is her answer for a bird that only later comes to be before this one.
 data Tap { id: Int, second: Second, species: Species, group: Int, is_confirmed: Bool = false }
 
-data Model { taps: List<Tap> = [], marks: List<Overlap> = [], taps_made: Int = 0, groups: Int = 0 }
+// `apart` has each two groups that she has said are different birds, both ways round.
+data Model {
+  taps: List<Tap> = [],
+  marks: List<Overlap> = [],
+  apart: List<(Int, Int)> = [],
+  taps_made: Int = 0,
+  groups: Int = 0,
+}
 
 // Each call has its own place, and they're all near each other.
 fn place_of(id: Int) -> Spot { Spot { bearing: id, meters: 5 } }
@@ -85,41 +93,59 @@ fn Model.identify(edit self, first: Tap, species: Species) {
     if tap.group == first.group { tap.species = species }
   }
 
+  @introduce(first.group)
   firsts = @firsts()
   at = firsts.find_where(tap => tap.id == first.id) else panic("it's still a bird")
   reopened = [firsts[at]] + firsts[at..].filter(other => @could_be_one(firsts[at], other))
+  for tap in reopened { @answer(tap, false) }
+}
+
+fn Model.are_apart(self, a: Tap, b: Tap) -> Bool { @apart.has((a.group, b.group)) }
+
+fn Model.set_apart(edit self, a: Tap, b: Tap, is_apart: Bool) {
+  pairs = [(a.group, b.group), (b.group, a.group)]
+  @apart.retain(pair => not pairs.has(pair))
+  if is_apart { @apart.extend(pairs) }
+}
+
+// Gives or takes back her answer about a bird and all of those before it.
+fn Model.answer(edit self, first: Tap, is_new: Bool) {
+  for other in @firsts().filter(it => (it.second, it.id) < (first.second, first.id)) {
+    @set_apart(first, other, is_new)
+  }
+
   for edit tap in @taps {
-    if reopened.has(tap) { tap.is_confirmed = false }
+    if tap.id == first.id { tap.is_confirmed = is_new }
   }
 }
 
-// The groups that could be one bird, each pair with its later one first.
-fn Model.pairs(self) -> List<(Int, Int)> {
-  firsts = @firsts()
-  var pairs = List<(Int, Int)>()
-  for index, later in firsts {
-    for earlier in firsts[..index].filter(it => @could_be_one(later, it)) {
-      pairs.push((later.group, earlier.group))
-    }
+// Between a bird that's new to its species and any other, the later one's answer holds.
+fn Model.introduce(edit self, group: Int) {
+  first = copy @taps_of(group)[0]
+  for other in @firsts() {
+    is_later = (other.second, other.id) > (first.second, first.id)
+    @set_apart(first, other, if is_later { other.is_confirmed } else { first.is_confirmed })
   }
-
-  pairs
 }
 
-// A bird is then asked about just if it's the later of two whose question was open. One that
-// follows no neighbor keeps the answer that it had.
-fn Model.retime(edit self, id: Int, second: Second) {
-  confirmed = @firsts().filter(tap => tap.is_confirmed).map(tap => tap.group)
-  open = @pairs().filter(pair => not confirmed.has(pair.0))
-  for edit tap in @taps {
-    if tap.id == id { tap.second = second }
+// The bird has the earlier one's answers, and the later one's too unless she had told them apart.
+fn Model.merge(edit self, a: Tap, b: Tap) {
+  (earlier, later) = if (a.second, a.id) < (b.second, b.id) { (a, b) } else { (b, a) }
+  if not @are_apart(a, b) {
+    for other in @firsts().filter(it => @are_apart(later, it)) { @set_apart(earlier, other, true) }
   }
 
-  pairs = @pairs()
   for edit tap in @taps {
-    ours = pairs.filter(pair => pair.0 == tap.group)
-    is_open = ours.any(pair => open.has(pair) or open.has((pair.1, pair.0)))
-    tap.is_confirmed = if ours.is_empty() { confirmed.has(tap.group) } else { not is_open }
+    if tap.group == later.group { tap.group = earlier.group }
+  }
+}
+
+// No answer changes, whichever call is then the bird's first.
+fn Model.retime(edit self, call: Tap, second: Second) {
+  is_confirmed = @first_of(call).is_confirmed
+  for edit tap in @taps {
+    if tap.id == call.id { tap.second = second }
+    if tap.group == call.group { tap.is_confirmed = is_confirmed }
   }
 }
 
@@ -137,14 +163,13 @@ fn take_step(edit count: Count, edit model: Model, step: Step) {
       group = model.new_group()
       model.taps.push(Tap { id, second, species, group })
       model.taps_made += 1
+      model.introduce(group)
     }
     :merge(one, other) => {
       (a, b) = (model.first_of(model.pick(one)), model.first_of(model.pick(other)))
       is_allowed = model.could_be_one(a, b)
       expect count.merge(a.id, b.id) == is_allowed
-      for edit tap in model.taps {
-        if is_allowed and tap.group == b.group { tap.group = a.group }
-      }
+      if is_allowed { model.merge(a, b) }
     }
     :mark(one, other) => {
       (a, b) = (model.first_of(model.pick(one)), model.first_of(model.pick(other)))
@@ -154,9 +179,7 @@ fn take_step(edit count: Count, edit model: Model, step: Step) {
     :confirm(pick) => {
       first = model.first_of(model.pick(pick))
       count.confirm(first.id)
-      for edit tap in model.taps {
-        if tap.id == first.id { tap.is_confirmed = true }
-      }
+      model.answer(first, true)
     }
     :split(pick) => {
       call = model.pick(pick)
@@ -166,6 +189,8 @@ fn take_step(edit count: Count, edit model: Model, step: Step) {
       for edit tap in model.taps {
         if tap.id == call.id { tap = Tap { ..call, group, is_confirmed: true } }
       }
+
+      model.introduce(group)
     }
     :remove_call(pick) => {
       call = model.pick(pick)
@@ -187,7 +212,7 @@ fn take_step(edit count: Count, edit model: Model, step: Step) {
     :retime(pick, second) => {
       call = model.pick(pick)
       count.retime(call.id, second)
-      model.retime(call.id, second)
+      model.retime(call, second)
     }
   }
 }
@@ -216,7 +241,7 @@ fn expect_same_questions(count: Count, model: Model) {
   var expected = List<(Int, List<Int>)>()
   for index, first in reverse firsts {
     earlier = firsts[..index].filter(other => model.could_be_one(first, other))
-    if not first.is_confirmed and not earlier.is_empty() {
+    if earlier.any(other => not model.are_apart(first, other)) {
       expected.push((first.id, earlier.map(tap => tap.id).sorted()))
     }
   }
@@ -268,4 +293,16 @@ test "a count, its questions, its totals and its replay agree with a plain model
   model.taps.retain(tap => tap.second <= second)
   model.keep_marks_of_calls_left()
   expect_same_birds(count.as_of(second), model)
+}
+
+test "an answer that changed hands doesn't outlast a change of species and back" {
+  var count = Count(), model = Model {}
+  steps: List<Step> = [
+    :hear(:wren, 0), :hear(:wren, 1), :hear(:wren, 0), :confirm(1), :retime(1, 0),
+    :identify(1, :toucan), :mark(2, 1), :identify(1, :wren), :merge(0, 1), :split(1),
+  ]
+  for step in steps {
+    take_step(edit count, edit model, step)
+    expect_same_questions(count, model)
+  }
 }

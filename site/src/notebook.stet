@@ -175,7 +175,7 @@ pub fn step_forward() {
   if @history.redo(edit sightings) { change(stop => stop.sightings = copy sightings) }
 }
 
-// The time of the latest call or flyover that the open stop has, or that Undo or Redo could give it.
+// The time of the latest record that the open stop has, or that Undo or Redo could give it.
 fn latest_within_reach() -> Second {
   var sightings = copy (@open else return 0).sightings, steps = copy @history
   while steps.can_redo() { steps.redo(edit sightings) }
