@@ -18,6 +18,7 @@ test "a flyover is listed apart, and the next tap is a call again" {
   expect tab.attribute(css(".diagram .flyover"), "transform") == "rotate(270)"
   expect birds_drawn(tab) == 0
 
+  wait(1s)
   tap_pad(tab, -60.0, 0.0)
   expect birds_drawn(tab) == 1 and tab.count(css(".diagram .flyover")) == 1
 }
