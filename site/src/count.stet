@@ -279,14 +279,7 @@ fn Count.set_answers(edit self, bird: Call, apart: [Int]) {
 
   @forget_exceptions(bird.id)
   wrong = @rivals_of(bird).filter(it => @are_told_apart(bird, it) != apart.has(it.id))
-  pairs = wrong.map(it => later_first(bird, it))
-  prove every id, call in @calls {
-    if call.is_first() and call.species == bird.species and id != bird.id {
-      pairs.has(later_first(bird, call)) == wrong.has(call)
-    }
-  }
-
-  @exceptions.extend(pairs)
+  @exceptions.extend(wrong.map(it => later_first(bird, it)))
 }
 
 fn Count.forget_exceptions(edit self, bird: Int) {
