@@ -1,5 +1,8 @@
 # Reviews
 
+The five bugs below have since been fixed. The owner has left the other points as they are, and
+README.md gives them under "Limits".
+
 ## 2027-01-08, of 15e0e94
 
 I tried the built page in Chromium, by mouse and touch, from 360 to 1920 wide, with a moved clock
