@@ -382,10 +382,11 @@ pub fn Count.identify(edit self, bird: Int, species: Str) {
     if call.is_confirmed { (old @calls)[id].is_confirmed }
   }
 
-  claim every a, one in @calls {
-    every b, other in @calls {
-      if a != bird and b != bird and @are_told_apart(one, other) {
-        old @are_told_apart(@calls[a], @calls[b])
+  // Two birds are told apart only if they were, or if one is this and the later is confirmed.
+  claim every a, later in @calls {
+    every b, earlier in @calls {
+      if earlier.precedes(later) and @are_told_apart(later, earlier) {
+        old @are_told_apart(@calls[a], @calls[b]) or (b == bird and later.is_confirmed)
       }
     }
   }

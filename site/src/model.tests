@@ -297,10 +297,12 @@ test "a count, its questions, its totals and its replay agree with a plain model
 
 test "an answer that changed hands doesn't outlast a change of species and back" {
   var count = Count(), model = Model {}
-  steps: List<Step> = [
-    :hear(:wren, 0), :hear(:wren, 1), :hear(:wren, 0), :confirm(1), :retime(1, 0),
-    :identify(1, :toucan), :mark(2, 1), :identify(1, :wren), :merge(0, 1), :split(1),
+  seconds: List<Second> = [0, 0, 0, 1, 0]
+  later: List<Step> = [
+    :merge(0, 1), :merge(2, 3), :split(3), :retime(3, 0), :identify(3, :toucan), :mark(4, 3),
+    :remove_bird(0), :identify(1, :wren), :merge(0, 1), :split(1),
   ]
+  steps = seconds.map(it => Step.hear(:wren, it)) + later
   for step in steps {
     take_step(edit count, edit model, step)
     expect_same_questions(count, model)
