@@ -1,6 +1,7 @@
 // Counts that the page was away from for a while, though it was back by their end.
 import test_tabs { BrowserTab, css, open_tab, wait }
 import ./helpers { download_rows, hear_six_wrens, join_count, start_count, totals }
+import ./prepared_stops { save_text, saved_text }
 
 with test_tabs
 
@@ -75,10 +76,10 @@ test "two tabs both ask, write no stop by themselves, and take one answer" {
   wait(1s)
   tab = close_for(first, 100s)
   other = open_tab(tab.address())
-  before = tab.stored_file("stops/late")?.text() else panic("the stop isn't saved")
+  before = saved_text(tab, "late")
   wait(12s)
   expect outcome(tab) == question and outcome(other) == question
-  expect tab.stored_file("stops/late")?.text() == before
+  expect saved_text(tab, "late") == before
 
   other.click("No, I missed some")
   wait(1s)
@@ -115,7 +116,7 @@ test "counts that an earlier version finished or paused aren't asked about" {
   timer = each(`{"ended":600}`, `{"running":` + began + `}`, `{"paused":595}`)
   stop = `{"name":"Stop 1","species":[],"began":` + began + `,"timer":` + timer + `}`
   tab = open_tab("/")
-  tab.store_file("stops/old", stop.bytes)
+  save_text(tab, "old", stop)
   tab.store(:local, "endings", `{"zeros":[` + began + `]}`)
   tab.visit("/?stop=old")
   if timer.contains("paused") { tab.click("Resume") }

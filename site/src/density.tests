@@ -1,9 +1,9 @@
 import ./helpers { toucan, wren }
 import ./periods { Second }
+import ./prepared_stops { add_bird, stop_with }
 import ./stop { Flyover }
 import ./survey_cases {
-  add_bird, antbird, lone_motmots, motmot, river_stops, stop_with, unfinished_stops,
-  wrens_near_and_far,
+  antbird, lone_motmots, motmot, river_stops, unfinished_stops, wrens_near_and_far,
 }
 import ./timer { Timer }
 

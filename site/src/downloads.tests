@@ -1,7 +1,8 @@
 import test_tabs { BrowserTab }
-import ./helpers { download_rows, make_survey, toucan, wren }
+import ./helpers { download_rows, toucan, wren }
+import ./prepared_stops { open_first_screen }
 import ./survey_cases {
-  add_to_survey, antbird, lone_motmots, motmot, open_survey, open_with, river_stops,
+  add_to_survey, antbird, lone_motmots, make_survey, motmot, open_survey, river_stops,
   unfinished_stops,
 }
 
@@ -35,7 +36,7 @@ test "a range with no ceiling has an empty cell for it" {
 }
 
 test "every CSV of stops ends each row with its stop's survey" {
-  tab = open_with(river_stops() + unfinished_stops())
+  tab = open_first_screen(river_stops() + unfinished_stops())
   make_survey(tab, "River")
   expect not tab.is_visible("Download table") and not tab.is_visible("Download stops")
   add_to_survey(tab, ["A", "B", "C", "E"])

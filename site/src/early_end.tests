@@ -3,13 +3,14 @@ import json
 import random
 import test_tabs { BrowserTab, css, open_tab, wait }
 import ./helpers {
-  birds_drawn, download_rows, hear, join_count, make_survey, start_count, tap_pad, time_shown,
-  totals, toucan, wren,
+  birds_drawn, download_rows, hear, join_count, start_count, tap_pad, time_shown, totals, toucan,
+  wren,
 }
 import ./periods { clock_text }
 import ./plot
-import ./stop { Stop }
-import ./survey_cases { add_bird, open_with, stop_with }
+import ./prepared_stops { add_bird, open_stop, saved_sightings, stop_with }
+import ./stop { Sightings }
+import ./survey_cases { make_survey }
 
 with test_tabs
 
@@ -151,10 +152,7 @@ fn take_step(tab: BrowserTab, step: Step) {
   }
 }
 
-fn saved_seconds(tab: BrowserTab) -> List<Int> {
-  wait(100ms)
-  file = tab.stored_file("stops/late") else panic("the stop isn't saved")
-  sightings = json.decode<Stop>(file.text()).sightings
+fn seconds_of(sightings: Sightings) -> List<Int> {
   sightings.count.calls.values().map(it => Int(it.second))
     + sightings.flyovers.map(it => Int(it.second))
 }
@@ -179,9 +177,9 @@ test "stopping early ends at the latest record that Undo or Redo can reach, what
 
   sleep_past_the_end(tab, 6s)
   tab.click("No, I stopped early")
-  var seconds = saved_seconds(tab)
+  var seconds = seconds_of(saved_sightings(tab))
   for button in ["Undo", "Redo"] {
-    while click_if_offered(tab, button) { seconds.append(saved_seconds(tab)) }
+    while click_if_offered(tab, button) { seconds.append(seconds_of(saved_sightings(tab))) }
   }
 
   expect outcome(tab) == ended_at(clock_text(seconds.max() else 0))
@@ -191,8 +189,7 @@ test "End early reaches a bird that Undo can bring back, though the clock was se
   set_time_limit(3m)
   var stop = stop_with("A", [], timer: :running(Clock.now() - 60s))
   add_bird(edit stop, wren, 302)
-  tab = open_with([stop])
-  tab.visit("/?stop=A")
+  tab = open_stop(stop)
   delete_bird(tab, 1)
   for button in ["End", "End early", "Undo"] { tab.click(button) }
   expect outcome(tab) == ended_at("5:02") and chart(tab) == "0 0 1 – –"

@@ -1,5 +1,6 @@
 import json
 import test_tabs { BrowserTab, css, open_tab, role }
+import ./prepared_stops { save_stop }
 import ./stop { Stop, next_stop }
 import ./timer { Watch }
 
@@ -15,12 +16,12 @@ pub fn start_count() -> BrowserTab {
 }
 
 // Opens a count that has been running for `so_far` with the page open, which spares a test the
-// wait. It's saved as the file "stops/late".
+// wait. Its id is "late".
 pub fn join_count(so_far: Duration) -> BrowserTab {
   tab = open_tab("/")
   zero = Clock.now() - so_far
   stop = Stop { ..next_stop([], zero), timer: :running(zero) }
-  tab.store_file("stops/late", json.encode(stop).bytes)
+  save_stop(tab, "late", stop)
   tab.store(:local, "watch", json.encode(Watch { timer: stop.timer, last_look: Clock.now() }))
   tab.visit("/?stop=late")
   tab
@@ -69,11 +70,4 @@ pub fn download_rows(tab: BrowserTab) -> List<Text> {
 pub fn end_early(tab: BrowserTab) {
   tab.click("End")
   tab.click("End early")
-}
-
-// Makes a survey from the first screen, and leaves the tab on that survey's.
-pub fn make_survey(tab: BrowserTab, name: Str) {
-  tab.click("New survey")
-  tab.type("Name", name)
-  tab.click("Make survey")
 }

@@ -2,6 +2,7 @@ import json
 import test_tabs { BrowserTab, css, open_tab, wait }
 import ./helpers { birds_drawn, hear, join_count, latest, start_count, wren }
 import ./plot
+import ./prepared_stops { open_stop, save_stop, saved_sightings, saved_text }
 import ./spot { Spot }
 import ./stop { Stop, next_stop }
 import ./timer { Timer }
@@ -96,14 +97,12 @@ test "in every phase, a key changes the birds just when their question is showin
     stop.sightings.count.hear(wren, 0, Spot { bearing: 0, meters: 25 })
   }
 
-  tab = open_tab("/")
-  tab.store_file("stops/two", json.encode(stop).bytes)
-  tab.visit("/?stop=two")
+  tab = open_stop(stop)
   expect tab.is_visible(css(".question")) == shows_question
 
   tab.press(each("s", "a", "d"))
   wait(1s)
-  is_changed = tab.stored_file("stops/two")?.text() != json.encode(stop)
+  is_changed = saved_text(tab, "saved") != json.encode(stop)
   expect is_changed == shows_question
 }
 
@@ -150,7 +149,7 @@ test "a note is kept whole while another stop's time runs out" {
     stop.sightings.count.hear(wren, 0, Spot { bearing: 90, meters })
   }
 
-  tab.store_file("stops/done", json.encode(stop).bytes)
+  save_stop(tab, "done", stop)
   tab.visit("/?stop=done")
   tab.click("Notes")
   type_on(tab, note)
@@ -171,12 +170,6 @@ test "typing on after the search has gone changes no bird, until a click" {
   expect findings(tab) == (3, 0, 1)
 }
 
-fn saved_count(tab: BrowserTab) -> Count {
-  wait(100ms)
-  file = tab.stored_file("stops/late") else panic("the stop isn't saved")
-  json.decode<Stop>(file.text()).sightings.count
-}
-
 // The fields of a running count: the buttons that lead to each, its label, and whether it stays.
 const fields: List<(List<Text>, Text, Bool)> = [
   ([], "Stop name", true),
@@ -193,7 +186,7 @@ test "a field that outlasts the count keeps every key, and keys for one that's g
   tab.click("Flyover")
   hear_wrens(tab, [90, 25, 27, 29])
   for button in buttons + [field] { tab.click(button) }
-  before = saved_count(tab)
+  before = saved_sightings(tab).count
   typed = tab.value(field)
 
   // Without its watch, the page asks whether she listened, and shows no results.
@@ -208,7 +201,7 @@ test "a field that outlasts the count keeps every key, and keys for one that's g
     }
   }
 
-  expect saved_count(tab) == before
+  expect saved_sightings(tab).count == before
   if stays {
     expect tab.is_focused(field) and tab.value(field) == typed + "sad sad "
   }

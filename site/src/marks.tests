@@ -1,6 +1,7 @@
 // Marks of singing at once, followed through the page as birds are split and merged.
 import test_tabs { BrowserTab, css, open_tab, wait }
 import ./helpers { download_rows, end_early, hear, open_example, start_count, totals, wren }
+import ./prepared_stops { open_saved }
 
 with test_tabs
 
@@ -236,9 +237,7 @@ const saved_stop = [
 ].join("")
 
 test "a saved stop opens with its marks on the calls that they were saved on" {
-  tab = open_tab("/")
-  tab.store_file("stops/old", saved_stop.bytes)
-  tab.visit("/?stop=old")
+  tab = open_saved(saved_stop)
   expect marks_listed(tab) == [("0:10", "Bird 2, Bird 3"), ("5:02", "Bird 1"), ("6:41", "Bird 1")]
   expect sheet(tab, 1, "calls")[1..]
     == ["5:00 30 m E Split off Remove", "6:40 28 m E Heard over another bird Split off"]

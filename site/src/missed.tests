@@ -1,28 +1,13 @@
-import json
 import test_tabs { BrowserTab, css, open_tab }
 import ./helpers { bird_rows, download_rows, open_example, totals }
-import ./spot { Spot }
-import ./stop { next_stop }
+import ./prepared_stops { open_stop, stop_with }
 import ./timer { Elapsed }
 
 with test_tabs
 
-// Opens a saved stop that had this many new birds in each period.
-fn open_stop(new: [Int], seconds: Elapsed = 600) -> BrowserTab {
-  var stop = next_stop([], Clock.now())
-  stop.timer = :ended(seconds)
-  for period, birds in new {
-    for i in 0..birds {
-      spot = Spot { bearing: 20 * i, meters: 20 + 20 * period }
-      bird = stop.sightings.count.hear("Bay Wren", 120 * period + i, spot)
-      stop.sightings.count.confirm(bird)
-    }
-  }
-
-  tab = open_tab("/")
-  tab.store_file("stops/saved", json.encode(stop).bytes)
-  tab.visit("/?stop=saved")
-  tab
+// Opens a stop that had this many new birds in each period.
+fn open_count(new: List<Int>, seconds: Elapsed = 600) -> BrowserTab {
+  open_stop(stop_with("A", [("Bay Wren", new)], timer: :ended(seconds)))
 }
 
 fn finding(tab: BrowserTab) -> List<Text> { tab.texts(css(".missed > *")) }
@@ -44,7 +29,7 @@ test "the example's estimate and chart" {
 }
 
 test "a level count gets no estimate and no curve" {
-  tab = open_stop([2, 2, 2, 2, 2])
+  tab = open_count([2, 2, 2, 2, 2])
   expect finding(tab)[0] == "No estimate of missed birds"
   expect finding(tab)[1].starts_with("New birds weren't clearly tapering off")
   expect tab.count(css(".curve, .unheard")) == 0
@@ -53,16 +38,16 @@ test "a level count gets no estimate and no curve" {
 }
 
 test "a count that was cut short isn't mistaken for a declining one" {
-  tab = open_stop([4, 4], seconds: 240)
+  tab = open_count([4, 4], seconds: 240)
   expect finding(tab)[1] == "This count ended at 4:00, and an estimate takes all ten minutes."
 }
 
 test "four birds are too few" {
-  expect finding(open_stop([3, 1]))[1].starts_with("It takes at least 5 birds")
+  expect finding(open_count([3, 1]))[1].starts_with("It takes at least 5 birds")
 }
 
 test "a weak decline comes with a warning" {
-  tab = open_stop([4, 3, 2, 2, 1])
+  tab = open_count([4, 3, 2, 2, 1])
   expect finding(tab) == [
     "About 22% missed",
     "Roughly 3 more birds went unnoticed. The decline is weak, so the true number missed could be far higher.",
@@ -72,7 +57,7 @@ test "a weak decline comes with a warning" {
 }
 
 test "a count whose birds all call at once misses next to none" {
-  expect finding(open_stop([12])) == [
+  expect finding(open_count([12])) == [
     "Under 1% missed",
     "You probably heard every bird that was calling. The decline is steep and clear.",
   ]
@@ -99,7 +84,7 @@ test "a count that's called incomplete keeps its birds, and has no estimate unti
 }
 
 test "an incomplete count is saved as one, and keeps its place in the totals" {
-  tab = open_stop([4, 2])
+  tab = open_count([4, 2])
   tab.click("Call it incomplete")
   tab.reload()
   expect tab.is_visible("New stop") and tab.is_visible("Make it a full count")
@@ -109,7 +94,7 @@ test "an incomplete count is saved as one, and keeps its place in the totals" {
 }
 
 test "a count that ended early can't be made full, or called incomplete" {
-  tab = open_stop([4, 2], seconds: each(180, 599))
+  tab = open_count([4, 2], seconds: each(180, 599))
   expect finding(tab)[1].starts_with("This count ended at")
   expect not tab.is_visible("Call it incomplete") and not tab.is_visible("Make it a full count")
 }

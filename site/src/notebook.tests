@@ -1,6 +1,6 @@
-import json
 import test_tabs { css, open_tab, role, wait }
 import ./helpers { hear, join_count, start_count, time_shown, totals, wren }
+import ./prepared_stops { save_stop, save_text, saved_text }
 
 with test_tabs
 
@@ -75,8 +75,8 @@ test "a stop is deleted only after a yes, and its link then says so" {
 
 test "a damaged stop is reported, and the others still open" {
   tab = open_tab("/")
-  tab.store_file("stops/bad", "nonsense".bytes)
-  tab.store_file("stops/good", json.encode(example_stop()).bytes)
+  save_text(tab, "bad", "nonsense")
+  save_stop(tab, "good", example_stop())
   tab.reload()
   expect tab.is_visible("1 saved stop couldn't be read.") and tab.is_visible("16 birds")
 }
@@ -113,13 +113,13 @@ test "a tab that nobody touches never rewrites a stop, even as its time runs out
   set_time_limit(2m)
   screen = each("/?stop=late", "/", "/?stop=example")
   tab = join_count(597s)
-  before = tab.stored_file("stops/late")?.text() else panic("the stop isn't saved")
+  before = saved_text(tab, "late")
   tab.visit(screen)
   if each(false, true) { tab.hide() }
   wait(2m)
   tab.show()
   tab.visit("/")
-  expect tab.stored_file("stops/late")?.text() == before
+  expect saved_text(tab, "late") == before
 
   // It's a full count all the same.
   expect tab.count(css(".stop")) == 1 and tab.texts(css(".stop .badge")) == []

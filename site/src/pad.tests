@@ -1,9 +1,9 @@
 // Where a tap on the pad goes in.
-import json
 import random
 import test_tabs { BrowserTab, css, open_blank_tab, role, wait }
-import ./helpers { birds_drawn, latest, make_survey, tap_pad, wren }
-import ./stop { Sightings }
+import ./helpers { birds_drawn, latest, tap_pad, wren }
+import ./prepared_stops { saved_sightings }
+import ./survey_cases { make_survey }
 
 with test_tabs
 
@@ -51,13 +51,6 @@ test "a touch beside a marker stays on its own side of a survey's radius" {
 
 fn tap(tab: BrowserTab, at: Point, by_finger: Bool) {
   if by_finger { touch(tab, at) } else { tap_pad(tab, at.x, at.y) }
-}
-
-fn saved_sightings(tab: BrowserTab) -> Sightings {
-  wait(1s)
-  id = Text(tab.address().cut('=').1 else panic("no stop is open"))
-  file = tab.stored_file("stops/{id}") else panic("the stop isn't saved")
-  json.decode<Stop>(file.text()).sightings
 }
 
 test "each call and flyover goes in where it was put, by finger or mouse, as the pad fills" {

@@ -1,10 +1,10 @@
-import json
 import test_tabs { css, open_tab, role, wait }
 import ./example { example_stop }
 import ./helpers {
   bird_rows, end_early, hear, hear_six_wrens, join_count, open_example, start_count, totals, toucan,
   wren,
 }
+import ./prepared_stops { open_stop }
 
 with test_tabs
 
@@ -122,9 +122,7 @@ test "nothing that can be typed is cut off on paper, however long it is" {
   }
 
   stop.sightings.flyovers[0].size = 1_000_000
-  tab = open_tab("/")
-  tab.store_file("stops/long", json.encode(stop).bytes)
-  tab.visit("/?stop=long")
+  tab = open_stop(stop)
   tab.resize(720, 1000)
   tab.set_printing(true)
 

@@ -1,37 +1,13 @@
-// The stops that the tests of surveys share.
-import json
+// The stops and the steps that the tests of surveys share.
 import test_tabs { BrowserTab, open_tab }
-import ./helpers { make_survey, toucan, wren }
+import ./helpers { toucan, wren }
 import ./periods { Second }
+import ./prepared_stops { add_bird, open_first_screen, stop_with }
 import ./spot { Meters, Spot }
 import ./stop { Flyover, Stop, next_stop }
-import ./timer { Timer }
 
 pub const antbird = "Chestnut-backed Antbird"
 pub const motmot = "Rufous Motmot"
-
-// `new` has each species' new birds by period. They're 30 m away, and no question is left open.
-pub fn stop_with(name: Str, new: [(Text, List<Int>)], timer: Timer = :ended(600)) -> Stop {
-  var stop = Stop { ..next_stop([], Clock.now()), name, timer }
-  for (species, by_period) in new {
-    for period, birds in by_period {
-      for i in 0..birds { add_bird(edit stop, species, 120 * period + i % 120) }
-    }
-  }
-
-  stop
-}
-
-pub fn add_bird(
-  edit stop: Stop,
-  species: Str,
-  second: Second,
-  meters: Meters = 30,
-) -> ignorable Int {
-  bird = stop.sightings.count.hear(species, second, Spot { bearing: 90, meters })
-  stop.sightings.count.confirm(bird)
-  bird
-}
 
 // Three full counts, with nothing heard at the last.
 pub fn river_stops() -> List<Stop> {
@@ -88,16 +64,11 @@ pub fn lone_motmots() -> List<Stop> {
   })
 }
 
-// Opens the first screen with these stops saved, in this order, each under its name.
-pub fn open_with(stops: [Stop]) -> BrowserTab {
-  tab = open_tab("/")
-  for i, stop in stops {
-    saved = Stop { ..stop, began: stop.began - 1h + 1s * i }
-    tab.store_file("stops/{stop.name}", json.encode(saved).bytes)
-  }
-
-  tab.reload()
-  tab
+// Makes a survey from the first screen, and leaves the tab on that survey's.
+pub fn make_survey(tab: BrowserTab, name: Str) {
+  tab.click("New survey")
+  tab.type("Name", name)
+  tab.click("Make survey")
 }
 
 pub fn add_to_survey(tab: BrowserTab, names: [Text]) {
@@ -107,7 +78,7 @@ pub fn add_to_survey(tab: BrowserTab, names: [Text]) {
 
 // Opens the screen of a new survey, "River", that has these stops.
 pub fn open_survey(stops: [Stop]) -> BrowserTab {
-  tab = open_with(stops)
+  tab = open_first_screen(stops)
   make_survey(tab, "River")
   tab.click("Select all rows shown")
   tab.click("Add {stops.size.with_noun("stop", "stops")}")

@@ -1,5 +1,5 @@
 import test_tabs { BrowserTab, css, open_tab, role, wait }
-import ./helpers { make_survey }
+import ./survey_cases { make_survey }
 
 with test_tabs
 

@@ -1,10 +1,11 @@
 // The figures that a survey shows, and how they follow its stops.
 import test_tabs { BrowserTab, css, role, wait }
-import ./helpers { hear_six_wrens, join_count, make_survey, totals, toucan, wren }
+import ./helpers { hear_six_wrens, join_count, totals, toucan, wren }
+import ./prepared_stops { open_first_screen, save_text, stop_with }
 import ./spot { Spot }
 import ./survey_cases {
-  add_to_survey, antbird, every_state, lone_motmots, motmot, open_survey, open_with, river_stops,
-  stop_with, unfinished_stops, wrens_near_and_far,
+  add_to_survey, antbird, every_state, lone_motmots, make_survey, motmot, open_survey, river_stops,
+  unfinished_stops, wrens_near_and_far,
 }
 
 with test_tabs
@@ -77,7 +78,7 @@ test "each stop that's left out says why, and a silent one is used" {
 
 test "a survey says so if one of its own stops can't be read" {
   tab = open_survey(river_stops())
-  for name in ["C", "another"] { tab.store_file("stops/{name}", "nonsense".bytes) }
+  for name in ["C", "another"] { save_text(tab, name, "nonsense") }
   tab.reload()
   expect effort(tab) == ["50 m", "2 of 3", "1.57 ha"]
   expect tab.is_visible("This leaves out 1 saved stop that couldn't be read.")
@@ -148,7 +149,7 @@ fn leave_for_totals(tab: BrowserTab) {
 
 test "saved stops join a survey, move to another and outlast it, and stay in the totals" {
   set_time_limit(2m)
-  tab = open_with(river_stops())
+  tab = open_first_screen(river_stops())
   leave_for_totals(tab)
   make_survey(tab, "River")
   add_to_survey(tab, ["A", "B", "C"])

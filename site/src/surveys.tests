@@ -1,18 +1,15 @@
 // Which survey a stop is in, and what each screen then lists.
 import test_tabs { BrowserTab, css, open_tab, role, wait }
-import ./helpers { end_early, hear, make_survey, totals, wren }
-import ./survey_cases { add_to_survey, every_state, open_survey, open_with, river_stops, stop_with }
+import ./helpers { end_early, hear, totals, wren }
+import ./prepared_stops { open_first_screen, saved_text, stop_with }
+import ./survey_cases { add_to_survey, every_state, make_survey, open_survey, river_stops }
 
 with test_tabs
 
 fn stops_listed(tab: BrowserTab) -> List<Text> { tab.texts(css(".stop a")) }
 
-fn saved_stops(tab: BrowserTab, names: [Text]) -> List<Text> {
-  names.map(name => tab.stored_file("stops/{name}")?.text() else panic("a stop isn't saved"))
-}
-
 test "only the stops that are ticked are added, and the others are still offered" {
-  tab = open_with(river_stops())
+  tab = open_first_screen(river_stops())
   make_survey(tab, "River")
   expect stops_listed(tab) == [] and tab.is_disabled("Add 0 stops")
   for _ in 0..2 { tab.click("Select B") }
@@ -55,7 +52,7 @@ test "a stop in any state can be moved, and nothing done to a survey rewrites it
   set_time_limit(2m)
   names = every_state().map(stop => stop.name)
   tab = open_survey(every_state())
-  before = saved_stops(tab, names)
+  before = names.map(name => saved_text(tab, name))
   tab.click("All stops")
   make_survey(tab, "Ridge")
   for name in names {
@@ -73,7 +70,7 @@ test "a stop in any state can be moved, and nothing done to a survey rewrites it
   tab.click("Delete Crest")
   tab.click(role(:button, "Delete"))
   tab.reload()
-  expect stops_listed(tab).size == 7 and saved_stops(tab, names) == before
+  expect stops_listed(tab).size == 7 and names.map(name => saved_text(tab, name)) == before
 }
 
 test "typing a survey's first letter to pick it answers no question" {
@@ -94,7 +91,7 @@ test "a stop that's deleted from its survey's screen leaves the survey" {
 }
 
 test "two tabs' changes to the surveys are both kept" {
-  tab = open_with(river_stops())
+  tab = open_first_screen(river_stops())
   other = open_tab("/")
   make_survey(tab, "River")
   make_survey(other, "Ridge")
@@ -106,7 +103,7 @@ test "two tabs' changes to the surveys are both kept" {
 }
 
 test "a tab that missed some calls doesn't erase them by adding their stop to a survey" {
-  tab = open_with([stop_with("A", [], timer: :ready)])
+  tab = open_first_screen([stop_with("A", [], timer: :ready)])
   other = open_tab("/")
   make_survey(other, "River")
   tab.click("A")

@@ -1,7 +1,8 @@
 // How the tables lie on a phone and on paper.
 import test_tabs { BrowserTab, css }
 import ./helpers { open_example }
-import ./survey_cases { open_survey, open_with, river_stops, stop_with, unfinished_stops }
+import ./prepared_stops { open_first_screen, stop_with }
+import ./survey_cases { open_survey, river_stops, unfinished_stops }
 
 with test_tabs
 
@@ -73,7 +74,7 @@ test "on paper each heading of numbers ends where its numbers do" {
   (tab, table, columns) = match each("birds", "densities", "totals") {
     "birds" => (open_example(), ".birds", 6)
     "densities" => (open_survey(river_stops()), ".densities", 7)
-    else => (open_with(river_stops()), ".all-species", 3)
+    else => (open_first_screen(river_stops()), ".all-species", 3)
   }
 
   print_on_a4(tab)

@@ -1,11 +1,12 @@
 // Correcting the time of a call, from its bird's sheet.
 import test_tabs { BrowserTab, css, open_blank_tab, open_tab, role, wait }
 import ./helpers {
-  download_rows, end_early, hear, join_count, latest, make_survey, open_example, time_shown, totals,
-  toucan, wren,
+  download_rows, end_early, hear, join_count, latest, open_example, time_shown, totals, toucan,
+  wren,
 }
 import ./plot
-import ./survey_cases { add_to_survey, motmot }
+import ./prepared_stops { save_text }
+import ./survey_cases { add_to_survey, make_survey, motmot }
 
 with test_tabs
 
@@ -161,7 +162,7 @@ const five_wrens = """
 test "a stop that an earlier version saved can be corrected, and its survey follows" {
   set_time_limit(2m)
   tab = open_tab("/")
-  tab.store_file("stops/A", five_wrens.bytes)
+  save_text(tab, "A", five_wrens)
   tab.reload()
   make_survey(tab, "River")
   add_to_survey(tab, ["A"])
