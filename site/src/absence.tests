@@ -1,6 +1,6 @@
 // Counts that the page was away from for a while, though it was back by their end.
 import test_tabs { BrowserTab, css, open_tab, wait }
-import ./helpers { download_rows, hear_six_wrens, join_count, start_count, totals }
+import ./helpers { download_rows, headline, hear_six_wrens, join_count, start_count, totals }
 import ./prepared_stops { save_text, saved_text }
 
 with test_tabs
@@ -22,21 +22,18 @@ fn close_for(tab: BrowserTab, time: Duration) -> BrowserTab {
   open_tab(address)
 }
 
-// The question that's being asked, or else the estimate.
-fn outcome(tab: BrowserTab) -> Text { tab.texts(css(".missed h2, .lapsed h2")).join(", ") }
-
 test "a page that was closed from 0:30 to 8:30 carries on, and asks at 10:00" {
   set_time_limit(2m)
   tab = close_for(first_half_minute(), 8m)
-  expect tab.is_visible("6 birds so far") and outcome(tab) == ""
+  expect tab.is_visible("6 birds so far") and headline(tab) == ""
   wait(92s)
-  expect outcome(tab) == question
+  expect headline(tab) == question
 
   did_listen = each(false, true)
   tab.click(if did_listen { "Yes, all ten minutes" } else { "No, I missed some" })
   tab.reload()
   expect totals(tab) == "6 1 6 0"
-  expect outcome(tab) == if did_listen { "Under 1% missed" } else { "No estimate of missed birds" }
+  expect headline(tab) == if did_listen { "Under 1% missed" } else { "No estimate of missed birds" }
   rows = download_rows(tab)
   expect rows.size == 7 and rows.count(row => row.contains(",bird,")) == 6
   expect rows[0].cut_text(",stop,").1
@@ -53,7 +50,7 @@ test "closed from 0:30 to 1:50 it asks nothing, and to 2:10 it asks, despite a r
   wait(270s - closed)
   tab.reload()
   wait(302s)
-  expect outcome(tab) == expected
+  expect headline(tab) == expected
 }
 
 test "a page that was away at the end as well asks just once, whether she listened to the end" {
@@ -78,7 +75,7 @@ test "two tabs both ask, write no stop by themselves, and take one answer" {
   other = open_tab(tab.address())
   before = saved_text(tab, "late")
   wait(12s)
-  expect outcome(tab) == question and outcome(other) == question
+  expect headline(tab) == question and headline(other) == question
   expect saved_text(tab, "late") == before
 
   other.click("No, I missed some")
@@ -107,7 +104,7 @@ test "if the watch is lost it asks, and if it just can't be saved it doesn't" {
   is_lost = each(true, false)
   if is_lost { tab.store(:local, "watch", none) } else { tab.set_storage_full(true) }
   wait(122s)
-  expect outcome(tab) == if is_lost { question } else { "No estimate of missed birds" }
+  expect headline(tab) == if is_lost { question } else { "No estimate of missed birds" }
 }
 
 test "counts that an earlier version finished or paused aren't asked about" {
@@ -121,7 +118,7 @@ test "counts that an earlier version finished or paused aren't asked about" {
   tab.visit("/?stop=old")
   if timer.contains("paused") { tab.click("Resume") }
   wait(7s)
-  expect outcome(tab) == "No estimate of missed birds" and tab.is_visible("Call it incomplete")
+  expect headline(tab) == "No estimate of missed birds" and tab.is_visible("Call it incomplete")
 }
 
 // What can come between two looks at a running count.
@@ -166,7 +163,7 @@ test "it asks just when one stretch away was over 90 seconds, whatever came befo
 
   wait(7m)
   expected = if long_one_at is none { "No estimate of missed birds" } else { question }
-  expect outcome(tab) == expected
+  expect headline(tab) == expected
   tab.reload()
-  expect outcome(tab) == expected
+  expect headline(tab) == expected
 }

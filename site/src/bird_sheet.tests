@@ -1,5 +1,5 @@
 import test_tabs { css, role }
-import ./helpers { bird_rows, hear, open_example, start_count, totals, toucan, wren }
+import ./helpers { bird_rows, chart, hear, open_example, start_count, totals, toucan, wren }
 
 with test_tabs
 
@@ -18,7 +18,7 @@ test "a merged bird moves to the earlier period, and still can't join its rival"
   tab.click("Same bird as 11")
   expect tab.is_visible("Counted in minutes 2–4") and not tab.is_visible("Same bird as 1")
   tab.click("Close")
-  expect tab.texts(css(".chart .total")) == ["8", "4", "1", "1", "1"] and totals(tab) == "15 8 32 8"
+  expect chart(tab) == "8 4 1 1 1" and totals(tab) == "15 8 32 8"
 }
 
 test "two distant birds can be marked as singing at once during the count" {
@@ -38,7 +38,7 @@ test "a repeat call can be split off as a new bird, or removed" {
   tab.click("Split off the call at 7:10")
   tab.click("Remove the call at 1:35")
   tab.click("Close")
-  expect tab.texts(css(".chart .total")) == ["8", "4", "2", "2", "1"] and totals(tab) == "17 8 31 8"
+  expect chart(tab) == "8 4 2 2 1" and totals(tab) == "17 8 31 8"
 }
 
 test "a bird can be given another species" {

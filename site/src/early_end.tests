@@ -3,8 +3,8 @@ import json
 import random
 import test_tabs { BrowserTab, css, open_tab, wait }
 import ./helpers {
-  birds_drawn, download_rows, hear, join_count, start_count, tap_pad, time_shown, totals, toucan,
-  wren,
+  birds_drawn, chart, download_rows, hear, join_count, sleep_past_the_end, start_count, tap_pad,
+  time_shown, totals, toucan, wren,
 }
 import ./periods { clock_text }
 import ./plot
@@ -14,8 +14,7 @@ import ./survey_cases { make_survey }
 
 with test_tabs
 
-fn chart(tab: BrowserTab) -> Text { tab.texts(css(".chart .total")).join(" ") }
-
+// The headline, with the sentence that explains it.
 fn outcome(tab: BrowserTab) -> Text { tab.texts(css(".missed, .lapsed h2")).join(", ") }
 
 fn ended_at(time: Str) -> Text {
@@ -50,14 +49,6 @@ test "End at 4:00 ends the count at 4:00, though it's confirmed at 7:00 or 10:30
     tab.back()
     tab.reload()
   }
-}
-
-// With no note of the end, it's as if the page had slept through it.
-fn sleep_past_the_end(tab: BrowserTab, time: Duration) {
-  wait(time)
-  tab.store(:local, "endings", none)
-  wait(1s)
-  expect outcome(tab) == "Did you listen for all ten minutes?"
 }
 
 test "End early asks nothing more after a sleep, and keeps a call that another tab took meanwhile" {

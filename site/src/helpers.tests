@@ -1,5 +1,7 @@
+// Steps that the tests take on the page, and what they read from it.
 import json
-import test_tabs { BrowserTab, css, open_tab, role }
+import test_tabs { BrowserTab, css, open_tab, role, wait }
+import ./plot { Point }
 import ./prepared_stops { save_stop }
 import ./stop { Stop, next_stop }
 import ./timer { Watch }
@@ -44,6 +46,17 @@ pub fn hear(tab: BrowserTab, species: Str, x: F64, y: F64) {
   tap_pad(tab, x, y)
 }
 
+// The point of the pad that's this many meters to the east, or to the west if they're negative.
+pub fn east(meters: Int) -> Point {
+  radius = 18.0 * F64(meters.abs()).sqrt()
+  Point { x: if meters < 0 { -radius } else { radius }, y: 0.0 }
+}
+
+pub fn hear_east(tab: BrowserTab, species: Str, meters: Int, after: Duration? = none) {
+  if after is some(delay) { wait(delay) }
+  hear(tab, species, east(meters).x, 0.0)
+}
+
 // They're too far apart to be asked about.
 pub fn hear_six_wrens(tab: BrowserTab) {
   for x in [-130.0, 0.0, 130.0] {
@@ -58,16 +71,33 @@ pub fn birds_drawn(tab: BrowserTab) -> Int { tab.count(css(".diagram .marker")) 
 // The numbers of distinct birds, species, calls and birds that flew over.
 pub fn totals(tab: BrowserTab) -> Text { tab.texts(css(".totals dd")).join(" ") }
 
+// The new birds in each period, such as "6 0 0 – –".
+pub fn chart(tab: BrowserTab) -> Text { tab.texts(css(".chart .total")).join(" ") }
+
+// The heading of the estimate, or of the question that's asked in its place at 10:00.
+pub fn headline(tab: BrowserTab) -> Text { tab.texts(css(".missed h2, .lapsed h2")).join(", ") }
+
 pub fn bird_rows(tab: BrowserTab) -> List<Text> { tab.texts(css(".birds tr:has(.dot)")) }
 
-// The rows of a CSV that's downloaded now, without its header.
-pub fn download_rows(tab: BrowserTab) -> List<Text> {
-  tab.click("Download CSV")
+// The lines of the file that a button downloads, with its header.
+pub fn download_lines(tab: BrowserTab, button: Str) -> List<Text> {
+  tab.click(button)
   file = copy (tab.downloads().last() else panic("nothing was downloaded"))
-  file.text().replace("\"", "").lines()[1..].map(line => Text(line))
+  file.text().replace("\"", "").replace("\u{feff}", "").lines().map(line => Text(line))
 }
+
+// The rows of a CSV that's downloaded now, without its header.
+pub fn download_rows(tab: BrowserTab) -> List<Text> { download_lines(tab, "Download CSV")[1..] }
 
 pub fn end_early(tab: BrowserTab) {
   tab.click("End")
   tab.click("End early")
+}
+
+// With no note of the end, it's as if the page had slept through it.
+pub fn sleep_past_the_end(tab: BrowserTab, time: Duration) {
+  wait(time)
+  tab.store(:local, "endings", none)
+  wait(1s)
+  expect headline(tab) == "Did you listen for all ten minutes?"
 }

@@ -1,7 +1,6 @@
 import json
 import test_tabs { BrowserTab, css, open_tab, wait }
-import ./helpers { birds_drawn, hear, join_count, latest, start_count, wren }
-import ./plot
+import ./helpers { birds_drawn, hear, hear_east, join_count, latest, start_count, wren }
 import ./prepared_stops { open_stop, save_stop, saved_sightings, saved_text }
 import ./spot { Spot }
 import ./stop { Stop, next_stop }
@@ -114,8 +113,8 @@ fn type_on(tab: BrowserTab, text: Str) {
   }
 }
 
-// The birds, the marks and the open questions of the stop that's showing.
-fn findings(tab: BrowserTab) -> (Int, Int, Int) {
+// How many birds, marks and open questions the stop that's showing has.
+fn birds_marks_questions(tab: BrowserTab) -> (Int, Int, Int) {
   waiting = tab.texts(css(".question footer small")).sum(note => {
     1 + (note.words().list().filter_map(word => word.to_int()).first() else 0)
   })
@@ -123,19 +122,15 @@ fn findings(tab: BrowserTab) -> (Int, Int, Int) {
   (birds_drawn(tab), tab.count(css(".diagram .at-once")), waiting)
 }
 
-fn hear_wrens(tab: BrowserTab, meters: [Int]) {
-  for distance in meters { hear(tab, wren, plot.radius_of(distance), 0.0) }
-}
-
 test "a name that's being typed as the time runs out is kept whole, and merges no birds" {
   set_time_limit(2m)
   tab = join_count(598s)
-  hear_wrens(tab, [25, 27])
+  for meters in [25, 27] { hear_east(tab, wren, meters) }
   tab.type("Stop name", "La")
   wait(2.3s)
   type_on(tab, "s Cruces trail")
   for _ in 0..2 {
-    expect tab.value("Stop name") == "Las Cruces trail" and findings(tab) == (2, 0, 1)
+    expect tab.value("Stop name") == "Las Cruces trail" and birds_marks_questions(tab) == (2, 0, 1)
     tab.reload()
   }
 }
@@ -154,20 +149,20 @@ test "a note is kept whole while another stop's time runs out" {
   tab.click("Notes")
   type_on(tab, note)
   tab.reload()
-  expect tab.value("Notes") == note and findings(tab) == (3, 0, 2)
+  expect tab.value("Notes") == note and birds_marks_questions(tab) == (3, 0, 2)
 }
 
 test "typing on after the search has gone changes no bird, until a click" {
   set_time_limit(2m)
   tab = join_count(599s)
-  hear_wrens(tab, [25, 27, 29])
+  for meters in [25, 27, 29] { hear_east(tab, wren, meters) }
   tab.click("Other species")
   type_on(tab, "slaty-backed nightingale-thrush")
-  expect findings(tab) == (3, 0, 2)
+  expect birds_marks_questions(tab) == (3, 0, 2)
 
   tab.click(css(".totals"))
   tab.press("d")
-  expect findings(tab) == (3, 0, 1)
+  expect birds_marks_questions(tab) == (3, 0, 1)
 }
 
 // The fields of a running count: the buttons that lead to each, its label, and whether it stays.
@@ -184,7 +179,7 @@ test "a field that outlasts the count keeps every key, and keys for one that's g
   (buttons, field, stays) = fields[each(0..fields.size)]
   tab = join_count(598s)
   tab.click("Flyover")
-  hear_wrens(tab, [90, 25, 27, 29])
+  for meters in [90, 25, 27, 29] { hear_east(tab, wren, meters) }
   for button in buttons + [field] { tab.click(button) }
   before = saved_sightings(tab).count
   typed = tab.value(field)
@@ -210,7 +205,7 @@ test "a field that outlasts the count keeps every key, and keys for one that's g
 test "the shortcuts come back with a click, a touch or Tab, and never go if no field did" {
   set_time_limit(3m)
   tab = join_count(598s)
-  hear_wrens(tab, [25, 27, 29])
+  for meters in [25, 27, 29] { hear_east(tab, wren, meters) }
   way = each("click", "touch", "tab", "closed the search", "left the name", "on the pad")
   if way == "left the name" {
     for target in ["Stop name", css(".latest")] { tab.click(target) }
@@ -228,13 +223,13 @@ test "the shortcuts come back with a click, a touch or Tab, and never go if no f
   }
 
   tab.press("d")
-  expect findings(tab) == (3, 0, 1)
+  expect birds_marks_questions(tab) == (3, 0, 1)
 }
 
 test "the results ignore a tap that was meant for the pad" {
   set_time_limit(2m)
   tab = join_count(599s)
-  hear_wrens(tab, [25])
+  hear_east(tab, wren, 25)
   for (pause, sheets) in [(1.3s, 0), (1.5s, 1)] {
     wait(pause)
     (screen, marker) = (tab.bounding_box(css("html")), tab.bounding_box(css(".marker .body")))

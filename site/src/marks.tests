@@ -1,19 +1,14 @@
 // Marks of singing at once, followed through the page as birds are split and merged.
 import test_tabs { BrowserTab, css, open_tab, wait }
-import ./helpers { download_rows, end_early, hear, open_example, start_count, totals, wren }
+import ./helpers {
+  chart, download_rows, end_early, hear_east, open_example, start_count, totals, wren,
+}
 import ./prepared_stops { open_saved }
 
 with test_tabs
 
-// Taps a wren after `delay`, this many meters to the east, or to the west if they're negative.
-fn hear_wren(tab: BrowserTab, delay: Duration, meters_east: Int) {
-  wait(delay)
-  radius = 18.0 * F64(meters_east.abs()).sqrt()
-  hear(tab, wren, if meters_east < 0 { -radius } else { radius }, 0.0)
-}
-
 // The rows of the "calls" or the "others" in a bird's sheet, with any buttons that they offer.
-fn sheet(tab: BrowserTab, bird: Int, list: Str) -> List<Text> {
+fn sheet_rows(tab: BrowserTab, bird: Int, list: Str) -> List<Text> {
   tab.click("Open bird {bird}")
   rows = tab.texts(css(".{list} li"))
   tab.click("Close")
@@ -26,8 +21,6 @@ fn marks_listed(tab: BrowserTab) -> List<(Text, Text)> {
   marks = tab.texts(css(".birds tr:has(.dot) > :nth-child(8)"))
   List.filled_by(times.size, i => (times[i], marks[i]))
 }
-
-fn new_by_period(tab: BrowserTab) -> Text { tab.texts(css(".chart .total")).join(" ") }
 
 fn mark_in_sheet(tab: BrowserTab, bird: Int, other: Int) {
   tab.click("Open bird {bird}")
@@ -45,20 +38,20 @@ test "two wrens that sang at once stay two when one is split from an earlier bir
   set_time_limit(3m)
   marked_from = each("question", "keyboard", "sheet")
   tab = start_count()
-  hear_wren(tab, 10.2s, 25)
-  hear_wren(tab, 290s, 30)
+  hear_east(tab, wren, 25, after: 10.2s)
+  hear_east(tab, wren, 30, after: 290s)
   tab.click("Same bird as 1")
-  hear_wren(tab, 2s, 40)
+  hear_east(tab, wren, 40, after: 2s)
   match marked_from {
     "question" => tab.click("Sang at once with 1")
     "keyboard" => tab.press_in("Tap pad", "a")
     else => mark_in_sheet(tab, 2, 1)
   }
 
-  expect sheet(tab, 1, "calls")
+  expect sheet_rows(tab, 1, "calls")
     == ["0:10 25 m E First heard", "5:00 30 m E Heard over another bird Split off"]
   split_off(tab, 1, "5:00")
-  expect sheet(tab, 3, "others")
+  expect sheet_rows(tab, 3, "others")
     == ["Bird 1 15 m off Same bird Sang at once", "Bird 2 10 m off Sang at once, so they stay two"]
   wait(5m)
   expect marks_listed(tab) == [("0:10", ""), ("5:00", "Bird 3"), ("5:02", "Bird 2")]
@@ -68,37 +61,37 @@ test "two wrens that sang at once stay two when one is split from an earlier bir
   // The early wren may have been the other singer.
   tab.click("Same bird as 1")
   expect marks_listed(tab) == [("0:10", "Bird 2"), ("5:00", "Bird 1")]
-  expect sheet(tab, 1, "calls")
+  expect sheet_rows(tab, 1, "calls")
     == ["0:10 25 m E First heard", "5:02 40 m E Heard over another bird Split off"]
-  expect sheet(tab, 1, "others") == ["Bird 2 5 m off Sang at once, so they stay two"]
-  expect new_by_period(tab) == "1 0 1 0 0"
+  expect sheet_rows(tab, 1, "others") == ["Bird 2 5 m off Sang at once, so they stay two"]
+  expect chart(tab) == "1 0 1 0 0"
 }
 
 test "two wrens that sing together again can be marked again, from either sheet" {
   set_time_limit(3m)
   (bird, other) = each((1, 2), (2, 1))
   tab = start_count()
-  for (delay, meters) in [(10.2s, 25), (2s, 40)] { hear_wren(tab, delay, meters) }
+  for (delay, meters) in [(10.2s, 25), (2s, 40)] { hear_east(tab, wren, meters, after: delay) }
   tab.click("Sang at once with 1")
   for (delay, meters, singer) in [(288s, 25, 1), (2s, 40, 2)] {
-    hear_wren(tab, delay, meters)
+    hear_east(tab, wren, meters, after: delay)
     tab.click("Same bird as {singer}")
   }
 
   end_early(tab)
   apart = "15 m off Sang at once, so they stay two"
-  expect sheet(tab, bird, "others") == ["Bird {other} {apart} Sang at once at 5:00 and 5:02"]
+  expect sheet_rows(tab, bird, "others") == ["Bird {other} {apart} Sang at once at 5:00 and 5:02"]
   tab.click("Open bird {bird}")
   tab.click("Sang at once at 5:00 and 5:02 with {other}")
   tab.reload()
-  expect sheet(tab, 1, "calls")[1] == "5:00 25 m E Heard over another bird Split off"
-  expect sheet(tab, 2, "calls")[1] == "5:02 40 m E Heard over another bird Split off"
-  expect sheet(tab, bird, "others") == ["Bird {other} {apart}"]
+  expect sheet_rows(tab, 1, "calls")[1] == "5:00 25 m E Heard over another bird Split off"
+  expect sheet_rows(tab, 2, "calls")[1] == "5:02 40 m E Heard over another bird Split off"
+  expect sheet_rows(tab, bird, "others") == ["Bird {other} {apart}"]
   expect marks_listed(tab) == [("0:10", "Bird 2"), ("0:12", "Bird 1")]
   expect download_rows(tab)[1].ends_with(",25,false,2,2,,,,")
 
   split_off(tab, 1, "5:00")
-  expect sheet(tab, 3, "others") == ["Bird 1 0 m off Same bird Sang at once", "Bird 2 {apart}"]
+  expect sheet_rows(tab, 3, "others") == ["Bird 1 0 m off Same bird Sang at once", "Bird 2 {apart}"]
   split_off(tab, 2, "5:02")
   expect marks_listed(tab)
     == [("0:10", "Bird 2"), ("0:12", "Bird 1"), ("5:00", "Bird 4"), ("5:02", "Bird 3")]
@@ -107,7 +100,10 @@ test "two wrens that sing together again can be marked again, from either sheet"
 test "marking before the merge comes to the same" {
   set_time_limit(2m)
   tab = start_count()
-  for (delay, meters) in [(10.2s, 25), (290s, 30), (2s, 40)] { hear_wren(tab, delay, meters) }
+  for (delay, meters) in [(10.2s, 25), (290s, 30), (2s, 40)] {
+    hear_east(tab, wren, meters, after: delay)
+  }
+
   tab.click("Sang at once with 2")
   tab.click("Open bird 2")
   tab.click(css(`.others [aria-label="Same bird as 1"]`))
@@ -120,8 +116,8 @@ test "marking before the merge comes to the same" {
 test "the example's two wrens of 3:08 stay two when that call is split off" {
   tab = open_example()
   split_off(tab, 1, "3:08")
-  expect sheet(tab, 11, "others")[1] == "Bird 12 23 m off Sang at once, so they stay two"
-  expect totals(tab) == "17 8 32 8" and new_by_period(tab) == "8 5 2 1 1"
+  expect sheet_rows(tab, 11, "others")[1] == "Bird 12 23 m off Sang at once, so they stay two"
+  expect totals(tab) == "17 8 32 8" and chart(tab) == "8 5 2 1 1"
   marks = marks_listed(tab)
   expect marks[0] == ("0:06", "") and marks[10..12] == [("3:08", "Bird 12"), ("3:08", "Bird 11")]
 
@@ -141,7 +137,7 @@ test "the example's two wrens of 3:08 stay two when that call is split off" {
 
 test "the example's birds are offered a mark until one of them has no call left for it" {
   tab = open_example()
-  expect sheet(tab, 1, "others")[0].ends_with("stay two Sang at once at 7:10 and 8:25")
+  expect sheet_rows(tab, 1, "others")[0].ends_with("stay two Sang at once at 7:10 and 8:25")
   tab.click("Open bird 2")
   offer = "Sang at once at 5:40 and 5:45 with 5"
   tab.click(offer)
@@ -155,10 +151,10 @@ test "the example's birds are offered a mark until one of them has no call left 
 
 test "a double click makes one mark, and not the next that's offered as well" {
   tab = start_count()
-  for meters in [25, -60] { hear_wren(tab, 1.1s, meters) }
+  for meters in [25, -60] { hear_east(tab, wren, meters, after: 1.1s) }
   mark_in_sheet(tab, 1, 2)
   for (meters, bird) in [(25, 1), (-60, 2), (25, 1), (-60, 2)] {
-    hear_wren(tab, if bird == 1 { 10s } else { 1s }, meters)
+    hear_east(tab, wren, meters, after: if bird == 1 { 10s } else { 1s })
     tab.click("Same bird as {bird}")
   }
 
@@ -182,17 +178,17 @@ test "of two calls that are as close, the later gets the mark, from either bird'
   set_time_limit(3m)
   (bird, other) = each((1, 2), (2, 1))
   tab = start_count()
-  hear_wren(tab, 10.2s, 25)
-  hear_wren(tab, 288s, 25)
+  hear_east(tab, wren, 25, after: 10.2s)
+  hear_east(tab, wren, 25, after: 288s)
   tab.click("Same bird as 1")
-  hear_wren(tab, 2s, -60)
-  hear_wren(tab, 2s, 25)
+  hear_east(tab, wren, -60, after: 2s)
+  hear_east(tab, wren, 25, after: 2s)
   tab.click("Same bird as 1")
   wait(5m)
 
   mark_in_sheet(tab, bird, other)
   tab.reload()
-  expect sheet(tab, 1, "calls")[1..]
+  expect sheet_rows(tab, 1, "calls")[1..]
     == ["4:58 25 m E Split off Remove", "5:02 25 m E Heard over another bird Split off"]
   tab.click("Open bird 1")
   tab.click("Remove the call at 4:58")
@@ -202,10 +198,10 @@ test "of two calls that are as close, the later gets the mark, from either bird'
 test "splitting off both marked calls frees the birds that they leave, until it's undone" {
   set_time_limit(2m)
   tab = start_count()
-  hear_wren(tab, 10.2s, 25)
-  hear_wren(tab, 50s, -60)
+  hear_east(tab, wren, 25, after: 10.2s)
+  hear_east(tab, wren, -60, after: 50s)
   for (delay, meters, bird) in [(2m, 25, 1), (1s, -60, 2), (239s, -60, 2), (2m, 25, 1)] {
-    hear_wren(tab, delay, meters)
+    hear_east(tab, wren, meters, after: delay)
     tab.click("Same bird as {bird}")
   }
 
@@ -214,8 +210,8 @@ test "splitting off both marked calls frees the birds that they leave, until it'
   split_off(tab, 1, "3:00")
   split_off(tab, 2, "3:01")
   expect marks_listed(tab) == [("0:10", ""), ("1:00", ""), ("3:00", "Bird 4"), ("3:01", "Bird 3")]
-  expect sheet(tab, 3, "others")[2] == "Bird 4 85 m off Sang at once, so they stay two"
-  expect sheet(tab, 1, "others")[0] == "Bird 2 85 m off Same bird Sang at once"
+  expect sheet_rows(tab, 3, "others")[2] == "Bird 4 85 m off Sang at once, so they stay two"
+  expect sheet_rows(tab, 1, "others")[0] == "Bird 2 85 m off Same bird Sang at once"
 
   for _ in 0..2 { tab.click("Undo") }
   expect marks_listed(tab) == [("0:10", "Bird 2"), ("1:00", "Bird 1")]
@@ -239,13 +235,13 @@ const saved_stop = [
 test "a saved stop opens with its marks on the calls that they were saved on" {
   tab = open_saved(saved_stop)
   expect marks_listed(tab) == [("0:10", "Bird 2, Bird 3"), ("5:02", "Bird 1"), ("6:41", "Bird 1")]
-  expect sheet(tab, 1, "calls")[1..]
+  expect sheet_rows(tab, 1, "calls")[1..]
     == ["5:00 30 m E Split off Remove", "6:40 28 m E Heard over another bird Split off"]
 }
 
 test "the replay draws a mark's line once both of its calls have been heard" {
   tab = start_count()
-  for meters in [25, -60, 25] { hear_wren(tab, 5.1s, meters) }
+  for meters in [25, -60, 25] { hear_east(tab, wren, meters, after: 5.1s) }
   tab.click("Same bird as 1")
   mark_in_sheet(tab, 1, 2)
   end_early(tab)
@@ -257,7 +253,7 @@ test "the replay draws a mark's line once both of its calls have been heard" {
 
 test "a mark that's made in one tab can't be merged away or undone in another" {
   tab = start_count()
-  for meters in [25, 30] { hear_wren(tab, 1s, meters) }
+  for meters in [25, 30] { hear_east(tab, wren, meters, after: 1s) }
   other = open_tab(tab.address())
   tab.click("Open bird 1")
   expect tab.texts(css(".others li")) == ["Bird 2 5 m off Same bird Sang at once"]

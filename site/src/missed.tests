@@ -1,5 +1,5 @@
 import test_tabs { BrowserTab, css, open_tab }
-import ./helpers { bird_rows, download_rows, open_example, totals }
+import ./helpers { bird_rows, chart, download_rows, open_example, totals }
 import ./prepared_stops { open_stop, stop_with }
 import ./timer { Elapsed }
 
@@ -19,7 +19,7 @@ test "the example's estimate and chart" {
     "About 5% missed",
     "Roughly 1 more bird went unnoticed. The number missed is likely to be from 0 to 8.",
   ]
-  expect tab.texts(css(".chart .total")) == ["8", "4", "2", "1", "1"]
+  expect chart(tab) == "8 4 2 1 1"
   for period, blocks in [8, 4, 2, 1, 1] {
     expect tab.count(css(".chart g:nth-of-type({period + 1}) .bird")) == blocks
   }
@@ -68,7 +68,7 @@ test "a count that's called incomplete keeps its birds, and has no estimate unti
   (birds, rows) = (bird_rows(tab), download_rows(tab))
   tab.double_click("Call it incomplete")
   expect totals(tab) == "16 8 32 8" and bird_rows(tab) == birds
-  expect tab.texts(css(".chart .total")) == ["8", "4", "2", "1", "1"]
+  expect chart(tab) == "8 4 2 1 1"
   expect tab.count(css(".curve, .unheard")) == 0
   expect rows[0].ends_with(",600,0.047,,")
   expect download_rows(tab) == [rows[0].replace(",600,0.047,", ",,,")] + rows[1..]

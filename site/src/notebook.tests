@@ -1,5 +1,5 @@
 import test_tabs { css, open_tab, role, wait }
-import ./helpers { hear, join_count, start_count, time_shown, totals, wren }
+import ./helpers { headline, hear, join_count, start_count, time_shown, totals, wren }
 import ./prepared_stops { save_stop, save_text, saved_text }
 
 with test_tabs
@@ -134,7 +134,7 @@ test "a page that was closed at 0:30 and opened at 10:20 doesn't take it for a f
   wait(590s)
   tab = open_tab("/?stop=late")
   wait(3s)
-  expect tab.texts(css(".missed h2, .lapsed h2")) == ["Did you listen for all ten minutes?"]
+  expect headline(tab) == "Did you listen for all ten minutes?"
 }
 
 test "whenever time runs out with no page open, the count waits for her answer" {

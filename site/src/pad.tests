@@ -1,7 +1,7 @@
 // Where a tap on the pad goes in.
 import random
 import test_tabs { BrowserTab, css, open_blank_tab, role, wait }
-import ./helpers { birds_drawn, latest, tap_pad, wren }
+import ./helpers { birds_drawn, east, latest, tap_pad, wren }
 import ./prepared_stops { saved_sightings }
 import ./survey_cases { make_survey }
 
@@ -25,8 +25,6 @@ fn touch(tab: BrowserTab, at: Point) {
   tab.finger_down(css(".pad svg"), at.x, at.y)
   tab.finger_up()
 }
-
-fn east(meters: Int) -> Point { plot.toward(90, plot.radius_of(meters)) }
 
 test "a touch beside a marker stays on its own side of a survey's radius" {
   set_time_limit(2m)

@@ -1,8 +1,8 @@
 import test_tabs { css, open_tab, role, wait }
 import ./example { example_stop }
 import ./helpers {
-  bird_rows, end_early, hear, hear_six_wrens, join_count, open_example, start_count, totals, toucan,
-  wren,
+  bird_rows, chart, end_early, hear, hear_six_wrens, join_count, open_example, start_count, totals,
+  toucan, wren,
 }
 import ./prepared_stops { open_stop }
 
@@ -48,7 +48,7 @@ test "unidentified birds count as birds, and not as a species" {
   expect totals(tab) == "3 1 3 0"
 
   for button in ["Open bird 1", "Delete bird"] { tab.click(button) }
-  expect totals(tab) == "2 0 2 0" and tab.texts(css(".chart .total"))[0] == "2"
+  expect totals(tab) == "2 0 2 0" and chart(tab).starts_with("2 ")
   tab.click("All stops")
   expect tab.texts(css("tbody tr")) == ["Unidentified Bird Aves sp. 1 2 0"]
 }
@@ -64,7 +64,7 @@ test "a short count's chart has a dash for each period that it never reached" {
   hear_six_wrens(tab)
   wait(later)
   end_early(tab)
-  expect tab.texts(css(".chart .total")).join(" ") == shown
+  expect chart(tab) == shown
   expect tab.name_of(css(".chart")) == "New birds in each two minutes: {spoken}"
 }
 

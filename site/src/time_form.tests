@@ -1,10 +1,9 @@
 // Correcting the time of a call, from its bird's sheet.
 import test_tabs { BrowserTab, css, open_blank_tab, open_tab, role, wait }
 import ./helpers {
-  download_rows, end_early, hear, join_count, latest, open_example, time_shown, totals, toucan,
-  wren,
+  chart, download_rows, end_early, headline, hear, hear_east, join_count, latest, open_example,
+  sleep_past_the_end, time_shown, totals, toucan, wren,
 }
-import ./plot
 import ./prepared_stops { save_text }
 import ./survey_cases { add_to_survey, make_survey, motmot }
 
@@ -27,12 +26,7 @@ fn calls(tab: BrowserTab) -> List<Text> { tab.texts(css(".calls span")) }
 
 fn refusal(tab: BrowserTab) -> List<Text> { tab.texts(css("dialog [role=alert]")) }
 
-// The chart's new birds by period, and the estimate.
-fn findings(tab: BrowserTab) -> Text {
-  tab.texts(css(".chart .total")).join(" ") + ", " + missed(tab)
-}
-
-fn missed(tab: BrowserTab) -> Text { tab.texts(css(".missed h2")).join("") }
+fn chart_and_headline(tab: BrowserTab) -> Text { "{chart(tab)}, {headline(tab)}" }
 
 // The sheet's buttons, and not those of the screen behind it.
 fn press(tab: BrowserTab, label: Str) { tab.click(css("dialog [aria-label='{label}']")) }
@@ -47,10 +41,12 @@ test "an earlier time renumbers the birds and moves the estimate, and is one ste
   tab.click("Open bird 9")
   retime(tab, "2:20", "1:00")
   expect sheet(tab) == ["6 {motmot} Counted in minutes 0–2", "1:00 58 m N"]
-  expect findings(tab) == "9 3 2 1 1, About 4% missed" and totals(tab) == "16 8 32 8"
+  expect chart_and_headline(tab) == "9 3 2 1 1, About 4% missed" and totals(tab) == "16 8 32 8"
 
   press(tab, "Undo")
-  expect calls(tab) == ["2:20 58 m N"] and findings(tab) == as_it_opens and not can_undo(tab)
+  expect calls(tab) == ["2:20 58 m N"]
+    and chart_and_headline(tab) == as_it_opens
+    and not can_undo(tab)
   press(tab, "Redo")
   expect calls(tab) == ["1:00 58 m N"]
 
@@ -65,10 +61,10 @@ test "a bird changes period at 2:00, and not before" {
   tab = open_example()
   tab.click("Open bird 8")
   retime(tab, "1:49", "1:59")
-  expect calls(tab) == ["1:59 44 m E", "4:50 34 m E"] and findings(tab) == as_it_opens
+  expect calls(tab) == ["1:59 44 m E", "4:50 34 m E"] and chart_and_headline(tab) == as_it_opens
   retime(tab, "1:59", "2:00")
   expect sheet(tab)[0] == "8 Slaty-tailed Trogon Counted in minutes 2–4"
-  expect findings(tab) == "7 5 2 1 1, About 6% missed"
+  expect chart_and_headline(tab) == "7 5 2 1 1, About 6% missed"
 }
 
 test "a repeat call moves on the sheet and in the replay, and leaves the table alone" {
@@ -79,7 +75,7 @@ test "a repeat call moves on the sheet and in the replay, and leaves the table a
   retime(tab, "7:10", "2:00")
   expect calls(tab) == ["0:06 18 m NE", "1:35 25 m NE", "2:00 24 m NE", "3:08 33 m NE"]
   tab.click("Close")
-  expect tab.texts(css(".birds tr")) == table and findings(tab) == as_it_opens
+  expect tab.texts(css(".birds tr")) == table and chart_and_headline(tab) == as_it_opens
 
   for (second, repeats) in [(119, 2), (120, 3)] {
     tab.type("Time in the count", "{second}")
@@ -99,7 +95,7 @@ test "a refusal, backing out and the time that it already has all leave nothing 
 
   for backs_out_by_key in [false, true] {
     begin(tab, "9:08", "5:00")
-    expect findings(tab) == as_it_opens
+    expect chart_and_headline(tab) == as_it_opens
     if backs_out_by_key { tab.press("escape") } else { tab.click("Cancel") }
   }
 
@@ -110,7 +106,7 @@ test "a refusal, backing out and the time that it already has all leave nothing 
   expect calls(tab) == ["9:59 82 m W"] and can_undo(tab)
   retime(tab, "9:59", "0:00")
   expect sheet(tab) == ["1 Slaty-tailed Trogon Counted in minutes 0–2", "0:00 82 m W"]
-  expect findings(tab).starts_with("9 4 2 1 0,")
+  expect chart_and_headline(tab).starts_with("9 4 2 1 0,")
 }
 
 test "a time can go up to the timer's, whether that's paused, running or ended" {
@@ -173,7 +169,7 @@ test "a stop that an earlier version saved can be corrected, and its survey foll
   tab.click(role(:link, "A"))
   tab.click("Open bird 2")
   retime(tab, "0:30", "9:00")
-  expect findings(tab) == "2 1 1 0 1, No estimate of missed birds"
+  expect chart_and_headline(tab) == "2 1 1 0 1, No estimate of missed birds"
   expect tab.has_text(css(".missed"), "New birds weren't clearly tapering off")
   for button in ["Close", "Back to River"] { tab.click(button) }
   expect tab.texts(figures)
@@ -240,11 +236,7 @@ test "a count that's ended at her last record reaches any time that Undo can bri
   tab.click("Open bird 1")
   retime(tab, "9:55", "1:55")
   tab.click("Close")
-  wait(10s)
-
-  // With no note of the end, it's as if the page had slept through it.
-  tab.store(:local, "endings", none)
-  wait(1s)
+  sleep_past_the_end(tab, 10s)
   for button in ["No, I stopped early", "Undo", "Open bird 1"] { tab.click(button) }
   expect calls(tab) == ["9:55 25 m E"]
   expect tab.has_text(css(".missed"), "This count ended at 9:55")
@@ -277,7 +269,7 @@ test "correcting a time and correcting it back brings back no question that was 
   set_time_limit(2m)
   tab = join_count(10s)
   for meters in [25, 41, 60] {
-    hear(tab, wren, plot.radius_of(meters), 0.0)
+    hear_east(tab, wren, meters)
     if meters == 41 { tab.click("A different bird") }
     wait(20s)
   }
