@@ -1,13 +1,14 @@
 import test_tabs { css, role }
-import ./helpers { bird_rows, chart, hear, open_example, start_count, totals, toucan, wren }
+import ./helpers {
+  bird_rows, calls_on_sheet, chart, hear, open_example, start_count, totals, toucan, wren,
+}
 
 with test_tabs
 
 test "a sheet lists the bird's calls, and offers no merge with one that it sang over" {
   tab = open_example()
   tab.click(css(".marker .bird-number", text: "1"))
-  expect tab.texts(css(".calls span"))
-    == ["0:06 18 m NE", "1:35 25 m NE", "3:08 33 m NE", "7:10 24 m NE"]
+  expect calls_on_sheet(tab) == ["0:06 18 m NE", "1:35 25 m NE", "3:08 33 m NE", "7:10 24 m NE"]
   expect tab.is_visible("Same bird as 13") and not tab.is_visible("Same bird as 11")
 }
 
@@ -82,5 +83,5 @@ test "a sheet goes back to its own bird when a merge is taken back" {
   tab.click("Open bird 13")
   tab.click("Same bird as 11")
   tab.click(css("dialog [aria-label='{each("Undo", "Split off the call at 4:22")}']"))
-  expect tab.texts(css(".calls span")) == ["4:22 40 m SW"]
+  expect calls_on_sheet(tab) == ["4:22 40 m SW"]
 }

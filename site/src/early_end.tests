@@ -3,8 +3,8 @@ import json
 import random
 import test_tabs { BrowserTab, css, open_tab, wait }
 import ./helpers {
-  birds_drawn, chart, download_rows, hear, join_count, sleep_past_the_end, start_count, tap_pad,
-  time_shown, totals, toucan, wren,
+  birds_drawn, calls_on_sheet, chart, download_rows, hear, join_count, retime, sleep_past_the_end,
+  start_count, tap_pad, time_shown, totals, toucan, wren,
 }
 import ./periods { clock_text }
 import ./plot
@@ -19,6 +19,17 @@ fn outcome(tab: BrowserTab) -> Text { tab.texts(css(".missed, .lapsed h2")).join
 
 fn ended_at(time: Str) -> Text {
   "No estimate of missed birds This count ended at {time}, and an estimate takes all ten minutes."
+}
+
+test "ending early asks first" {
+  tab = start_count()
+  tab.click("End")
+  tab.click("Keep counting")
+  wait(5.5s)
+  tab.click("End")
+  tab.click("End early")
+  tab.click("All stops")
+  expect tab.texts(css(".stop .badge")) == ["Ended at 0:05"]
 }
 
 // A count in a survey, with six wrens in its first second, whose End has been pressed at 4:00.
@@ -184,4 +195,17 @@ test "End early reaches a bird that Undo can bring back, though the clock was se
   delete_bird(tab, 1)
   for button in ["End", "End early", "Undo"] { tab.click(button) }
   expect outcome(tab) == ended_at("5:02") and chart(tab) == "0 0 1 – –"
+}
+
+test "a count that's ended at her last record reaches any time that Undo can bring back" {
+  set_time_limit(2m)
+  tab = join_count(595s)
+  hear(tab, wren, 90.0, 0.0)
+  tab.click("Open bird 1")
+  retime(tab, "9:55", "1:55")
+  tab.click("Close")
+  sleep_past_the_end(tab, 10s)
+  for button in ["No, I stopped early", "Undo", "Open bird 1"] { tab.click(button) }
+  expect calls_on_sheet(tab) == ["9:55 25 m E"]
+  expect tab.has_text(css(".missed"), "This count ended at 9:55")
 }

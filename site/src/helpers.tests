@@ -64,6 +64,19 @@ pub fn hear_six_wrens(tab: BrowserTab) {
   }
 }
 
+// Types a new time for a call on the sheet that's open, and doesn't yet set it.
+pub fn begin_retime(tab: BrowserTab, from: Str, typed: Str) {
+  tab.click("Change the time of the call at {from}")
+  tab.type("New time for the call at {from}", typed)
+}
+
+pub fn retime(tab: BrowserTab, from: Str, typed: Str) {
+  begin_retime(tab, from, typed)
+  tab.click("Set time")
+}
+
+pub fn calls_on_sheet(tab: BrowserTab) -> List<Text> { tab.texts(css(".calls span")) }
+
 pub fn latest(tab: BrowserTab) -> Text { tab.texts(css(".latest")).join("") }
 
 pub fn birds_drawn(tab: BrowserTab) -> Int { tab.count(css(".diagram .marker")) }

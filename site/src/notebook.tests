@@ -22,17 +22,6 @@ test "the timer waits through a pause, runs through a reload, and ends after ten
   expect time_shown(tab) == "" and tab.is_visible("New stop")
 }
 
-test "ending early asks first" {
-  tab = start_count()
-  tab.click("End")
-  tab.click("Keep counting")
-  wait(5.5s)
-  tab.click("End")
-  tab.click("End early")
-  tab.click("All stops")
-  expect tab.texts(css(".stop .badge")) == ["Ended at 0:05"]
-}
-
 test "starting a second stop pauses the first" {
   tab = start_count()
   wait(3.5s)

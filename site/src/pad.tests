@@ -1,7 +1,7 @@
 // Where a tap on the pad goes in.
 import random
 import test_tabs { BrowserTab, css, open_blank_tab, role, wait }
-import ./helpers { birds_drawn, east, latest, tap_pad, wren }
+import ./helpers { birds_drawn, east, hear, latest, start_count, tap_pad, toucan, wren }
 import ./prepared_stops { saved_sightings }
 import ./survey_cases { make_survey }
 
@@ -24,6 +24,39 @@ fn start(tab: BrowserTab) {
 fn touch(tab: BrowserTab, at: Point) {
   tab.finger_down(css(".pad svg"), at.x, at.y)
   tab.finger_up()
+}
+
+test "a tap records the species, direction, distance and time, and is drawn where it fell" {
+  tab = start_count()
+  wait(7.3s)
+  hear(tab, wren, 90.0, 0.0)
+  expect latest(tab) == "Bird 1: {wren}, 25 m E, at 0:07."
+  expect tab.attribute(css(".marker .body"), "cx")?.to_float() == 90.0
+
+  hear(tab, toucan, -90.0, -90.0)
+  expect latest(tab) == "Bird 2: {toucan}, 50 m NW, at 0:07."
+  hear(tab, wren, 0.0, 190.0)
+  expect latest(tab) == "Bird 3: {wren}, over 100 m S, at 0:07."
+
+  tab.reload()
+  expect tab.texts(css(".tally li")) == ["{wren} 1 3", "{toucan} 2"]
+  expect tab.is_visible("3 birds so far")
+}
+
+test "a finger that scrolls or is interrupted records nothing, and one that taps does" {
+  tab = start_count()
+  tab.resize(390, 500)
+  tab.click(wren)
+  tab.finger_down(css(".pad svg"), 50.0, 0.0)
+  tab.cancel_touch()
+  tab.finger_down(css(".pad svg"), 50.0, 0.0)
+  tab.finger_move(css(".pad svg"), 50.0, -80.0)
+  tab.finger_up()
+  expect birds_drawn(tab) == 0
+
+  tab.finger_down(css(".pad svg"), -90.0, 0.0)
+  tab.finger_up()
+  expect latest(tab).contains("25 m W")
 }
 
 test "a touch beside a marker stays on its own side of a survey's radius" {

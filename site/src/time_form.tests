@@ -1,28 +1,16 @@
 // Correcting the time of a call, from its bird's sheet.
 import test_tabs { BrowserTab, css, open_blank_tab, open_tab, role, wait }
 import ./helpers {
-  chart, download_rows, end_early, headline, hear, hear_east, join_count, latest, open_example,
-  sleep_past_the_end, time_shown, totals, toucan, wren,
+  begin_retime, calls_on_sheet, chart, download_rows, end_early, headline, hear, hear_east,
+  join_count, open_example, retime, time_shown, totals, toucan, wren,
 }
 import ./prepared_stops { save_text }
 import ./survey_cases { add_to_survey, make_survey, motmot }
 
 with test_tabs
 
-fn begin(tab: BrowserTab, from: Str, typed: Str) {
-  tab.click("Change the time of the call at {from}")
-  tab.type("New time for the call at {from}", typed)
-}
-
-fn retime(tab: BrowserTab, from: Str, typed: Str) {
-  begin(tab, from, typed)
-  tab.click("Set time")
-}
-
 // The bird's number, species and period, and then its calls.
 fn sheet(tab: BrowserTab) -> List<Text> { tab.texts(css("dialog :is(.title, .calls span)")) }
-
-fn calls(tab: BrowserTab) -> List<Text> { tab.texts(css(".calls span")) }
 
 fn refusal(tab: BrowserTab) -> List<Text> { tab.texts(css("dialog [role=alert]")) }
 
@@ -44,11 +32,11 @@ test "an earlier time renumbers the birds and moves the estimate, and is one ste
   expect chart_and_headline(tab) == "9 3 2 1 1, About 4% missed" and totals(tab) == "16 8 32 8"
 
   press(tab, "Undo")
-  expect calls(tab) == ["2:20 58 m N"]
+  expect calls_on_sheet(tab) == ["2:20 58 m N"]
     and chart_and_headline(tab) == as_it_opens
     and not can_undo(tab)
   press(tab, "Redo")
-  expect calls(tab) == ["1:00 58 m N"]
+  expect calls_on_sheet(tab) == ["1:00 58 m N"]
 
   tab.click("Close")
   expect download_rows(tab).count(row => row.contains(",bird,{motmot},6,1,1,60,18,58,")) == 1
@@ -61,7 +49,8 @@ test "a bird changes period at 2:00, and not before" {
   tab = open_example()
   tab.click("Open bird 8")
   retime(tab, "1:49", "1:59")
-  expect calls(tab) == ["1:59 44 m E", "4:50 34 m E"] and chart_and_headline(tab) == as_it_opens
+  expect calls_on_sheet(tab) == ["1:59 44 m E", "4:50 34 m E"]
+    and chart_and_headline(tab) == as_it_opens
   retime(tab, "1:59", "2:00")
   expect sheet(tab)[0] == "8 Slaty-tailed Trogon Counted in minutes 2–4"
   expect chart_and_headline(tab) == "7 5 2 1 1, About 6% missed"
@@ -73,7 +62,7 @@ test "a repeat call moves on the sheet and in the replay, and leaves the table a
   table = tab.texts(css(".birds tr"))
   tab.click("Open bird 1")
   retime(tab, "7:10", "2:00")
-  expect calls(tab) == ["0:06 18 m NE", "1:35 25 m NE", "2:00 24 m NE", "3:08 33 m NE"]
+  expect calls_on_sheet(tab) == ["0:06 18 m NE", "1:35 25 m NE", "2:00 24 m NE", "3:08 33 m NE"]
   tab.click("Close")
   expect tab.texts(css(".birds tr")) == table and chart_and_headline(tab) == as_it_opens
 
@@ -94,16 +83,16 @@ test "a refusal, backing out and the time that it already has all leave nothing 
   }
 
   for backs_out_by_key in [false, true] {
-    begin(tab, "9:08", "5:00")
+    begin_retime(tab, "9:08", "5:00")
     expect chart_and_headline(tab) == as_it_opens
     if backs_out_by_key { tab.press("escape") } else { tab.click("Cancel") }
   }
 
   retime(tab, "9:08", "9:08")
-  expect calls(tab) == ["9:08 82 m W"] and not can_undo(tab)
+  expect calls_on_sheet(tab) == ["9:08 82 m W"] and not can_undo(tab)
 
   retime(tab, "9:08", "9:59")
-  expect calls(tab) == ["9:59 82 m W"] and can_undo(tab)
+  expect calls_on_sheet(tab) == ["9:59 82 m W"] and can_undo(tab)
   retime(tab, "9:59", "0:00")
   expect sheet(tab) == ["1 Slaty-tailed Trogon Counted in minutes 0–2", "0:00 82 m W"]
   expect chart_and_headline(tab).starts_with("9 4 2 1 0,")
@@ -121,10 +110,10 @@ test "a time can go up to the timer's, whether that's paused, running or ended" 
   tab.type("New time for the call at 2:10", "3:00")
   expect refusal(tab) == []
   tab.click("Set time")
-  expect calls(tab) == ["3:00 25 m E"] and time_shown(tab) == "3:00 of 10:00"
+  expect calls_on_sheet(tab) == ["3:00 25 m E"] and time_shown(tab) == "3:00 of 10:00"
 
   for button in ["Close", "Resume", "Open bird 1"] { tab.click(button) }
-  begin(tab, "3:00", "1:5")
+  begin_retime(tab, "3:00", "1:5")
   wait(5s)
   tab.press("5")
   expect tab.value("New time for the call at 3:00") == "1:55"
@@ -138,7 +127,7 @@ test "a time can go up to the timer's, whether that's paused, running or ended" 
   tab.reload()
   tab.click("Open bird 1")
   retime(tab, "1:55", "3:30")
-  expect calls(tab) == ["3:30 25 m E"]
+  expect calls_on_sheet(tab) == ["3:30 25 m E"]
   retime(tab, "3:30", "3:31")
   expect refusal(tab) == ["Enter a time from 0:00 to 3:30."]
 }
@@ -183,7 +172,8 @@ test "the number keys are enough, and the focus goes back to the call" {
   tab.click("Change the time of the call at 7:10")
   expect tab.attribute("New time for the call at 7:10", "inputmode") == "numeric"
   for key in ["1", "5", "5", "enter"] { tab.press(key) }
-  expect calls(tab)[2] == "1:55 24 m NE" and tab.is_focused("Change the time of the call at 1:55")
+  expect calls_on_sheet(tab)[2] == "1:55 24 m NE"
+    and tab.is_focused("Change the time of the call at 1:55")
 }
 
 test "the sheet fits a phone, with its longest rows and with a refusal" {
@@ -211,35 +201,11 @@ test "the sheet stays with its bird if the call that was its first is then split
 
   verb = each("Split off", "Remove")
   tab.click("{verb} the call at 6:00")
-  expect calls(tab) == ["4:50 34 m E"]
+  expect calls_on_sheet(tab) == ["4:50 34 m E"]
 
   for _ in 0..2 { press(tab, "Undo") }
   tab.click("{verb} the call at 4:50")
-  expect calls(tab) == ["1:49 44 m E"]
-}
-
-test "the line under the pad keeps to the last call tapped, at its new time" {
-  set_time_limit(2m)
-  tab = join_count(130s)
-  for species in [wren, toucan, wren] { hear(tab, species, 90.0, 0.0) }
-  for button in ["Same bird as 1", "Pause", "Open bird 1"] { tab.click(button) }
-  tab.click(css(".calls li:last-child span button"))
-  tab.type("New time for the call at 2:10", "155")
-  for button in ["Set time", "Close"] { tab.click(button) }
-  expect latest(tab) == "Bird 1: {wren}, 25 m E, at 1:55."
-}
-
-test "a count that's ended at her last record reaches any time that Undo can bring back" {
-  set_time_limit(2m)
-  tab = join_count(595s)
-  hear(tab, wren, 90.0, 0.0)
-  tab.click("Open bird 1")
-  retime(tab, "9:55", "1:55")
-  tab.click("Close")
-  sleep_past_the_end(tab, 10s)
-  for button in ["No, I stopped early", "Undo", "Open bird 1"] { tab.click(button) }
-  expect calls(tab) == ["9:55 25 m E"]
-  expect tab.has_text(css(".missed"), "This count ended at 9:55")
+  expect calls_on_sheet(tab) == ["1:49 44 m E"]
 }
 
 test "what's typed outlasts another tab's call and the end of the count, and both are kept" {
@@ -247,7 +213,7 @@ test "what's typed outlasts another tab's call and the end of the count, and bot
   tab = join_count(590s)
   hear(tab, wren, 90.0, 0.0)
   tab.click("Open bird 1")
-  begin(tab, "9:50", "959")
+  begin_retime(tab, "9:50", "959")
   tab.click("Set time")
   expect refusal(tab) == ["Enter a time from 0:00 to 9:50."]
 
