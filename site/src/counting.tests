@@ -1,5 +1,8 @@
 import test_tabs { css, open_tab, wait }
-import ./helpers { birds_drawn, hear, join_count, latest, start_count, tap_pad, toucan, wren }
+import ./helpers {
+  birds_drawn, click_on_sheet, hear, hear_east, join_count, latest, retime, start_count, tap_pad,
+  toucan, wren,
+}
 
 with test_tabs
 
@@ -18,6 +21,21 @@ test "the line under the pad keeps to the last call tapped, at its new time" {
   tab.type("New time for the call at 2:10", "155")
   for button in ["Set time", "Close"] { tab.click(button) }
   expect latest(tab) == "Bird 1: {wren}, 25 m E, at 1:55."
+}
+
+test "the line under the pad gives a flyover only while that's later than every call" {
+  set_time_limit(2m)
+  tab = join_count(30s)
+  tab.click("Flyover")
+  hear_east(tab, "Mealy Amazon", -25)
+  hear_east(tab, wren, 25, after: 20s)
+  tab.click("Open bird 1")
+  retime(tab, "0:50", "0:30")
+  expect latest(tab) == "Bird 1: {wren}, 25 m E, at 0:30."
+  retime(tab, "0:30", "0:29")
+  expect latest(tab) == "Flyover: Mealy Amazon, heading W, at 0:30."
+  click_on_sheet(tab, "Undo")
+  expect latest(tab) == "Bird 1: {wren}, 25 m E, at 0:30."
 }
 
 test "a stray tap can be undone and redone" {

@@ -3,8 +3,8 @@ import json
 import random
 import test_tabs { BrowserTab, css, open_tab, wait }
 import ./helpers {
-  birds_drawn, calls_on_sheet, chart, download_rows, hear, join_count, retime, sleep_past_the_end,
-  start_count, tap_pad, time_shown, totals, toucan, wren,
+  birds_drawn, calls_on_sheet, chart, download_rows, end_early, hear, hear_east, join_count, retime,
+  sleep_past_the_end, start_count, tap_pad, time_shown, totals, toucan, wren,
 }
 import ./periods { clock_text }
 import ./plot
@@ -30,6 +30,19 @@ test "ending early asks first" {
   tab.click("End early")
   tab.click("All stops")
   expect tab.texts(css(".stop .badge")) == ["Ended at 0:05"]
+}
+
+test "a count that's ended during a pause ends where it was paused" {
+  set_time_limit(2m)
+  tab = join_count(10s)
+  hear_east(tab, wren, 25)
+  wait(170s)
+  tab.click("Pause")
+  wait(20m)
+  end_early(tab)
+  expect outcome(tab) == ended_at("3:00") and chart(tab) == "1 0 – – –"
+  expect not tab.is_visible("Call it incomplete")
+  expect download_rows(tab)[0].cut_text(",stop,").1 == ",,,,,,,,,,180,,,"
 }
 
 // A count in a survey, with six wrens in its first second, whose End has been pressed at 4:00.

@@ -64,6 +64,9 @@ pub fn hear_six_wrens(tab: BrowserTab) {
   }
 }
 
+// The sheet's buttons, and not those of the screen behind it.
+pub fn click_on_sheet(tab: BrowserTab, label: Str) { tab.click(css("dialog [aria-label='{label}']")) }
+
 // Types a new time for a call on the sheet that's open, and doesn't yet set it.
 pub fn begin_retime(tab: BrowserTab, from: Str, typed: Str) {
   tab.click("Change the time of the call at {from}")
@@ -78,6 +81,11 @@ pub fn retime(tab: BrowserTab, from: Str, typed: Str) {
 pub fn calls_on_sheet(tab: BrowserTab) -> List<Text> { tab.texts(css(".calls span")) }
 
 pub fn latest(tab: BrowserTab) -> Text { tab.texts(css(".latest")).join("") }
+
+// The bird that's asked about, its candidates, and whether more questions are waiting.
+pub fn question_shown(tab: BrowserTab) -> List<Text> {
+  tab.texts(css(".question :is(.dot, strong, footer small)"))
+}
 
 pub fn birds_drawn(tab: BrowserTab) -> Int { tab.count(css(".diagram .marker")) }
 

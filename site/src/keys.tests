@@ -23,6 +23,17 @@ test "a call can be placed and its question answered with keys alone" {
   expect tab.count(css(".question")) == 1
 }
 
+test "Enter records a flyover, and a second Enter in the same second records a call" {
+  tab = join_count(10s)
+  for button in ["Mealy Amazon", "Flyover"] { tab.click(button) }
+  tab.focus("Tap pad")
+  for _ in 0..6 { tab.press("left") }
+  tab.press("enter")
+  expect latest(tab) == "Flyover: Mealy Amazon, heading W, at 0:10."
+  tab.press("enter")
+  expect latest(tab) == "Bird 1: Mealy Amazon, 25 m W, at 0:10."
+}
+
 test "typing a name answers no question, and a held key answers just one" {
   tab = start_count()
   for _ in 0..3 { hear(tab, wren, 90.0, 0.0) }

@@ -1,5 +1,9 @@
 import test_tabs { BrowserTab, css, wait }
-import ./helpers { birds_drawn, hear, latest, start_count, tap_pad, toucan, wren }
+import ./helpers {
+  birds_drawn, click_on_sheet, hear, hear_east, latest, question_shown, start_count, tap_pad,
+  toucan, wren,
+}
+import ./prepared_stops { open_saved }
 
 with test_tabs
 
@@ -55,4 +59,55 @@ test "undoing an answer brings its question back" {
   tab.click("Same bird as 1")
   tab.click("Undo")
   expect birds_drawn(tab) == 2 and tab.is_visible("Same bird as 1")
+}
+
+// As an earlier version saved it. The wrens were tapped at 0:10, 0:30 and 0:50, and the second was
+// said to be a different bird. Two corrections then turned their order round.
+const reordered_wrens = [
+  `{"name":"Stop 1","began":"2027-03-01T09:00:00.000252Z","species":["White-breasted Wood-Wren",`,
+  `"Chestnut-backed Antbird","Keel-billed Toucan","Great Tinamou","Rufous Motmot",`,
+  `"Montezuma Oropendola","Mealy Amazon"],"timer":{"paused":50},"sightings":{"count":{"calls":[`,
+  `[0,{"id":0,"bird":0,"species":"White-breasted Wood-Wren","second":45,`,
+  `"spot":{"bearing":90,"meters":25},"is_confirmed":false}],`,
+  `[1,{"id":1,"bird":1,"species":"White-breasted Wood-Wren","second":30,`,
+  `"spot":{"bearing":90,"meters":41},"is_confirmed":true}],`,
+  `[2,{"id":2,"bird":2,"species":"White-breasted Wood-Wren","second":20,`,
+  `"spot":{"bearing":90,"meters":60},"is_confirmed":false}]],"overlaps":[],"next_id":3,`,
+  `"exceptions":[[1,2],[0,1]]},"flyovers":[]},"notes":"","was_away":false}`,
+].join("")
+
+test "a stop that was saved after its birds changed places opens with the question that it had" {
+  tab = open_saved(reordered_wrens)
+  expect question_shown(tab) == ["2", "Bird 1", "Counts as new for now."]
+  tab.click("A different bird")
+  expect question_shown(tab) == []
+}
+
+test "merging two birds that were told apart keeps just the earlier one's answers" {
+  set_time_limit(2m)
+  tab = start_count()
+  for meters in [25, 41, 43] { hear_east(tab, wren, meters, after: 20s) }
+  for button in ["A different bird", "Open bird 3"] { tab.click(button) }
+  click_on_sheet(tab, "Same bird as 2")
+  tab.click("Close")
+  expect birds_drawn(tab) == 2 and question_shown(tab) == ["2", "Bird 1", "Counts as new for now."]
+}
+
+test "a change of species asks again about the later birds nearby, and is one step to undo" {
+  set_time_limit(2m)
+  tab = start_count()
+  hear_east(tab, toucan, 25)
+  for meters in [27, 29] { hear_east(tab, wren, meters, after: 10s) }
+  tab.click("A different bird")
+  expect question_shown(tab) == []
+
+  for button in ["Open bird 1", "Change species"] { tab.click(button) }
+  tab.type("Name or code", wren)
+  tab.press("enter")
+  tab.click("Close")
+  expect question_shown(tab)
+    == ["3", "Bird 2", "Bird 1", "Counts as new for now. 1 more to answer."]
+
+  tab.click("Undo")
+  expect tab.texts(css(".tally li")) == ["{wren} 2 3", "{toucan} 1"] and question_shown(tab) == []
 }

@@ -1,6 +1,6 @@
 // The figures that a survey shows, and how they follow its stops.
-import test_tabs { BrowserTab, css, role, wait }
-import ./helpers { hear_six_wrens, join_count, totals, toucan, wren }
+import test_tabs { BrowserTab, css, open_tab, role, wait }
+import ./helpers { hear_east, hear_six_wrens, join_count, totals, toucan, wren }
 import ./prepared_stops { open_first_screen, save_text, stop_with }
 import ./spot { Spot }
 import ./survey_cases {
@@ -135,6 +135,20 @@ test "a full count is flagged until its questions are answered" {
   correct(tab, "A", ["Same bird as 1"])
   expect tab.count(flags) == 0
   expect rows(tab) == ["{wren_named} 1 1 1, 0, 0, 0, 0 1.27 Too few birds"]
+}
+
+test "a question beyond the radius flags its stop, whose card has the birds at every distance" {
+  set_time_limit(3m)
+  tab = open_tab("/")
+  make_survey(tab, "River")
+  for button in ["New stop", "Start the count"] { tab.click(button) }
+  hear_east(tab, toucan, 25)
+  for meters in [80, 85] { hear_east(tab, wren, meters, after: 10s) }
+  wait(582s)
+  tab.click("Back to River")
+  expect rows(tab) == ["{toucan} Ramphastos sulfuratus 1 1 1, 0, 0, 0, 0 1.27 Too few birds"]
+  expect tab.texts(css(".used .badge.warning")) == ["Unanswered questions"]
+  expect tab.is_visible("3 birds")
 }
 
 // Goes to the first screen, and checks that it still adds up all of River's birds.

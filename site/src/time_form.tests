@@ -1,10 +1,12 @@
 // Correcting the time of a call, from its bird's sheet.
 import test_tabs { BrowserTab, css, open_blank_tab, open_tab, role, wait }
+import ./example { example_stop }
 import ./helpers {
-  begin_retime, calls_on_sheet, chart, download_rows, end_early, headline, hear, hear_east,
-  join_count, open_example, retime, time_shown, totals, toucan, wren,
+  begin_retime, bird_rows, calls_on_sheet, chart, click_on_sheet, download_rows, end_early,
+  headline, hear, hear_east, join_count, open_example, question_shown, retime, time_shown, totals,
+  toucan, wren,
 }
-import ./prepared_stops { save_text }
+import ./prepared_stops { open_stop, save_text }
 import ./survey_cases { add_to_survey, make_survey, motmot }
 
 with test_tabs
@@ -15,9 +17,6 @@ fn sheet(tab: BrowserTab) -> List<Text> { tab.texts(css("dialog :is(.title, .cal
 fn refusal(tab: BrowserTab) -> List<Text> { tab.texts(css("dialog [role=alert]")) }
 
 fn chart_and_headline(tab: BrowserTab) -> Text { "{chart(tab)}, {headline(tab)}" }
-
-// The sheet's buttons, and not those of the screen behind it.
-fn press(tab: BrowserTab, label: Str) { tab.click(css("dialog [aria-label='{label}']")) }
 
 fn can_undo(tab: BrowserTab) -> Bool { not tab.is_disabled(css("dialog [aria-label=Undo]")) }
 
@@ -31,11 +30,11 @@ test "an earlier time renumbers the birds and moves the estimate, and is one ste
   expect sheet(tab) == ["6 {motmot} Counted in minutes 0–2", "1:00 58 m N"]
   expect chart_and_headline(tab) == "9 3 2 1 1, About 4% missed" and totals(tab) == "16 8 32 8"
 
-  press(tab, "Undo")
+  click_on_sheet(tab, "Undo")
   expect calls_on_sheet(tab) == ["2:20 58 m N"]
     and chart_and_headline(tab) == as_it_opens
     and not can_undo(tab)
-  press(tab, "Redo")
+  click_on_sheet(tab, "Redo")
   expect calls_on_sheet(tab) == ["1:00 58 m N"]
 
   tab.click("Close")
@@ -203,9 +202,34 @@ test "the sheet stays with its bird if the call that was its first is then split
   tab.click("{verb} the call at 6:00")
   expect calls_on_sheet(tab) == ["4:50 34 m E"]
 
-  for _ in 0..2 { press(tab, "Undo") }
+  for _ in 0..2 { click_on_sheet(tab, "Undo") }
   tab.click("{verb} the call at 4:50")
   expect calls_on_sheet(tab) == ["1:49 44 m E"]
+}
+
+test "the sheet stays with a merged bird whose later call is corrected to be its first" {
+  set_time_limit(2m)
+  tab = open_example()
+  for button in ["Open bird 13", "Same bird as 11"] { tab.click(button) }
+  retime(tab, "4:22", "1:00")
+  title = "6 {wren} Counted in minutes 0–2"
+  expect sheet(tab) == [title, "1:00 40 m SW", "3:08 55 m NE", "8:25 62 m E"]
+  expect chart(tab) == "9 3 1 1 1"
+
+  tab.click("Split off the call at 3:08")
+  expect sheet(tab) == [title, "1:00 40 m SW", "8:25 62 m E"] and chart(tab) == "9 4 1 1 1"
+  expect bird_rows(tab)[0].ends_with(" Bird 12")
+}
+
+test "the sheet stays with its bird after a correction in another tab too" {
+  set_time_limit(2m)
+  tab = open_stop(example_stop())
+  other = open_tab(tab.address())
+  for one in [tab, other] { one.click("Open bird 8") }
+  retime(other, "1:49", "6:00")
+  wait(1s)
+  tab.click("Split off the call at 6:00")
+  expect calls_on_sheet(tab) == ["4:50 34 m E"]
 }
 
 test "what's typed outlasts another tab's call and the end of the count, and both are kept" {
@@ -226,11 +250,6 @@ test "what's typed outlasts another tab's call and the end of the count, and bot
   expect other.texts(css(`.birds td[data-label="First heard"]`)) == ["9:50", "9:59"]
 }
 
-// The bird that's asked about, its candidates, and whether more questions are waiting.
-fn question(tab: BrowserTab) -> List<Text> {
-  tab.texts(css(".question :is(.dot, strong, footer small)"))
-}
-
 test "correcting a time and correcting it back brings back no question that was answered" {
   set_time_limit(2m)
   tab = join_count(10s)
@@ -243,13 +262,13 @@ test "correcting a time and correcting it back brings back no question that was 
   tab.click("Open bird 3")
   retime(tab, "0:50", "0:20")
   tab.click("Close")
-  expect question(tab) == ["3", "Bird 1", "Bird 2", "Counts as new for now."]
+  expect question_shown(tab) == ["3", "Bird 1", "Bird 2", "Counts as new for now."]
 
   if each(false, true) { tab.reload() }
   tab.click("Open bird 2")
   retime(tab, "0:20", "0:40")
   tab.click("Close")
-  expect question(tab) == ["3", "Bird 2", "Counts as new for now."]
+  expect question_shown(tab) == ["3", "Bird 2", "Counts as new for now."]
   tab.click("A different bird")
-  expect question(tab) == []
+  expect question_shown(tab) == []
 }
