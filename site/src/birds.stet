@@ -1,5 +1,5 @@
 // A count as people read it: a list of birds, and the questions that are still open about them.
-import ./count { Call, Count }
+import ./count { Call, Count, are_near }
 import ./periods { Period, period_of }
 
 // `number` is the bird's place in the order of first detection, from 1. `calls` has them all, in
@@ -23,10 +23,6 @@ pub fn Bird.last_tapped(self) -> Call {
 pub fn Bird.meters_to(self, other: Bird) -> Int {
   gaps = @calls.flat_map(ours => other.calls.map(theirs => ours.spot.meters_to(theirs.spot)))
   gaps.min() else panic("a bird has at least one call")
-}
-
-fn Bird.is_near(self, other: Bird) -> Bool {
-  @calls.any(ours => other.calls.any(theirs => ours.spot.is_near(theirs.spot)))
 }
 
 // The table, the diagram, the chart's blocks and the spreadsheet all show this list.
@@ -60,8 +56,8 @@ pub fn birds_in(count: Count) -> List<Bird> {
     }
   }
 
-  firsts = count.first_calls().sorted_by(call => (call.second, call.id))
-  calls = count.calls.values().sorted_by(call => (call.second, call.id))
+  firsts = count.first_calls().sorted_by(Call.order)
+  calls = count.calls.values().sorted_by(Call.order)
   var birds = List<Bird>()
   for index, first in firsts {
     invariant birds.size == index
@@ -108,13 +104,25 @@ pub fn open_questions(count: Count) -> List<Question> {
   birds = birds_in(count)
   var questions = List<Question>()
   for index, bird in reverse birds {
-    if birds[..index].all(it => count.are_told_apart(bird.first, it.first)) { continue }
-    nearby = birds[..index].filter(it => count.can_merge(bird.id, it.id) and bird.is_near(it))
-    if nearby.all(it => count.are_told_apart(bird.first, it.first)) { continue }
-    questions.push(Question { bird, candidates: nearby.sorted_by(it => bird.meters_to(it)) })
+    if question_about(count, bird, birds[..index]) is some(question) { questions.push(question) }
   }
 
   questions
+}
+
+// A bird is asked about until it has been told apart from each earlier one that it could be. The
+// question offers all of those, even one that it has been told apart from.
+fn question_about(count: Count, bird: Bird, earlier: [Bird]) -> Question? {
+  // This only saves time, since measuring the distances between calls is the slow part.
+  if is_told_apart(count, bird, earlier) { return none }
+
+  nearby = earlier.filter(it => count.can_merge(bird.id, it.id) and are_near(bird.calls, it.calls))
+  if is_told_apart(count, bird, nearby) { return none }
+  Question { bird, candidates: nearby.sorted_by(it => bird.meters_to(it)) }
+}
+
+fn is_told_apart(count: Count, bird: Bird, others: [Bird]) -> Bool {
+  others.all(other => count.are_told_apart(bird.first, other.first))
 }
 
 // The ids of the birds that the first open question is about.

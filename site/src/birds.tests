@@ -61,6 +61,17 @@ fn pairs_asked(count: Count) -> List<List<Int>> {
   open_questions(count).flat_map(it => it.candidates.map(other => [it.bird.id, other.id].sorted()))
 }
 
+// This is kept apart from `are_near`, which it checks.
+fn have_called_nearby(one: Bird, other: Bird) -> Bool {
+  for ours in one.calls {
+    for theirs in other.calls {
+      if ours.spot.is_near(theirs.spot) { return true }
+    }
+  }
+
+  false
+}
+
 test "a change of species asks about each pair that it brings together, and reopens no other bird" (
   heard: [Heard; 7],
   pick: u8,
@@ -83,7 +94,7 @@ test "a change of species asks about each pair that it brings together, and reop
     return
   }
 
-  met = birds.filter(it => it.first.species == "Wren" and it.is_near(bird))
+  met = birds.filter(it => it.first.species == "Wren" and have_called_nearby(it, bird))
   for other in met { expect after.has([bird.id, other.id].sorted()) }
 
   // An answer stands unless it's that of the later bird in one of those pairs.

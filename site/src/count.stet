@@ -16,7 +16,15 @@ pub data Call {
 
 pub fn Call.is_first(self) -> Bool { @bird == @id }
 
-fn Call.precedes(self, other: Call) -> Bool { (@second, @id) < (other.second, other.id) }
+// Calls go in order of time, and of two in one second, the one tapped first is the earlier.
+pub fn Call.order(self) -> (Second, Int) { (@second, @id) }
+
+fn Call.precedes(self, other: Call) -> Bool { @order() < other.order() }
+
+// Whether two birds could be one as far as their places go, given the calls of each.
+pub fn are_near(ours: [Call], theirs: [Call]) -> Bool {
+  ours.any(one => theirs.any(other => one.spot.is_near(other.spot)))
+}
 
 // A mark on two calls that were heard at once. It goes with them through merges and splits.
 pub data Overlap { one: Int, other: Int }
@@ -160,7 +168,7 @@ fn Count.free_calls(self, bird: Int, rival: Int) -> List<Int> {
     if is_free(self, call, bird, rival) { result.has(id) }
   }
 
-  @calls_of(bird).filter(id => {
+  @call_ids_of(bird).filter(id => {
     not @overlaps.any(it => {
       (it.one == id and @bird_of(it.other) == rival)
         or (it.other == id and @bird_of(it.one) == rival)
@@ -168,7 +176,11 @@ fn Count.free_calls(self, bird: Int, rival: Int) -> List<Int> {
   })
 }
 
-fn Count.calls_of(self, bird: Int) -> List<Int> { @calls.keys().filter(id => @bird_of(id) == bird) }
+fn Count.call_ids_of(self, bird: Int) -> List<Int> {
+  @calls.keys().filter(id => @bird_of(id) == bird)
+}
+
+fn Count.calls_of(self, bird: Int) -> List<Call> { @call_ids_of(bird).map(id => @calls[id]) }
 
 // Ids rise with each tap, so of pairs that tie, this takes the one tapped latest.
 fn Count.closest(self, pairs: [Overlap]) -> Overlap {
@@ -218,7 +230,7 @@ pub fn Count.merge(edit self, a: Int, b: Int) -> ignorable Bool {
   }
 
   if not @can_merge(a, b) { return false }
-  (earlier, later) = if (@calls[a].second, a) < (@calls[b].second, b) { (a, b) } else { (b, a) }
+  (earlier, later) = if @calls[a].precedes(@calls[b]) { (a, b) } else { (b, a) }
 
   // Her answers about the later bird stand, unless this goes against one of them.
   (kept, joined) = (copy @calls[earlier], copy @calls[later])
@@ -435,15 +447,11 @@ fn Count.reopened_by(self, bird: Int, species: Str) -> List<Int> {
 
   first = @calls.get(bird) else return []
   if not first.is_first() or first.species == species { return [] }
-  later = @first_calls().filter(it => (it.second, it.id) > (first.second, first.id))
+  later = @first_calls().filter(it => first.precedes(it))
   rivals = later.filter(it => it.species == species and not @sang_at_once(bird, it.id))
   prove every rival in rivals { @calls.get(rival.id) == rival and rival.species == species }
-  [bird] + rivals.map(it => it.id).filter(other => @are_near(bird, other))
-}
-
-fn Count.are_near(self, a: Int, b: Int) -> Bool {
-  others = @calls_of(b)
-  @calls_of(a).any(one => others.any(other => @calls[one].spot.is_near(@calls[other].spot)))
+  ours = @calls_of(bird)
+  [bird] + rivals.map(it => it.id).filter(other => are_near(ours, @calls_of(other)))
 }
 
 // Gives a call another time. Its bird then dates from whichever of its calls is the earliest.
@@ -480,8 +488,8 @@ pub fn Count.retime(edit self, id: Int, second: Second) {
 
   moved = copy (@calls.get(id) else return)
   if moved.second == second { return }
-  first = @calls_of(moved.bird)
-      .min_by(it => (if it == id { second } else { @calls[it].second }, it))
+  first = @call_ids_of(moved.bird)
+      .min_by(it => if it == id { Call { ..moved, second }.order() } else { @calls[it].order() })
     else panic("a bird has at least one call")
 
   was = copy @calls[moved.bird]
