@@ -65,7 +65,9 @@ pub fn hear_six_wrens(tab: BrowserTab) {
 }
 
 // The sheet's buttons, and not those of the screen behind it.
-pub fn click_on_sheet(tab: BrowserTab, label: Str) { tab.click(css("dialog [aria-label='{label}']")) }
+pub fn click_on_sheet(tab: BrowserTab, label: Str) {
+  tab.click(css("dialog [aria-label='{label}']"))
+}
 
 // Types a new time for a call on the sheet that's open, and doesn't yet set it.
 pub fn begin_retime(tab: BrowserTab, from: Str, typed: Str) {
