@@ -1,4 +1,4 @@
-// The ways that the surveyor can correct a count.
+// The ways that the surveyor can correct a count. What each does to her answers is in answers.stet.
 part of count
 
 pub fn Count.can_merge(self, a: Int, b: Int) -> Bool {
@@ -39,17 +39,13 @@ pub fn Count.merge(edit self, a: Int, b: Int) -> ignorable Bool {
   }
 
   if not @can_merge(a, b) { return false }
-  (earlier, later) = if @calls[a].precedes(@calls[b]) { (a, b) } else { (b, a) }
-
-  // Her answers about the later bird stand, unless this goes against one of them.
-  (kept, joined) = (copy @calls[earlier], copy @calls[later])
-  var apart = @told_apart_from(kept)
-  if not @are_told_apart(kept, joined) { apart.append(@told_apart_from(joined)) }
+  (one, other) = (copy @calls[a], copy @calls[b])
+  (earlier, later) = if one.precedes(other) { (one, other) } else { (other, one) }
   for _, edit call in @calls {
-    if call.bird == later { call.bird = earlier }
+    if call.bird == later.id { call.bird = earlier.id }
   }
 
-  @set_answers(kept, apart)
+  @answers_after_merge(earlier, later)
   true
 }
 
@@ -71,8 +67,8 @@ pub fn Count.split(edit self, id: Int) {
   }
 
   if @is_repeat(id) {
-    @calls[id] = Call { ..@calls[id], bird: id, is_confirmed: true }
-    @forget_exceptions(id)
+    @calls[id].bird = id
+    @answers_after_split(id)
   }
 }
 
@@ -91,6 +87,7 @@ pub fn Count.remove_call(edit self, id: Int) {
   if @is_repeat(id) and not @is_marked(id) { @calls.retain((other, _) => other != id) }
 }
 
+// Deletes a bird, with its calls and its marks.
 pub fn Count.remove_bird(edit self, bird: Int) {
   claim every id, call in old @calls {
     if call.bird == bird { not @calls.has(id) } else { @calls.get(id) == call }
@@ -109,6 +106,7 @@ pub fn Count.remove_bird(edit self, bird: Int) {
   @calls.retain((_, call) => call.bird != bird)
 }
 
+// Gives a bird another species.
 pub fn Count.identify(edit self, bird: Int, species: Str) {
   // Besides the species of the bird's calls, only which birds are asked about can change.
   claim every id, call in old @calls {
@@ -146,24 +144,18 @@ pub fn Count.identify(edit self, bird: Int, species: Str) {
 
   claim @overlaps == old @overlaps and @calls.size == old @calls.size
 
-  reopened = @reopened_by(bird, species)
-  for id, edit call in @calls {
+  if not @has_bird(bird) or @calls[bird].species == species { return }
+  for _, edit call in @calls {
     if call.bird == bird { call.species = species }
-    if reopened.has(id) { call.is_confirmed = false }
   }
 
   prove every id, call in old @calls {
-    @calls.get(id) == Call {
-      ..call,
-      species: if call.bird == bird { species } else { call.species },
-      is_confirmed: call.is_confirmed and not reopened.has(id),
-    }
+    @calls.get(id)
+      == Call { ..call, species: if call.bird == bird { species } else { call.species } }
   }
 
   prove every id, _ in @calls { (old @calls).has(id) }
-
-  // The bird's exceptions were with its old species, and a question that's asked again has none.
-  @exceptions.retain(pair => not (reopened.has(pair.0) or (pair.1 == bird and reopened.has(bird))))
+  @answers_after_identify(bird)
 }
 
 // Gives a call another time. Its bird then dates from whichever of its calls is the earliest.
@@ -205,19 +197,17 @@ pub fn Count.retime(edit self, id: Int, second: Second) {
     else panic("a bird has at least one call")
 
   was = copy @calls[moved.bird]
-  apart = @told_apart_from(was)
   @calls[id].second = second
   for _, edit call in @calls {
     if call.bird == moved.bird { call.bird = first }
   }
 
-  @calls[first].is_confirmed = was.is_confirmed
   prove @calls[first].species == was.species and @calls[first].is_first()
   prove every other, call in old @calls {
     if call.bird == was.id { @calls[other].bird == first } else { @calls.get(other) == call }
   }
 
-  @set_answers(copy @calls[first], apart)
+  @answers_after_retime(was, first)
   prove every _, call in old @calls {
     if call.is_first() and call.id != was.id and call.species == was.species {
       @are_told_apart(@calls[first], call) == old @are_told_apart(was, call)

@@ -6,7 +6,7 @@ import ./spot { Spot }
 part answers, corrections, marks
 
 // A bird is known by the id of its first call, so `bird` is a call's own id when it's the first.
-// `is_confirmed` says that the surveyor has been asked, and says that this call is a new bird.
+// `is_confirmed` is part of the surveyor's answers, so ask `Count.are_told_apart` and not this.
 pub data Call {
   id: Int,
   bird: Int,
@@ -31,9 +31,7 @@ pub fn are_near(ours: [Call], theirs: [Call]) -> Bool {
 // A mark on two calls that were heard at once. It goes with them through merges and splits.
 pub data Overlap { one: Int, other: Int }
 
-// A bird's `is_confirmed` answers for it and each earlier bird. Once a correction has made birds
-// change places, `exceptions` has the pairs for which it's the other way, with the later bird
-// first.
+// `overlaps` are the marks, and `exceptions` is the rest of her answers (answers.stet).
 pub type Count {
   pub readonly calls: Map<Int, Call> = Map(),
   pub readonly overlaps: List<Overlap> = [],
