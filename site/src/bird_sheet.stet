@@ -7,6 +7,7 @@ import ./count { Call, Count }
 import ./notebook
 import ./periods { clock_text, minutes_of }
 import ./question_card { PairButtons }
+import ./revisions
 import ./species_search { SpeciesSearch }
 import ./stop { Stop }
 import ./time_form { TimeForm }
@@ -22,7 +23,7 @@ pub view BirdSheet(stop: Stop, call: Int, on.close) {
 
   fn identify(bird: Int, name: Text) {
     notebook.change(it => it.keep_at_hand(name))
-    notebook.revise(it => it.count.identify(bird, name))
+    revisions.revise(it => it.count.identify(bird, name))
   }
 
   fn close_form(id: Int) {
@@ -68,7 +69,7 @@ pub view BirdSheet(stop: Stop, call: Int, on.close) {
       <button on.click={@is_searching = true}>"Change species"</button>
       <button
         class="danger ghost"
-        on.click={notebook.revise_once(event, it => it.count.remove_bird(bird.id))}
+        on.click={revisions.revise_once(event, it => it.count.remove_bird(bird.id))}
       >
         "Delete bird"
       </button>
@@ -100,14 +101,14 @@ view CallRow(call: Call, is_marked: Bool, on.retime) {
       if is_marked { <small class="muted">"Heard over another bird"</small> }
       <button
         aria-label="Split off the call at {time}"
-        on.click={notebook.revise_once(event, it => it.count.split(call.id))}
+        on.click={revisions.revise_once(event, it => it.count.split(call.id))}
       >
         "Split off"
       </button>
       if not is_marked {
         <button
           aria-label="Remove the call at {time}"
-          on.click={notebook.revise_once(event, it => it.count.remove_call(call.id))}
+          on.click={revisions.revise_once(event, it => it.count.remove_call(call.id))}
         >
           "Remove"
         </button>
@@ -140,7 +141,7 @@ view MarkAgain(count: Count, bird: Bird, other: Bird) {
   <button
     class="again"
     aria-label="{label} with {other.number}"
-    on.click={notebook.revise_once(event, it => it.count.mark_at_once(bird.id, other.id))}
+    on.click={revisions.revise_once(event, it => it.count.mark_at_once(bird.id, other.id))}
   >
     {label}
   </button>

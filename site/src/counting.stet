@@ -8,6 +8,7 @@ import ./notebook
 import ./pad { Pad }
 import ./periods { clock_text }
 import ./question_card { QuestionCard }
+import ./revisions
 import ./species_picker { SpeciesPicker }
 import ./spot { Spot, compass_point }
 import ./stop { Flyover, Stop }
@@ -25,12 +26,12 @@ pub view Counting(stop: Stop, on.inspect: Int) {
     second = stop.timer.second(Clock.now()) else return
     species = copy (@picked else return toasts.show("Pick a species first, and then tap its call."))
     if @is_flyover {
-      notebook.revise(it => it.flyovers.push(Flyover { species, second, heading: spot.bearing }))
+      revisions.revise(it => it.flyovers.push(Flyover { species, second, heading: spot.bearing }))
 
       // This is for one tap only, since a switch that's left on would turn calls into flyovers.
       @is_flyover = false
     } else {
-      notebook.revise(it => it.count.hear(species, second, spot))
+      revisions.revise(it => it.count.hear(species, second, spot))
     }
   }
 

@@ -4,6 +4,7 @@ import icons { Icon }
 import extra/data_table { column }
 import ./notebook
 import ./periods { clock_text }
+import ./revisions
 import ./spot { compass_point }
 import ./stop { FlockSize, Sightings }
 import ./tables { one_page }
@@ -64,7 +65,7 @@ view FlockSizeField(row: Row) {
     if @has_undo_step {
       notebook.change(stop => stop.sightings.flyovers[row.index].size = size)
     } else if size != row.size {
-      notebook.revise(it => it.flyovers[row.index].size = size)
+      revisions.revise(it => it.flyovers[row.index].size = size)
       @has_undo_step = true
     }
   }
@@ -87,7 +88,7 @@ view RemoveButton(row: Row) {
   <button
     class="ghost icon screen-only"
     aria-label="Remove flyover {row.index + 1}"
-    on.click={notebook.revise_once(event, it => _ = it.flyovers.remove(row.index))}
+    on.click={revisions.revise_once(event, it => _ = it.flyovers.remove(row.index))}
   >
     <Icon name={icons.x}/>
   </button>

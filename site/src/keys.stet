@@ -3,6 +3,7 @@ import widgets/shortcuts { Command }
 import ./birds { open_questions }
 import ./count { Count }
 import ./notebook
+import ./revisions
 
 pub type Action = same_bird | sang_at_once | different_bird | undo | redo
 
@@ -19,14 +20,14 @@ pub fn run(chosen: Action) {
     :same_bird => answer((edit count, bird, nearest) => count.merge(bird, nearest))
     :sang_at_once => answer((edit count, bird, nearest) => count.mark_at_once(bird, nearest))
     :different_bird => answer((edit count, bird, _) => count.confirm(bird))
-    :undo => notebook.step_back()
-    :redo => notebook.step_forward()
+    :undo => revisions.step_back()
+    :redo => revisions.step_forward()
   }
 }
 
 // Answers the question that's showing, if there is one.
 fn answer(decide: fn(edit Count, Int, Int)) {
-  notebook.revise(it => {
+  revisions.revise(it => {
     questions = open_questions(it.count)
     question = questions.first() else return
     decide(edit it.count, question.bird.id, question.candidates[0].id)

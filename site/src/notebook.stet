@@ -2,19 +2,19 @@
 import page
 import router
 import storage
-import extra/undo
 import widgets/toasts
 import ./density { Radius }
 import ./example { example_stop }
 import ./field_aids { Device }
 import ./periods { Second }
-import ./stop { Sightings, Stop, next_stop }
+import ./revisions
+import ./stop { Stop, next_stop }
 import ./surveys { Survey, Surveys }
 import ./timer { Endings, Watch }
 
 pub const example_id = "example"
 
-live saved = storage.records<Stop>("stops", on.outside_change: @history.clear())
+live saved = storage.records<Stop>("stops", on.outside_change: revisions.forget())
 
 // These are kept apart from the stops, since every open tab notes them, and one that was frozen
 // would save its old copy of a stop over a newer one. If one is lost, its count has only lapsed.
@@ -34,11 +34,6 @@ fn with_ending(stop: Stop) -> Stop {
 
 // The example can be changed like any stop, but it's never saved.
 var sample = example_stop()
-
-// Undo is for this tab's changes to the open stop.
-var history = undo.History<Sightings>.new()
-pub live can_undo = @history.can_undo()
-pub live can_redo = @history.can_redo()
 
 pub var now = Clock.now()
 
@@ -90,12 +85,6 @@ pub live survey_of_open_stop: Survey? = if @open_id is some(id) {
 // Whether the open stop has lapsed for an absence that was over before its time ran out.
 pub live was_back_by_the_end = @open is some(stop) and @endings.value.came_after_absence(stop.timer)
 
-task forget_history {
-  restart on @open_id
-
-  @history.clear()
-}
-
 task keep_time {
   run while @is_counting
 
@@ -142,46 +131,6 @@ pub fn change(make_change: fn(edit Stop)) {
   var stop = copy (@open else return)
   make_change(edit stop)
   if id == example_id { @sample = stop } else { @saved.set(id, stop) }
-}
-
-// Changes what's been noticed at the open stop, as one step that can be undone.
-pub fn revise(make_change: fn(edit Sightings)) {
-  var sightings = copy (@open else return).sightings
-  @history.change(edit sightings, make_change)
-  change(stop => stop.sightings = copy sightings)
-}
-
-// The same for a button whose place is then taken by another, such as the next question's. The
-// second half of a double click is ignored, so that it can't press that one too.
-pub fn revise_once(click: PointerEvent, make_change: fn(edit Sightings)) {
-  if click.click_count <= 1 { revise(make_change) }
-}
-
-// Returns false if the call can't be given that time.
-pub fn correct_time(call: Int, second: Int) -> Bool {
-  var stop = copy (@open else return false)
-  if not stop.correct_time(call, second, Clock.now()) { return false }
-  revise(it => it = copy stop.sightings)
-  true
-}
-
-pub fn step_back() {
-  var sightings = copy (@open else return).sightings
-  if @history.undo(edit sightings) { change(stop => stop.sightings = copy sightings) }
-}
-
-pub fn step_forward() {
-  var sightings = copy (@open else return).sightings
-  if @history.redo(edit sightings) { change(stop => stop.sightings = copy sightings) }
-}
-
-// The time of the latest record that the open stop has, or that Undo or Redo could give it.
-fn latest_within_reach() -> Second {
-  var sightings = copy (@open else return 0).sightings, steps = copy @history
-  while steps.can_redo() { steps.redo(edit sightings) }
-  var latest = sightings.last_second()
-  while steps.undo(edit sightings) { latest = max(latest, sightings.last_second()) }
-  latest
 }
 
 pub fn add_stop(survey_id: Text?) {
@@ -246,12 +195,12 @@ pub fn pause() { change(stop => stop.pause(@watch.value, Clock.now())) }
 
 pub fn end_early(pressed_at: Second) {
   // Undo can reach a later record if the device's clock was set back.
-  second = max(pressed_at, latest_within_reach())
+  second = max(pressed_at, revisions.latest_within_reach())
   change(stop => stop.end_early(second))
 }
 
 pub fn settle_lapse(did_listen_to_end: Bool) {
-  latest = latest_within_reach()
+  latest = revisions.latest_within_reach()
   change(stop => stop.settle_lapse(did_listen_to_end, no_sooner_than: latest))
 }
 

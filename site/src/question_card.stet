@@ -3,6 +3,7 @@
 import ./birds { Bird, open_questions }
 import ./notebook
 import ./periods { clock_text }
+import ./revisions
 import ./stop { Stop }
 
 pub view QuestionCard(stop: Stop) {
@@ -25,7 +26,7 @@ pub view QuestionCard(stop: Stop) {
         "Counts as new for now."
         if @questions.size > 1 { " {@questions.size - 1} more to answer." }
       </small>
-      <button on.click={notebook.revise_once(event, it => it.count.confirm(bird.id))}>
+      <button on.click={revisions.revise_once(event, it => it.count.confirm(bird.id))}>
         "A different bird"
       </button>
     </footer>
@@ -48,13 +49,13 @@ pub view PairButtons(bird: Bird, other: Bird) {
   <button
     class="primary"
     aria-label="Same bird as {other.number}"
-    on.click={notebook.revise_once(event, it => it.count.merge(bird.id, other.id))}
+    on.click={revisions.revise_once(event, it => it.count.merge(bird.id, other.id))}
   >
     "Same bird"
   </button>
   <button
     aria-label="Sang at once with {other.number}"
-    on.click={notebook.revise_once(event, it => it.count.mark_at_once(bird.id, other.id))}
+    on.click={revisions.revise_once(event, it => it.count.mark_at_once(bird.id, other.id))}
   >
     "Sang at once"
   </button>

@@ -2,6 +2,7 @@
 import ./count { Call }
 import ./notebook
 import ./periods { Second, clock_text, parse_clock }
+import ./revisions
 import ./timer { Timer }
 
 pub view TimeForm(call: Call, timer: Timer, on.close) {
@@ -12,7 +13,7 @@ pub view TimeForm(call: Call, timer: Timer, on.close) {
   var refused_at: Second? = none
 
   fn confirm() {
-    if parse_clock(@typed) is some(second) and notebook.correct_time(call.id, second) {
+    if parse_clock(@typed) is some(second) and revisions.correct_time(call.id, second) {
       on.close()
     } else {
       @refused_at = timer.last_reached(Clock.now())

@@ -1,5 +1,6 @@
 import icons { Icon }
 import ./notebook
+import ./revisions
 
 pub view UndoButtons(...div) {
   <div class="row" style.--gap="0.25rem" ...>
@@ -7,8 +8,8 @@ pub view UndoButtons(...div) {
       class="icon"
       aria-label="Undo"
       data-tip="Undo"
-      disabled={not notebook.can_undo}
-      on.click={notebook.step_back()}
+      disabled={not revisions.can_undo}
+      on.click={revisions.step_back()}
     >
       <Icon name={icons.undo_2}/>
     </button>
@@ -16,8 +17,8 @@ pub view UndoButtons(...div) {
       class="icon"
       aria-label="Redo"
       data-tip="Redo"
-      disabled={not notebook.can_redo}
-      on.click={notebook.step_forward()}
+      disabled={not revisions.can_redo}
+      on.click={revisions.step_forward()}
     >
       <Icon name={icons.redo_2}/>
     </button>
