@@ -126,7 +126,7 @@ pub fn figures_for(stops: [Stop], radius: Radius) -> Figures? {
     }
   }
 
-  full_counts = stops.count(stop => stop.timer.is_complete())
+  full_counts = stops.count(stop => stop.timer.is_full())
   if full_counts == 0 { return none }
   hectares = area_of(full_counts, radius)
   var rows = rows_for(stops, radius, hectares)
@@ -201,7 +201,7 @@ fn birds_used(stop: Stop, radius: Radius) -> List<Call> {
     }
   }
 
-  if not stop.timer.is_complete() { return [] }
+  if not stop.timer.is_full() { return [] }
   stop.sightings.count.first_calls().filter(call => call.spot.meters <= radius)
 }
 

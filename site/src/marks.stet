@@ -27,13 +27,13 @@ pub fn Count.mark_at_once(edit self, a: Int, b: Int) {
     }
   }
 
+  // It adds at most that one mark, and those that were there stay.
   claim if old @next_mark(a, b) is some(mark) {
     @overlaps == old @overlaps + [mark]
   } else {
     @overlaps == old @overlaps
   }
 
-  claim every overlap in old @overlaps { @overlaps.has(overlap) }
   claim identical(@calls, old @calls)
 
   if @next_mark(a, b) is some(mark) { @overlaps.push(mark) }

@@ -193,17 +193,17 @@ pub fn run() {
 
 pub fn pause() { change(stop => stop.pause(@watch.value, Clock.now())) }
 
-pub fn end_early(pressed_at: Second) {
-  // Undo can reach a later record if the device's clock was set back.
-  second = max(pressed_at, revisions.latest_within_reach())
-  change(stop => stop.end_early(second))
+// Ends the open count at `second`, or at any later record that it has or could get back.
+pub fn end_early(second: Second) {
+  ends_at = max(second, revisions.latest_within_reach())
+  change(stop => stop.end_early(ends_at))
 }
 
-pub fn settle_lapse(did_listen_to_end: Bool) {
-  latest = revisions.latest_within_reach()
-  change(stop => stop.settle_lapse(did_listen_to_end, no_sooner_than: latest))
-}
+// For a lapsed count, when she says that she listened to all of it.
+pub fn end_as_full() { change(stop => stop.end_at_ten_minutes(true)) }
 
-pub fn settle_absence(did_listen_to_all: Bool) {
-  change(stop => stop.settle_absence(did_listen_to_all))
-}
+// For a lapsed count, when she says that she missed some of it.
+pub fn end_as_incomplete() { change(stop => stop.end_at_ten_minutes(false)) }
+
+// For a lapsed count, when she says that she stopped early. Nobody knows when that was.
+pub fn end_at_last_record() { end_early(0) }

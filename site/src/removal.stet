@@ -52,14 +52,14 @@ pub spec fn meets_conditions(new: NewBirds) -> Bool {
 }
 
 // The periods that weren't listened to have no new birds, which looks just like a decline. So only
-// a count that `is_complete` gets an estimate.
-pub fn judge(new: NewBirds, is_complete: Bool) -> Verdict {
+// a count that `is_full` gets an estimate.
+pub fn judge(new: NewBirds, is_full: Bool) -> Verdict {
   spec is_given = result is :estimated(_)
-  claim is_given == (is_complete and new.sum() >= 5 and meets_conditions(new))
+  claim is_given == (is_full and new.sum() >= 5 and meets_conditions(new))
 
   // The reason that's given for having none is a true one.
-  claim (result is :cut_short) == not is_complete
-  claim (result is :too_few) == (is_complete and new.sum() < 5)
+  claim (result is :cut_short) == not is_full
+  claim (result is :too_few) == (is_full and new.sum() < 5)
 
   // Whatever the conditions may say, a count that's level or rising gets no estimate.
   claim if every i in 1..period_count { new[i] >= new[i - 1] } { not is_given }
@@ -68,9 +68,9 @@ pub fn judge(new: NewBirds, is_complete: Bool) -> Verdict {
 
   // And one whose new birds halve in each period does get one.
   spec is_halving = every i in 1..period_count { 2 * new[i] <= new[i - 1] }
-  claim if is_complete and new.sum() >= 5 and is_halving { is_given }
+  claim if is_full and new.sum() >= 5 and is_halving { is_given }
 
-  if not is_complete { return :cut_short }
+  if not is_full { return :cut_short }
   if new.sum() < fewest_birds { return :too_few }
   if not is_declining(new) { return :not_declining }
   :estimated(fit(new))

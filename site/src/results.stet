@@ -42,7 +42,7 @@ pub view Results(id: Text, stop: Stop, on.inspect: Int) {
         <QuestionCard stop={stop}/>
         <Totals sightings={stop.sightings}/>
         <Missed verdict={@verdict} seconds_listened={@seconds_listened}/>
-        if stop.timer.ran_ten_minutes() { <FullOrIncomplete is_full={stop.timer.is_complete()}/> }
+        if stop.timer.ran_ten_minutes() { <FullOrIncomplete is_full={stop.timer.is_full()}/> }
         <div>
           <h3>"New birds in each two minutes"</h3>
           <DeclineChart stop={stop} estimate={@verdict.estimate()}/>

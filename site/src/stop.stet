@@ -71,9 +71,9 @@ pub Stop is Json
 
 pub fn Stop.verdict(self) -> Verdict {
   spec new = @sightings.count.new_by_period()
-  claim if result is :estimated(_) { @timer == :ended(600) and new[4] < new[0] }
 
-  // Nothing else has a say in it, such as a flyover or a repeat call.
+  // An estimate takes a full count whose new birds are declining. Nothing else has a say in it,
+  // such as a flyover or a repeat call.
   claim (result is :estimated(_))
     == (@timer == :ended(600) and new.sum() >= 5 and removal.meets_conditions(new))
 
@@ -81,7 +81,7 @@ pub fn Stop.verdict(self) -> Verdict {
   claim (result is :incomplete) == (@timer == :incomplete)
 
   if @timer == :incomplete { return :incomplete }
-  removal.judge(@sightings.count.new_by_period(), @timer.is_complete())
+  removal.judge(@sightings.count.new_by_period(), @timer.is_full())
 }
 
 // The new birds in each period, or none for a period that the timer never reached.
@@ -143,25 +143,15 @@ pub fn Stop.end_early(edit self, second: Second) {
   @timer = :ended(max(second, @sightings.last_second()))
 }
 
-// Ends a count that the page was back in time for, after a long absence.
-pub fn Stop.settle_absence(edit self, did_listen_to_all: Bool) {
-  claim @timer == if did_listen_to_all { :ended(600) } else { :incomplete }
+// Ends a count whose time has run out, as a full one or an incomplete one.
+pub fn Stop.end_at_ten_minutes(edit self, is_full: Bool) {
+  claim @timer == if is_full { :ended(600) } else { :incomplete }
   claim identical(self, Stop { ..old self, timer: @timer })
 
-  @timer = if did_listen_to_all { :ended(count_seconds) } else { :incomplete }
+  @timer = if is_full { :ended(count_seconds) } else { :incomplete }
 }
 
-// Ends a count whose time ran out while the page was away. If the surveyor gave up on it, it ends
-// at her last record.
-pub fn Stop.settle_lapse(edit self, did_listen_to_end: Bool, no_sooner_than: Second = 0) {
-  claim @timer is :ended(seconds) and (seconds == 600) == did_listen_to_end
-  claim @timer is :ended(seconds) and no_sooner_than <= seconds and @sightings.is_over_by(seconds)
-  claim identical(self, Stop { ..old self, timer: @timer })
-
-  if did_listen_to_end { @timer = :ended(count_seconds) } else { @end_early(no_sooner_than) }
-}
-
-// Calls a count full or incomplete. One that ended early, or hasn't ended, is left as it is.
+// Changes which of those two a count is. One that ended early, or hasn't ended, is left as it is.
 pub fn Stop.set_full(edit self, is_full: Bool) {
   claim if old @timer is :ended(600) | :incomplete {
     @timer == if is_full { :ended(600) } else { :incomplete }
@@ -171,9 +161,7 @@ pub fn Stop.set_full(edit self, is_full: Bool) {
 
   claim identical(self, Stop { ..old self, timer: @timer })
 
-  if @timer.ran_ten_minutes() {
-    @timer = if is_full { :ended(count_seconds) } else { :incomplete }
-  }
+  if @timer.ran_ten_minutes() { @end_at_ten_minutes(is_full) }
 }
 
 // Whether a timer has got as far as `second`.

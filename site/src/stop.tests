@@ -37,10 +37,10 @@ test "a count that was given up on ends at its last call or flyover, and gets no
   (flew_over, ended) = each((100, 560), (599, 599))
   var stop = Stop { ..example_stop(), timer: :running(Clock.now() - 1h) }
   stop.sightings.flyovers.push(Flyover { species: "Swift", second: flew_over, heading: 0 })
-  stop.settle_lapse(false)
+  stop.end_early(0)
   expect stop.timer == :ended(ended) and stop.verdict() == :cut_short
 
-  stop.settle_lapse(true)
+  stop.end_at_ten_minutes(true)
   expect stop.verdict() is :estimated(_)
 }
 

@@ -43,7 +43,7 @@ view Progress(stop: Stop) {
       <span class="badge">{missed.headline(estimate)}</span>
     } else if stop.timer == :incomplete {
       <span class="badge">"Incomplete"</span>
-    } else if not stop.timer.is_complete() {
+    } else if not stop.timer.is_full() {
       <span class="badge">"Ended at {time}"</span>
     }
   }

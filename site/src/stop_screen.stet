@@ -117,14 +117,14 @@ view Lapsed() {
     if notebook.was_back_by_the_end {
       <p>"This page seems to have been closed or asleep for part of the count. {harm}"</p>
       <div class="row">
-        <button on.click={notebook.settle_absence(true)}>"Yes, all ten minutes"</button>
-        <button on.click={notebook.settle_absence(false)}>"No, I missed some"</button>
+        <button on.click={notebook.end_as_full()}>"Yes, all ten minutes"</button>
+        <button on.click={notebook.end_as_incomplete()}>"No, I missed some"</button>
       </div>
     } else {
       <p>"The time ran out while this page was closed or asleep. {harm}"</p>
       <div class="row">
-        <button on.click={notebook.settle_lapse(true)}>"Yes, to the end"</button>
-        <button on.click={notebook.settle_lapse(false)}>"No, I stopped early"</button>
+        <button on.click={notebook.end_as_full()}>"Yes, to the end"</button>
+        <button on.click={notebook.end_at_last_record()}>"No, I stopped early"</button>
       </div>
     }
     <SurveyPicker/>

@@ -17,8 +17,8 @@ import ./unsaved_warning { UnsavedWarning }
 pub view SurveyScreen(survey: Survey) {
   live entries = notebook.entries_in(survey.id)
   live figures = density.figures_for(@entries.map(entry => entry.stop), survey.radius)
-  live used = @entries.filter(entry => entry.stop.timer.is_complete())
-  live left_out = @entries.filter(entry => not entry.stop.timer.is_complete())
+  live used = @entries.filter(entry => entry.stop.timer.is_full())
+  live left_out = @entries.filter(entry => not entry.stop.timer.is_full())
   live unreadable = notebook.unreadable_in(survey.id)
   live flagged = @used.filter(entry => not open_questions(entry.stop.sightings.count).is_empty())
 

@@ -9,8 +9,11 @@ const grace = 90s
 
 pub type Elapsed = Int where 0 <= it <= count_seconds
 
-// `zero` is when the count would have begun if it had never been paused. An `incomplete` count ran
-// for ten minutes, but the surveyor says that she didn't listen to them all.
+// `zero` is when the count would have begun if it had never been paused. A count that's over is one
+// of three kinds:
+// - It's full if it `ended` at 600 seconds. Only these have an estimate, or are used in a survey.
+// - It ended early if it `ended` at fewer.
+// - It's `incomplete` if it ran for ten minutes, but the surveyor didn't listen to them all.
 pub type Timer = ready | running(zero: Moment) | paused(Second) | ended(Elapsed) | incomplete
 pub Timer is Json
 
@@ -54,9 +57,9 @@ pub fn Timer.last_reached(self, now: Moment) -> Second { min(@elapsed(now), coun
 
 pub fn Timer.has_ended(self) -> Bool { self is :ended(_) | :incomplete }
 
-pub fn Timer.is_complete(self) -> Bool { self == :ended(count_seconds) }
+pub fn Timer.is_full(self) -> Bool { self == :ended(count_seconds) }
 
-pub fn Timer.ran_ten_minutes(self) -> Bool { @is_complete() or self == :incomplete }
+pub fn Timer.ran_ten_minutes(self) -> Bool { @is_full() or self == :incomplete }
 
 // Whether the page was there for the end, given its last two looks at the clock.
 pub fn Timer.has_just_run_out(self, last_look: Moment, now: Moment) -> Bool {

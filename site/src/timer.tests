@@ -20,11 +20,11 @@ test "the last call is at 9:59" {
   expect timer.second(dawn + 10m) is none and timer.has_just_run_out(last, dawn + 10m)
 }
 
-test "a count that ran out long ago isn't taken to be complete" {
+test "a count that ran out long ago isn't taken to be full" {
   dawn = Clock.now()
   timer = Timer.running(dawn)
   expect timer.phase(dawn + 12m) == :lapsed
-  expect not timer.has_just_run_out(dawn + 599s, dawn + 12m) and not timer.is_complete()
+  expect not timer.has_just_run_out(dawn + 599s, dawn + 12m) and not timer.is_full()
 }
 
 test "a hidden tab that ticks once a minute sees the end, and one that slept doesn't" {
@@ -40,11 +40,11 @@ test "a clock that's set back gives no negative time" {
   expect Timer.running(dawn).second(dawn - 1h) == 0
 }
 
-test "an ending that a stale tab notes doesn't complete a count that was paused or ended early" {
+test "an ending that a stale tab notes doesn't make a full count of one that was paused or ended early" {
   dawn = Clock.now()
   var endings = Endings {}
   endings.note(:running(dawn), true)
-  expect endings.applied_to(:running(dawn)).is_complete()
+  expect endings.applied_to(:running(dawn)).is_full()
   for timer in [Timer.paused(590), :running(dawn + 5s), :ended(590)] {
     expect endings.applied_to(timer) == timer
   }
