@@ -8,6 +8,7 @@ import ./notebook
 import ./stop_screen { StopScreen }
 import ./survey_screen { SurveyScreen }
 import ./surveys
+import ./timekeeping
 
 // There's no signal in the forest, so the page opens without one after its first visit.
 const config = site.Config { offline: site.Offline {} }
@@ -33,5 +34,5 @@ view Page() {
   <dialog.ConfirmDialog/>
   <toasts.ToastList/>
   <tooltips.Tooltips/>
-  <KeepAwake is_wanted={notebook.is_counting}/>
+  <KeepAwake is_wanted={timekeeping.is_counting}/>
 }

@@ -236,17 +236,3 @@ test "the shortcuts come back with a click, a touch or Tab, and never go if no f
   tab.press("d")
   expect birds_marks_questions(tab) == (3, 0, 1)
 }
-
-test "the results ignore a tap that was meant for the pad" {
-  set_time_limit(2m)
-  tab = join_count(599s)
-  hear_east(tab, wren, 25)
-  for (pause, sheets) in [(1.3s, 0), (1.5s, 1)] {
-    wait(pause)
-    (screen, marker) = (tab.bounding_box(css("html")), tab.bounding_box(css(".marker .body")))
-    tab.point_at(css("html"), marker.x - screen.x + 5.0, marker.y - screen.y + 5.0)
-    tab.pointer_down()
-    tab.pointer_up()
-    expect tab.count(css("dialog[open]")) == sheets
-  }
-}

@@ -5,6 +5,7 @@ import ./notebook
 import ./plot { Point, half_width }
 import ./spot { Spot }
 import ./stop { Stop }
+import ./timekeeping
 
 pub view Pad(stop: Stop, on.tap: Spot) {
   // Where the arrow keys have aimed. It's drawn only while they're in use.
@@ -15,7 +16,7 @@ pub view Pad(stop: Stop, on.tap: Spot) {
   var contact: PointerEvent? = none
   var last_tap: PointerEvent? = none
   live in_question = birds.in_question(stop.sightings.count)
-  live elapsed = stop.timer.elapsed(notebook.now)
+  live elapsed = stop.timer.elapsed(timekeeping.now)
   live just_heard = stop.sightings.count.calls.values().filter(call => @elapsed - call.second <= 2)
 
   fn press(event: KeyEvent) {

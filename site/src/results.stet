@@ -12,12 +12,13 @@ import ./question_card { QuestionCard }
 import ./replay { Replay }
 import ./stop { Sightings, Stop }
 import ./survey_picker { SurveyPicker }
+import ./timekeeping
 import ./undo_buttons { UndoButtons }
 import ./unsaved_warning { UnsavedWarning }
 
 pub view Results(id: Text, stop: Stop, on.inspect: Int) {
   live verdict = stop.verdict()
-  live seconds_listened = stop.timer.elapsed(notebook.now)
+  live seconds_listened = stop.timer.elapsed(timekeeping.now)
 
   <div class="results">
     <UnsavedWarning/>

@@ -7,6 +7,7 @@ import ./missed
 import ./notebook
 import ./periods { clock_text }
 import ./stop { Stop }
+import ./timekeeping
 
 // `children` are any lines to add below its own.
 pub view StopCard(id: Str, stop: Stop, children: view()) {
@@ -32,9 +33,9 @@ pub view StopCard(id: Str, stop: Stop, children: view()) {
 view Progress(stop: Stop) {
   live verdict = stop.verdict()
 
-  time = clock_text(stop.timer.elapsed(notebook.now))
+  time = clock_text(stop.timer.elapsed(timekeeping.now))
 
-  match stop.timer.phase(notebook.now) {
+  match stop.timer.phase(timekeeping.now) {
     :ready => <span class="badge">"Not started"</span>
     :listening => <span class="badge success">"Counting, {time}"</span>
     :paused => <span class="badge warning">"Paused at {time}"</span>

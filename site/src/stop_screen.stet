@@ -3,12 +3,14 @@ import page { Window }
 import widgets/shortcuts
 import ./bird_sheet { BirdSheet }
 import ./counting { Counting }
+import ./endings
 import ./keys
 import ./notebook
 import ./results { Results }
 import ./screen_header { ScreenHeader }
 import ./stop { Stop }
 import ./survey_picker { SurveyPicker }
+import ./timekeeping
 import ./timer_bar { TimerBar }
 
 pub view StopScreen(id: Text, stop: Stop) {
@@ -45,7 +47,7 @@ pub view StopScreen(id: Text, stop: Stop) {
     }
 
     // A lapsed count shows no birds, so nothing that a key did to them would be seen.
-    if stop.timer.phase(notebook.now) == :lapsed { return }
+    if stop.timer.phase(timekeeping.now) == :lapsed { return }
 
     // A key that's held down mustn't answer every question that's waiting.
     if not event.repeat and @listener.press(event, keys.commands) is some(chosen) {
@@ -82,7 +84,7 @@ pub view StopScreen(id: Text, stop: Stop) {
       if stop.timer.has_ended() {
         <button
           class="primary screen-only"
-          inert={notebook.has_just_ended}
+          inert={endings.has_just_ended}
           on.click={notebook.add_stop(notebook.survey_of_open_stop?.id)}
         >
           "New stop"
@@ -92,8 +94,8 @@ pub view StopScreen(id: Text, stop: Stop) {
       }
     </ScreenHeader>
     // What's inert loses the focus, so this holds only what's new when the time runs out.
-    <div inert={notebook.has_just_ended}>
-      match stop.timer.phase(notebook.now) {
+    <div inert={endings.has_just_ended}>
+      match stop.timer.phase(timekeeping.now) {
         :lapsed => <Lapsed/>
         :ended => <Results id={id} stop={stop} on.inspect={@inspected = value}/>
         else => <Counting stop={stop} on.inspect={@inspected = value}/>
@@ -114,17 +116,17 @@ view Lapsed() {
 
   <section class="card stack lapsed">
     <h2>"Did you listen for all ten minutes?"</h2>
-    if notebook.was_back_by_the_end {
+    if endings.was_back_by_the_end {
       <p>"This page seems to have been closed or asleep for part of the count. {harm}"</p>
       <div class="row">
-        <button on.click={notebook.end_as_full()}>"Yes, all ten minutes"</button>
-        <button on.click={notebook.end_as_incomplete()}>"No, I missed some"</button>
+        <button on.click={endings.end_as_full()}>"Yes, all ten minutes"</button>
+        <button on.click={endings.end_as_incomplete()}>"No, I missed some"</button>
       </div>
     } else {
       <p>"The time ran out while this page was closed or asleep. {harm}"</p>
       <div class="row">
-        <button on.click={notebook.end_as_full()}>"Yes, to the end"</button>
-        <button on.click={notebook.end_at_last_record()}>"No, I stopped early"</button>
+        <button on.click={endings.end_as_full()}>"Yes, to the end"</button>
+        <button on.click={endings.end_at_last_record()}>"No, I stopped early"</button>
       </div>
     }
     <SurveyPicker/>

@@ -11,6 +11,7 @@ import ./radius_field { RadiusField }
 import ./screen_header { ScreenHeader }
 import ./stop_card { StopCard }
 import ./surveys { Survey }
+import ./timekeeping
 import ./timer { Timer }
 import ./unsaved_warning { UnsavedWarning }
 
@@ -115,7 +116,7 @@ view LeftOut(entries: [Entry]) {
       for entry in entries {
         <StopCard id={entry.id} stop={entry.stop}>
           <small class="note">
-            "Left out, since {why_left_out(entry.stop.timer, notebook.now)}."
+            "Left out, since {why_left_out(entry.stop.timer, timekeeping.now)}."
           </small>
         </StopCard>
       }

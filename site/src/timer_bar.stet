@@ -1,13 +1,15 @@
 // The time so far, in its five periods, and the buttons that control it.
 import icons { Icon }
 import widgets/dialog
+import ./endings
 import ./notebook
 import ./periods { Second, clock_text, period_count, period_seconds }
+import ./timekeeping
 import ./timer { Timer }
 
 pub view TimerBar(timer: Timer) {
-  elapsed = timer.elapsed(notebook.now)
-  phase = timer.phase(notebook.now)
+  elapsed = timer.elapsed(timekeeping.now)
+  phase = timer.phase(timekeeping.now)
 
   <div class="timer">
     <p role="timer"><strong>{clock_text(elapsed)}</strong>" of 10:00"</p>
@@ -24,7 +26,7 @@ pub view TimerBar(timer: Timer) {
       aria-label="Pause"
       data-tip="Pause"
       disabled={phase == :paused}
-      on.click={notebook.pause()}
+      on.click={timekeeping.pause()}
     >
       <Icon name={icons.pause}/>
     </button>
@@ -41,7 +43,7 @@ fn ask_to_end(pressed_at: Second) {
     accept: "End early",
     decline: "Keep counting",
   ) {
-    notebook.end_early(pressed_at)
+    endings.end_early(pressed_at)
   }
 }
 
@@ -53,7 +55,7 @@ pub view StartPrompt(timer: Timer) {
     } else {
       <p>"Paused. Calls aren't being counted."</p>
     }
-    <button class="sun" on.click={notebook.run()}>
+    <button class="sun" on.click={timekeeping.run()}>
       <Icon name={icons.play}/>
       if timer == :ready { "Start the count" } else { "Resume" }
     </button>
