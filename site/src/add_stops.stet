@@ -3,6 +3,7 @@ import fields
 import locale
 import extra/data_table { column }
 import ./notebook
+import ./survey_book
 import ./tables { one_page }
 
 pub data Row { id: Text, name: Text, began: Moment }
@@ -52,7 +53,7 @@ pub view AddStops(survey_id: Text) {
 fn move_all(stops: [Text], survey_id: Text) {
   claim never uses Storage.set_file
 
-  notebook.change_surveys(it => {
+  survey_book.change(it => {
     for stop in stops { it.move(stop, survey_id) }
   })
 }

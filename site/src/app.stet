@@ -2,10 +2,12 @@ import site
 import widgets/dialog
 import widgets/toasts
 import widgets/tooltips
+import ./address
 import ./field_aids { BrowserDevice, Device, KeepAwake }
 import ./home { Home }
 import ./notebook
 import ./stop_screen { StopScreen }
+import ./survey_book
 import ./survey_screen { SurveyScreen }
 import ./surveys
 import ./timekeeping
@@ -22,10 +24,10 @@ claim before notebook.remove_stop(_) { dialog.confirm returned true }
 claim before surveys.Surveys.remove(_, _) { dialog.confirm returned true }
 
 view Page() {
-  if notebook.open_id is some(id) and notebook.open is some(stop) {
+  if address.stop_id is some(id) and notebook.open is some(stop) {
     <StopScreen key={id} id={id} stop={stop}/>
   } else if not notebook.is_loading {
-    if notebook.open_survey is some(survey) {
+    if survey_book.open is some(survey) {
       <SurveyScreen key={survey.id} survey={survey}/>
     } else {
       <Home/>

@@ -3,6 +3,7 @@ import icons { Icon }
 import ./density { Figures }
 import ./notebook { Entry }
 import ./report
+import ./survey_book
 import ./surveys { Survey }
 
 pub view DownloadButton(entries: [Entry], name: Str, label: Str = "Download CSV", ...button) {
@@ -20,7 +21,9 @@ pub view DownloadTableButton(survey: Survey, figures: Figures) {
 }
 
 fn spreadsheet_of(entries: [Entry]) -> Text {
-  report.spreadsheet(entries.map(it => (it.stop, notebook.surveys.survey_of(it.id)?.name else "")))
+  report.spreadsheet(
+    entries.map(it => (it.stop, survey_book.surveys.survey_of(it.id)?.name else ""))
+  )
 }
 
 fn download(name: Str, text: Str) {

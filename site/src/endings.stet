@@ -4,6 +4,7 @@
 // and waits for the surveyor to say whether she listened. She can also end it early herself.
 import storage
 import widgets/toasts
+import ./address
 import ./field_aids { Device }
 import ./notebook
 import ./periods { Second }
@@ -44,7 +45,7 @@ action announce_time_up(id: Text) {
 }
 
 // The results take the pad's place with no warning, so for a moment they mustn't take its taps.
-pub live has_just_ended = announce_time_up.running and @last_ended == notebook.open_id
+pub live has_just_ended = announce_time_up.running and @last_ended == address.stop_id
 
 // Whether the open stop has lapsed for an absence that was over before its time ran out.
 pub live was_back_by_the_end =

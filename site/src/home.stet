@@ -1,27 +1,29 @@
 // The first screen: what the page is for, and the surveys and stops so far.
 import icons { Icon }
+import ./address
 import ./all_species { AllSpecies }
 import ./diagram { Diagram }
 import ./example { example_stop }
 import ./notebook
 import ./stop_card { StopCard }
+import ./survey_book
 import ./survey_list { SurveyList }
 import ./unsaved_warning { UnsavedWarning }
 
 pub view Home() {
-  live is_first_visit = notebook.entries.is_empty() and notebook.surveys.all.is_empty()
+  live is_first_visit = notebook.entries.is_empty() and survey_book.surveys.all.is_empty()
 
   <title>"Dawn Bird Point Count"</title>
   <main class="home">
     <Welcome is_first_visit={@is_first_visit}/>
     <div class="content">
       <UnsavedWarning/>
-      if notebook.open_id is not none {
+      if address.stop_id is not none {
         <p class="alert warning">"That stop isn't saved in this browser."</p>
-      } else if notebook.open_survey_id is not none {
+      } else if address.survey_id is not none {
         <p class="alert warning">"That survey isn't saved in this browser."</p>
       }
-      if notebook.are_surveys_unreadable {
+      if survey_book.is_unreadable {
         <p class="alert warning">
           "Your saved surveys couldn't be read, so their stops are in none."
         </p>
@@ -88,7 +90,7 @@ view HowItWorks() {
 // A count that's under way is listed even if it's in a survey, so that it isn't forgotten.
 view Stops() {
   live listed = notebook.entries.filter(entry => {
-    notebook.surveys.id_for(entry.id) is none or entry.stop.timer is :running(_) | :paused(_)
+    survey_book.surveys.id_for(entry.id) is none or entry.stop.timer is :running(_) | :paused(_)
   })
 
   if @listed.is_empty() { return }
@@ -97,7 +99,7 @@ view Stops() {
     <ul class="tiles" tabindex="-1">
       for entry in @listed.reversed() {
         <StopCard id={entry.id} stop={entry.stop}>
-          if notebook.surveys.survey_of(entry.id) is some(survey) {
+          if survey_book.surveys.survey_of(entry.id) is some(survey) {
             <small class="muted note">"In {survey.name}"</small>
           }
         </StopCard>

@@ -1,6 +1,7 @@
 // What a finished stop yields.
 import icons { Icon }
 import locale
+import ./address
 import ./bird_table { BirdTable }
 import ./decline_chart { DeclineChart }
 import ./downloads { DownloadButton }
@@ -24,7 +25,7 @@ pub view Results(id: Text, stop: Stop, on.inspect: Int) {
     <UnsavedWarning/>
     <div class="row toolbar">
       <p class="muted">
-        if notebook.open_id == notebook.example_id {
+        if address.stop_id == notebook.example_id {
           "This is a made-up example. Changes to it aren't saved."
         } else {
           {locale.date_time(stop.began, :long)}

@@ -1,5 +1,6 @@
 // Undo and Redo, and the changes that they cover: this tab's, to what's noticed at the open stop.
 import extra/undo
+import ./address
 import ./notebook
 import ./periods { Second }
 import ./stop { Sightings }
@@ -52,7 +53,7 @@ pub fn latest_within_reach() -> Second {
 pub fn forget() { @history.clear() }
 
 task forget_on_leaving_a_stop {
-  restart on notebook.open_id
+  restart on address.stop_id
 
   forget()
 }

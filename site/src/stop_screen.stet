@@ -9,6 +9,7 @@ import ./notebook
 import ./results { Results }
 import ./screen_header { ScreenHeader }
 import ./stop { Stop }
+import ./survey_book
 import ./survey_picker { SurveyPicker }
 import ./timekeeping
 import ./timer_bar { TimerBar }
@@ -78,14 +79,14 @@ pub view StopScreen(id: Text, stop: Stop) {
       name={stop.name}
       name_label="Stop name"
       rename_tip="Rename this stop"
-      parent={notebook.survey_of_open_stop}
+      parent={survey_book.survey_of_open_stop}
       on.rename={notebook.change(it => it.name = copy value)}
     >
       if stop.timer.has_ended() {
         <button
           class="primary screen-only"
           inert={endings.has_just_ended}
-          on.click={notebook.add_stop(notebook.survey_of_open_stop?.id)}
+          on.click={notebook.add_stop(survey_book.survey_of_open_stop?.id)}
         >
           "New stop"
         </button>

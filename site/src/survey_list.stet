@@ -5,6 +5,7 @@ import widgets/dialog
 import ./density { Radius }
 import ./notebook
 import ./radius_field { RadiusField }
+import ./survey_book
 import ./surveys { Survey, usual_radius }
 
 pub view SurveyList() {
@@ -20,9 +21,9 @@ pub view SurveyList() {
         <Icon name={icons.plus}/>"New survey"
       </button>
     </div>
-    if not notebook.surveys.all.is_empty() {
+    if not survey_book.surveys.all.is_empty() {
       <ul class="tiles" tabindex="-1">
-        for survey in notebook.surveys.all.values().reversed() { <SurveyCard survey={survey}/> }
+        for survey in survey_book.surveys.all.values().reversed() { <SurveyCard survey={survey}/> }
       </ul>
     }
   </section>
@@ -49,7 +50,7 @@ view NewSurvey(on.close) {
   live trimmed = unicode.trim(@name)
 
   <dialog.Dialog aria-label="Make a survey" on.close={on.close()}>
-    <form on.submit={notebook.add_survey(@trimmed, @radius)}>
+    <form on.submit={survey_book.add(@trimmed, @radius)}>
       <h2>"Make a survey"</h2>
       <label>"Name" <input autofocus value={edit @name}/></label>
       <RadiusField radius={@radius} on.choose={@radius = value}/>
@@ -68,6 +69,6 @@ action ask_to_remove(survey: Survey) {
 
   detail = "Its stops are kept, with all their birds, and will be in no survey."
   if await dialog.confirm("Delete {survey.name}?", detail, accept: "Delete", is_destructive: true) {
-    notebook.change_surveys(it => it.remove(survey.id))
+    survey_book.change(it => it.remove(survey.id))
   }
 }

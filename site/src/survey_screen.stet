@@ -10,6 +10,7 @@ import ./notebook { Entry }
 import ./radius_field { RadiusField }
 import ./screen_header { ScreenHeader }
 import ./stop_card { StopCard }
+import ./survey_book
 import ./surveys { Survey }
 import ./timekeeping
 import ./timer { Timer }
@@ -28,7 +29,7 @@ pub view SurveyScreen(survey: Survey) {
       name={survey.name}
       name_label="Survey name"
       rename_tip="Rename this survey"
-      on.rename={notebook.change_surveys(it => it.rename(survey.id, value))}
+      on.rename={survey_book.change(it => it.rename(survey.id, value))}
     >
       <button class="primary screen-only" on.click={notebook.add_stop(survey.id)}>
         "New stop"
@@ -63,7 +64,7 @@ view Toolbar(survey: Survey, entries: [Entry], figures: Figures?) {
     <RadiusField
       class="beside"
       radius={survey.radius}
-      on.choose={notebook.change_surveys(it => it.set_radius(survey.id, value))}
+      on.choose={survey_book.change(it => it.set_radius(survey.id, value))}
     />
     <div class="row end">
       if figures is some(found) { <DownloadTableButton survey={survey} figures={found}/> }

@@ -1,5 +1,6 @@
 // The clock that ticks while a count runs, and starting and pausing one.
 import storage
+import ./address
 import ./endings
 import ./notebook
 import ./timer { Watch }
@@ -39,7 +40,7 @@ pub fn run() {
 
   moment = Clock.now()
   @now = moment
-  others = notebook.entries.filter(it => it.id != notebook.open_id and it.stop.timer is :running(_))
+  others = notebook.entries.filter(it => it.id != address.stop_id and it.stop.timer is :running(_))
   for entry in others {
     notebook.change_saved(entry.id, stop => stop.pause(@watch.value, moment))
   }
