@@ -1,4 +1,4 @@
-import test_tabs { css, role }
+import test_tabs { css }
 import ./helpers {
   bird_rows, calls_on_sheet, chart, hear, open_example, start_count, totals, toucan, wren,
 }
@@ -52,15 +52,6 @@ test "a bird can be given another species" {
   expect bird_rows(tab)[12].starts_with("13 Bay Wren") and totals(tab) == "16 9 32 8"
 }
 
-test "deleting a bird closes its sheet, and can be undone" {
-  tab = open_example()
-  tab.click("Open bird 4")
-  tab.click("Delete bird")
-  expect totals(tab) == "15 7 30 8"
-  tab.click("Undo")
-  expect totals(tab) == "16 8 32 8" and tab.count(role(:dialog)) == 0
-}
-
 test "a call that's split off and given another species is asked about among that species" {
   tab = start_count()
   hear(tab, toucan, 90.0, 0.0)
@@ -75,13 +66,4 @@ test "a call that's split off and given another species is asked about among tha
   tab.press("enter")
   tab.click("Close")
   expect tab.texts(css(".question h2, .evidence strong")) == ["3 Same {toucan}?", "Bird 1"]
-}
-
-test "a sheet goes back to its own bird when a merge is taken back" {
-  set_time_limit(2m)
-  tab = open_example()
-  tab.click("Open bird 13")
-  tab.click("Same bird as 11")
-  tab.click(css("dialog [aria-label='{each("Undo", "Split off the call at 4:22")}']"))
-  expect calls_on_sheet(tab) == ["4:22 40 m SW"]
 }

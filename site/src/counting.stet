@@ -4,7 +4,6 @@ import widgets/toasts
 import ./birds { Bird, birds_in }
 import ./flyover_table { FlyoverTable }
 import ./keys { KeyHelp }
-import ./notebook
 import ./pad { Pad }
 import ./periods { clock_text }
 import ./question_card { QuestionCard }

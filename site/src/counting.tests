@@ -1,4 +1,4 @@
-import test_tabs { css, open_tab, wait }
+import test_tabs { css }
 import ./helpers {
   birds_drawn, click_on_sheet, hear, hear_east, join_count, latest, retime, start_count, tap_pad,
   toucan, wren,

@@ -1,4 +1,4 @@
-import test_tabs { BrowserTab }
+import test_tabs
 import ./helpers { download_lines, download_rows, toucan, wren }
 import ./prepared_stops { open_first_screen }
 import ./survey_cases {

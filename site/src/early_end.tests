@@ -1,5 +1,4 @@
 // Counts that the surveyor ends early, by End or by her answer at 10:00.
-import json
 import random
 import test_tabs { BrowserTab, css, open_tab, wait }
 import ./helpers {

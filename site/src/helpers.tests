@@ -80,6 +80,9 @@ pub fn retime(tab: BrowserTab, from: Str, typed: Str) {
   tab.click("Set time")
 }
 
+// The bird's number, species and period, and then its calls.
+pub fn sheet(tab: BrowserTab) -> List<Text> { tab.texts(css("dialog :is(.title, .calls span)")) }
+
 pub fn calls_on_sheet(tab: BrowserTab) -> List<Text> { tab.texts(css(".calls span")) }
 
 pub fn latest(tab: BrowserTab) -> Text { tab.texts(css(".latest")).join("") }

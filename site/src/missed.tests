@@ -1,4 +1,4 @@
-import test_tabs { BrowserTab, css, open_tab }
+import test_tabs { BrowserTab, css }
 import ./helpers { bird_rows, chart, download_rows, open_example, totals }
 import ./prepared_stops { open_stop, stop_with }
 import ./timer { Elapsed }

@@ -1,7 +1,6 @@
 // The diagram as something to tap.
 import ./birds
 import ./diagram { Diagram }
-import ./notebook
 import ./plot { Point, half_width }
 import ./spot { Spot }
 import ./stop { Stop }

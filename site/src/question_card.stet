@@ -1,7 +1,6 @@
 // Asks whether a call came from a bird that's already been counted. It never blocks the pad, since
 // the birds won't wait for an answer.
 import ./birds { Bird, open_questions }
-import ./notebook
 import ./periods { clock_text }
 import ./revisions
 import ./stop { Stop }

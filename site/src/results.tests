@@ -1,4 +1,4 @@
-import test_tabs { css, open_tab, role, wait }
+import test_tabs { css, role, wait }
 import ./example { example_stop }
 import ./helpers {
   bird_rows, chart, end_early, hear, hear_six_wrens, join_count, open_example, start_count, totals,

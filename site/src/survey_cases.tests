@@ -1,10 +1,10 @@
 // The stops and the steps that the tests of surveys share.
-import test_tabs { BrowserTab, open_tab }
+import test_tabs { BrowserTab }
 import ./helpers { toucan, wren }
 import ./periods { Second }
 import ./prepared_stops { add_bird, open_first_screen, stop_with }
-import ./spot { Meters, Spot }
-import ./stop { Flyover, Stop, next_stop }
+import ./spot { Meters }
+import ./stop { Flyover, Stop }
 
 pub const antbird = "Chestnut-backed Antbird"
 pub const motmot = "Rufous Motmot"

@@ -1,6 +1,5 @@
 // Asks for a call's new time, in the place of its row on the bird's sheet.
 import ./count { Call }
-import ./notebook
 import ./periods { Second, clock_text, parse_clock }
 import ./revisions
 import ./timer { Timer }

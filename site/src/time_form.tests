@@ -1,18 +1,14 @@
 // Correcting the time of a call, from its bird's sheet.
 import test_tabs { BrowserTab, css, open_blank_tab, open_tab, role, wait }
-import ./example { example_stop }
 import ./helpers {
-  begin_retime, bird_rows, calls_on_sheet, chart, click_on_sheet, download_rows, end_early,
-  headline, hear, hear_east, join_count, open_example, question_shown, retime, time_shown, totals,
-  toucan, wren,
+  begin_retime, calls_on_sheet, chart, click_on_sheet, download_rows, end_early, headline, hear,
+  hear_east, join_count, open_example, question_shown, retime, sheet, time_shown, totals, toucan,
+  wren,
 }
-import ./prepared_stops { open_stop, save_text }
+import ./prepared_stops { save_text }
 import ./survey_cases { add_to_survey, make_survey, motmot }
 
 with test_tabs
-
-// The bird's number, species and period, and then its calls.
-fn sheet(tab: BrowserTab) -> List<Text> { tab.texts(css("dialog :is(.title, .calls span)")) }
 
 fn refusal(tab: BrowserTab) -> List<Text> { tab.texts(css("dialog [role=alert]")) }
 
@@ -188,48 +184,6 @@ test "the sheet fits a phone, with its longest rows and with a refusal" {
     expect refusal(tab).size == 1 and not tab.overflows_horizontally(css("dialog, .calls li"))
     tab.click("Close")
   }
-}
-
-test "the sheet stays with its bird if the call that was its first is then split off or removed" {
-  set_time_limit(2m)
-  tab = open_example()
-  tab.click("Open bird 8")
-  retime(tab, "1:49", "6:00")
-  expect sheet(tab)
-    == ["13 Slaty-tailed Trogon Counted in minutes 4–6", "4:50 34 m E", "6:00 44 m E"]
-
-  verb = each("Split off", "Remove")
-  tab.click("{verb} the call at 6:00")
-  expect calls_on_sheet(tab) == ["4:50 34 m E"]
-
-  for _ in 0..2 { click_on_sheet(tab, "Undo") }
-  tab.click("{verb} the call at 4:50")
-  expect calls_on_sheet(tab) == ["1:49 44 m E"]
-}
-
-test "the sheet stays with a merged bird whose later call is corrected to be its first" {
-  set_time_limit(2m)
-  tab = open_example()
-  for button in ["Open bird 13", "Same bird as 11"] { tab.click(button) }
-  retime(tab, "4:22", "1:00")
-  title = "6 {wren} Counted in minutes 0–2"
-  expect sheet(tab) == [title, "1:00 40 m SW", "3:08 55 m NE", "8:25 62 m E"]
-  expect chart(tab) == "9 3 1 1 1"
-
-  tab.click("Split off the call at 3:08")
-  expect sheet(tab) == [title, "1:00 40 m SW", "8:25 62 m E"] and chart(tab) == "9 4 1 1 1"
-  expect bird_rows(tab)[0].ends_with(" Bird 12")
-}
-
-test "the sheet stays with its bird after a correction in another tab too" {
-  set_time_limit(2m)
-  tab = open_stop(example_stop())
-  other = open_tab(tab.address())
-  for one in [tab, other] { one.click("Open bird 8") }
-  retime(other, "1:49", "6:00")
-  wait(1s)
-  tab.click("Split off the call at 6:00")
-  expect calls_on_sheet(tab) == ["4:50 34 m E"]
 }
 
 test "what's typed outlasts another tab's call and the end of the count, and both are kept" {

@@ -2,7 +2,6 @@
 import icons { Icon }
 import widgets/dialog
 import ./endings
-import ./notebook
 import ./periods { Second, clock_text, period_count, period_seconds }
 import ./timekeeping
 import ./timer { Timer }

@@ -1,5 +1,4 @@
 import icons { Icon }
-import ./notebook
 import ./revisions
 
 pub view UndoButtons(...div) {
