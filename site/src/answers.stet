@@ -118,8 +118,13 @@ fn Count.answer_for_earlier(edit self, birds: [Int], is_different: Bool) {
     @exceptions.has(pair) == ((old @exceptions).has(pair) and not birds.has(pair.0))
   }
 
-  for id, edit call in @calls {
-    if birds.has(id) { call.is_confirmed = is_different }
+  for at, bird in birds {
+    invariant every id, call in old @calls {
+      @calls.get(id)
+        == if birds[..at].has(id) { Call { ..call, is_confirmed: is_different } } else { call }
+    }
+
+    if edit @calls.get(bird) is some(call) { call.is_confirmed = is_different }
   }
 
   @exceptions.retain(pair => not birds.has(pair.0))
