@@ -1,8 +1,32 @@
 import test_tabs { css, open_tab, role, wait }
-import ./helpers { end_early, hear, join_count, open_example, start_count, wren }
+import ./helpers {
+  chart, end_early, headline, hear, join_count, open_example, question_shown, start_count, tap_pad,
+  totals, toucan, wren,
+}
 import ./survey_cases { open_survey, river_stops, unfinished_stops }
 
 with test_tabs
+
+test "the count in README.md gives the figures that it says" {
+  set_time_limit(3m)
+  tab = start_count()
+  for (x, y) in [(0.0, -90.0), (90.0, 0.0), (0.0, 90.0), (-90.0, 0.0)] { hear(tab, wren, x, y) }
+  expect tab.is_visible("4 birds so far") and question_shown(tab) == []
+
+  wait(150s)
+  tap_pad(tab, 90.0, 0.0)
+  tab.click("Same bird as 2")
+  for y in [-127.0, 127.0] { hear(tab, toucan, 0.0, y) }
+
+  wait(120s)
+  tap_pad(tab, 127.0, 0.0)
+  tab.click("Flyover")
+  hear(tab, "Mealy Amazon", -127.0, 0.0)
+
+  wait(332s)
+  expect totals(tab) == "7 2 8 1" and chart(tab) == "4 2 1 0 0" and question_shown(tab) == []
+  expect headline(tab) == "Under 1% missed"
+}
 
 test "a small phone shows the species, the pad and the question together" {
   tab = start_count()
